@@ -1,0 +1,26 @@
+# Notes
+
+## Open questions
+SPEC.md is a short brief, so these were decided here. Each one changes what a breeder is paid.
+
+1. **Where is the slide measured from?** From the edge of the tolerance, so the price doesn't jump
+   when a lot is one kilogram outside it. Some contracts measure from the target.
+2. **Which way does it go?** A heavy lot gets less per kilogram, and a light lot gets more. A
+   contract can't discount a light lot.
+3. **May a heavier lot earn less in total?** With a steep slide it can, since the lower price applies
+   to every kilogram. The contract is followed, and it can cap the slide. A slide that would leave
+   no price at all is refused.
+4. **What did a rejected animal weigh?** Its ticket has to say. The group's average isn't assumed,
+   because rejects are seldom average.
+5. **Who pays when a lot's costs exceed its value,** as when all of it is rejected? The breeder
+   does. Its net proceeds are negative, and are charged on the lot's payment dates.
+6. **Is there VAT?** No. Prices and costs are taken as given, in one currency.
+
+## Rules that must always hold
+1. Every animal is counted once, as sold or as rejected.
+2. A rejected animal earns nothing.
+3. Shrink is the contract's allowance for how the group was weighed, and is taken once.
+4. The price slides only when the average weight after shrink is outside the agreed tolerance.
+5. I'm never paid a price of zero or less, and being heavy never raises the price.
+6. Net proceeds are the gross value less commission, freight and levies, and nothing else.
+7. The scheduled payments add up to net proceeds exactly, for each lot and for the sale.
