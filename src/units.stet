@@ -1,0 +1,18 @@
+// The quantities of a sale. All are exact decimals, and none mixes with another by accident.
+
+pub type Money = Decimal(2)
+pub type Weight = Decimal(2)  // in kilograms
+pub type Price = Decimal(4)   // money for each kilogram
+pub type Percent = Decimal(2)
+
+pub type Head = Int where it >= 0, "can't be negative"
+pub type Kg = Weight where it >= 0, "can't be negative"
+pub type Name = Text where not it.is_blank(), "can't be blank"
+
+pub type Class = steer_calf | heifer_calf | young_steer | steer | heifer | cow | young_bull | bull
+
+// The whole number nearest to `amount / divisor`, for an amount that isn't negative. A half goes
+// up.
+pub spec fn nearest(amount: Int, divisor: Int) -> Int {
+  if divisor > 0 { (2 * amount + divisor) / (2 * divisor) } else { 0 }
+}
