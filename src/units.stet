@@ -11,6 +11,15 @@ pub type Name = Text where not it.is_blank(), "can't be blank"
 
 pub type Class = steer_calf | heifer_calf | young_steer | steer | heifer | cow | young_bull | bull
 
+// A figure doesn't fit its type. For money, that's above 92 quadrillion.
+pub data TooLarge {}
+
+pub fn times<D: Decimal>(amount: D, count: Int) -> D {
+  claim if succeeds { result.units == amount.units * count }
+
+  D.units(amount.units.checked_mul(count) else fail TooLarge {})
+}
+
 // The whole number nearest to `amount / divisor`, for an amount that isn't negative. A half goes
 // up.
 pub spec fn nearest(amount: Int, divisor: Int) -> Int {
