@@ -14,6 +14,12 @@ pub type Class = steer_calf | heifer_calf | young_steer | steer | heifer | cow |
 // A figure doesn't fit its type. For money, that's above 92 quadrillion.
 pub data TooLarge {}
 
+pub fn plus<D: Decimal>(a: D, b: D) -> D {
+  claim if succeeds { result.units == a.units + b.units }
+
+  a.checked_add(b) else fail TooLarge {}
+}
+
 pub fn times<D: Decimal>(amount: D, count: Int) -> D {
   claim if succeeds { result.units == amount.units * count }
 
