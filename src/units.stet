@@ -7,6 +7,7 @@ pub type Percent = Decimal(2)
 
 pub type Head = Int where it >= 0, "can't be negative"
 pub type Kg = Weight where it >= 0, "can't be negative"
+pub type Amount = Money where it >= 0, "can't be negative"
 pub type Name = Text where not it.is_blank(), "can't be blank"
 
 pub type Class = steer_calf | heifer_calf | young_steer | steer | heifer | cow | young_bull | bull
@@ -24,6 +25,15 @@ pub fn times<D: Decimal>(amount: D, count: Int) -> D {
   claim if succeeds { result.units == amount.units * count }
 
   D.units(amount.units.checked_mul(count) else fail TooLarge {})
+}
+
+// Adds up a figure of each item. Unlike `sum`, it fails where that would panic.
+pub fn total<T, D: Decimal>(items: [T], figure: pure fn(T) -> D) -> D {
+  claim if succeeds { result.units == items.sum(item => figure(item).units) }
+
+  var sum = D.units(0)
+  for item in items { sum = plus(sum, figure(item)) }
+  sum
 }
 
 // The whole number nearest to `amount / divisor`, for an amount that isn't negative. A half goes
