@@ -1,8 +1,4 @@
-fn day(text: Str) -> Date { Date.read(text) else panic("that's a date") }
-
-fn shown(payments: [Payment]) -> List<Text> {
-  payments.map(payment => "{payment.date} {payment.amount}")
-}
+import ./samples { day, shown }
 
 fn thirds() -> Terms {
   [Installment { days: 30 }, Installment { days: 60 }, Installment { days: 90 }]

@@ -1,0 +1,160 @@
+// Settles one lot, from its tickets to its payments.
+import ./contract { Contract, Lot }
+import ./costs { Costs, are_agreed_costs, costs_of }
+import ./payments { Payment, is_in_date_order, paid, schedule }
+import ./problems { Problem }
+import ./tickets { Ticket, WeighedTicket, is_agreed_shrink, is_shrunk_once, shrink_for, weigh }
+import ./units { Class, Head, Kg, Money, Name, Price, TooLarge, Weight, nearest, total }
+
+pub data SettledLot {
+  id: Name,
+  class: Class,
+  sold_head: Head,
+  rejected_head: Head,  // on the tickets and before the scale
+  tickets: List<WeighedTicket>,
+  pay_kg: Kg,
+  average_kg: Weight?,  // rounded, and none if nothing was sold
+  agreed_price_per_kg: Price,
+  price_per_kg: Price,  // after the slide
+  gross: Money,
+  costs: Costs,
+  net: Money,  // negative if the costs are more than the gross value
+  payments: List<Payment>,
+}
+
+// `tickets` are the lot's own.
+pub fn settle_lot(lot: Lot, tickets: [Ticket], contract: Contract) -> SettledLot {
+  claim if succeeds { result.id == lot.id and result.class == lot.class }
+  claim if succeeds { result.counts_each_animal_once(lot, tickets) }
+  claim if succeeds { result.pays_for_accepted_weight(tickets, contract) }
+  claim if succeeds { result.has_agreed_price(lot) }
+  claim if succeeds { result.pays_out_net(lot, contract) }
+
+  // A lot that's rejected whole earns nothing.
+  claim if succeeds and result.sold_head == 0 { result.gross == 0 }
+
+  sold_head = count_sold(lot, tickets)
+  weighed = weigh_all(lot, tickets, contract)
+  pay_kg = total<WeighedTicket, Weight>(weighed, each => each.pay_kg)
+  price_per_kg = slid_price(lot, sold_head, pay_kg)
+  gross = value_of(pay_kg, price_per_kg)
+  costs = costs_of(gross, sold_head, contract.commission_percent, lot.freight, contract.levies)
+  net = gross - costs.total
+  SettledLot {
+    id: lot.id,
+    class: lot.class,
+    sold_head,
+    rejected_head: lot.head - sold_head,
+    tickets: weighed,
+    pay_kg,
+    average_kg: if sold_head > 0 { pay_kg.div(sold_head, :half_up) } else { none },
+    agreed_price_per_kg: lot.price_per_kg,
+    price_per_kg,
+    gross,
+    costs,
+    net,
+    payments: schedule(net, contract.sale_date, lot.payments else contract.payments),
+  }
+}
+
+// Fails unless the tickets and the unweighed rejects account for exactly the lot's animals.
+fn count_sold(lot: Lot, tickets: [Ticket]) -> Head {
+  claim succeeds == (lot.rejected_unweighed + tickets.sum(ticket => ticket.head) == lot.head)
+  claim if succeeds {
+    result == tickets.sum(ticket => ticket.head - ticket.rejected_head)
+  }
+
+  claim if succeeds {
+    lot.head - result == lot.rejected_unweighed + tickets.sum(ticket => ticket.rejected_head)
+  }
+
+  var counted: Int = lot.rejected_unweighed, sold = 0
+  for ticket in tickets {
+    counted = counted.checked_add(ticket.head) else fail TooLarge {}
+    sold += ticket.head - ticket.rejected_head
+  }
+
+  if counted != lot.head { fail Problem.head_mismatch(lot.id, lot.head, counted) }
+  sold
+}
+
+fn weigh_all(lot: Lot, tickets: [Ticket], contract: Contract) -> List<WeighedTicket> {
+  claim if succeeds { are_weighed_as_agreed(result, tickets, contract) }
+  claim if succeeds {
+    every ticket in tickets { ticket.class == lot.class }
+  }
+
+  tickets.map(ticket => {
+    if ticket.class != lot.class { fail Problem.wrong_class(ticket.id, ticket.class, lot.class) }
+    shrink = shrink_for(ticket, contract.shrink)
+      else fail Problem.no_shrink_rule(ticket.id, ticket.weighing, ticket.class)
+    weigh(ticket, shrink)
+  })
+}
+
+fn slid_price(lot: Lot, sold_head: Head, pay_kg: Kg) -> Price {
+  slide = lot.slide else return lot.price_per_kg
+  if sold_head == 0 { return lot.price_per_kg }
+
+  price = slide.price_change(sold_head, pay_kg).checked_add(lot.price_per_kg) else fail TooLarge {}
+  if price <= 0 { fail Problem.no_price_left(lot.id, price) }
+  price
+}
+
+fn value_of(pay_kg: Kg, price_per_kg: Price) -> Money {
+  // Weight and Money both have two places, so the product's units are cents.
+  Money.units(
+    pay_kg.units.mul_div(price_per_kg.units, Price(1).units, :half_up) else fail TooLarge {}
+  )
+}
+
+pub spec fn SettledLot.counts_each_animal_once(self, lot: Lot, tickets: [Ticket]) -> Bool {
+  @sold_head + @rejected_head == lot.head
+    and @sold_head == tickets.sum(ticket => ticket.head - ticket.rejected_head)
+    and @rejected_head == lot.rejected_unweighed + tickets.sum(ticket => ticket.rejected_head)
+}
+
+// The gross value is the price of the accepted animals' weight after shrink, and of nothing else.
+pub spec fn SettledLot.pays_for_accepted_weight(
+  self,
+  tickets: [Ticket],
+  contract: Contract,
+) -> Bool {
+  are_weighed_as_agreed(@tickets, tickets, contract)
+    and @pay_kg.units == @tickets.sum(weighed => weighed.pay_kg.units)
+    and @gross.units == nearest(@pay_kg.units * @price_per_kg.units, 10_000)
+}
+
+spec fn are_weighed_as_agreed(
+  weighed: [WeighedTicket],
+  tickets: [Ticket],
+  contract: Contract,
+) -> Bool {
+  weighed.size == tickets.size and every i, ticket in tickets {
+    weighed[i].ticket == ticket
+      and is_agreed_shrink(weighed[i].shrink_percent, ticket, contract.shrink)
+      and is_shrunk_once(weighed[i])
+  }
+}
+
+pub spec fn SettledLot.has_agreed_price(self, lot: Lot) -> Bool {
+  change = @price_per_kg.units - lot.price_per_kg.units
+  @price_per_kg > 0
+    and @agreed_price_per_kg == lot.price_per_kg
+    and if lot.slide is some(slide)
+        and @sold_head > 0
+        and not slide.is_within_tolerance(@sold_head, @pay_kg.units) {
+          change == slide.agreed_change(@sold_head, @pay_kg.units)
+        } else {
+          change == 0
+        }
+}
+
+pub spec fn SettledLot.pays_out_net(self, lot: Lot, contract: Contract) -> Bool {
+  are_agreed_costs(
+    @costs, @gross, @sold_head, contract.commission_percent, lot.freight, contract.levies,
+  )
+    and @net.units == @gross.units - @costs.total.units
+    and paid(@payments) == @net.units
+    and is_in_date_order(@payments)
+}

@@ -1,0 +1,48 @@
+// A small sale for the tests to vary.
+import time { Date }
+import ./contract { Contract, Lot }
+import ./costs { Levy }
+import ./payments { Installment, Payment }
+import ./slide { Slide }
+import ./tickets { ShrinkRule, Ticket }
+import ./units { Head, Kg }
+
+pub fn day(text: Str) -> Date { Date.read(text) else panic("that's a date") }
+
+pub fn shown(payments: [Payment]) -> List<Text> {
+  payments.map(payment => "{payment.date} {payment.amount}")
+}
+
+pub fn calves() -> Lot {
+  Lot {
+    id: "A",
+    class: :steer_calf,
+    head: 10,
+    price_per_kg: 4000,
+    slide: Slide {
+      target_kg: 180,
+      tolerance_kg: 10,
+      discount_per_kg_over: 8,
+      premium_per_kg_under: 5,
+    },
+    freight: 100_000,
+  }
+}
+
+pub fn calf_ticket(id: Str, head: Head, kg: Kg) -> Ticket {
+  Ticket { id, lot: "A", class: :steer_calf, weighing: "off_pasture", head, kg }
+}
+
+pub fn contract_for(lots: [Lot]) -> Contract {
+  Contract {
+    sale_date: day("2027-01-07"),
+    shrink: [
+      ShrinkRule { weighing: "off_pasture", percent: 5 },
+      ShrinkRule { weighing: "penned", percent: 2 },
+    ],
+    commission_percent: 3,
+    levies: [Levy { name: "Permit", per_head: 1000 }],
+    payments: [Installment { days: 30 }, Installment { days: 60 }],
+    lots,
+  }
+}
