@@ -1,0 +1,179 @@
+// The library's entry point: `settle` turns a contract and its scale tickets into a settlement.
+import time { Date }
+import ./contract { Contract, Lot }
+import ./lots { SettledLot, settle_lot }
+import ./payments { Payment, by_date, is_in_date_order, paid, paid_on }
+import ./problems { Problem }
+import ./tickets { Ticket }
+import ./units { Money, TooLarge, Weight, total }
+
+pub data Settlement {
+  sale_date: Date,
+  lots: List<SettledLot>,  // in the contract's order
+  totals: Totals,
+  payments: List<Payment>,  // of all the lots, one for each date
+}
+
+pub data Totals {
+  sold_head: Int,
+  rejected_head: Int,
+  pay_kg: Weight,
+  gross: Money,
+  costs: Money,
+  net: Money,
+}
+
+pub fn settle(contract: Contract, tickets: [Ticket]) -> Settlement fails Problem {
+  claim if succeeds { are_settled(result.lots, contract, tickets) }
+  claim if succeeds { result.totals.add_up(result.lots) }
+
+  // No ticket is left out or used twice.
+  claim if succeeds {
+    every ticket in tickets {
+      any lot in contract.lots { lot.id == ticket.lot }
+    }
+  }
+
+  claim if succeeds {
+    every i in 0..tickets.size {
+      every j in 0..i { tickets[i].id != tickets[j].id }
+    }
+  }
+
+  claim if succeeds {
+    every i in 0..contract.lots.size {
+      every j in 0..i { contract.lots[i].id != contract.lots[j].id }
+    }
+  }
+
+  // The sale's payments are its net proceeds, and each is what the lots have due on that date.
+  claim if succeeds { paid(result.payments) == result.totals.net.units }
+  claim if succeeds { is_in_date_order(result.payments) }
+  claim if succeeds {
+    every date: Date {
+      paid_on(date, result.payments) == result.lots.sum(lot => paid_on(date, lot.payments))
+    }
+  }
+
+  check_contract(contract)
+  check_tickets(tickets, contract.lots)
+  {
+    lots = settle_lots(contract, tickets)
+    Settlement {
+      sale_date: contract.sale_date,
+      lots,
+      totals: totals_of(lots),
+      payments: payments_of(lots),
+    }
+  } catch TooLarge(_) {
+    fail Problem.too_large
+  }
+}
+
+fn check_contract(contract: Contract) {
+  if contract.lots.is_empty() { fail Problem.no_lots }
+  if first_repeat(contract.lots.map(lot => lot.id)) is some(id) { fail Problem.repeated_lot(id) }
+  if first_repeat(contract.levies.map(levy => levy.name)) is some(name) {
+    fail Problem.repeated_levy(name)
+  }
+
+  if first_repeat(contract.shrink.map(rule => (rule.weighing, rule.class))) is some((weighing, _)) {
+    fail Problem.repeated_shrink_rule(weighing)
+  }
+}
+
+fn check_tickets(tickets: [Ticket], lots: [Lot]) {
+  if first_repeat(tickets.map(ticket => ticket.id)) is some(id) { fail Problem.repeated_ticket(id) }
+
+  lot_ids = Set.of(lots.map(lot => lot.id))
+  for ticket in tickets {
+    if not lot_ids.has(ticket.lot) { fail Problem.unknown_lot(ticket.id, ticket.lot) }
+  }
+}
+
+fn first_repeat<K: Key + Copy>(keys: [K]) -> K? {
+  claim (result is none) == every i in 0..keys.size {
+    every j in 0..i { keys[i] != keys[j] }
+  }
+
+  var seen = Set<K>()
+  for key in keys {
+    if not seen.add(key) { return key }
+  }
+
+  none
+}
+
+fn settle_lots(contract: Contract, tickets: [Ticket]) -> List<SettledLot> {
+  claim if succeeds { are_settled(result, contract, tickets) }
+
+  by_lot = tickets.group_by(ticket => ticket.lot)
+  contract.lots.map(lot => settle_lot(lot, by_lot.get(lot.id) else [], contract))
+}
+
+fn totals_of(lots: [SettledLot]) -> Totals {
+  claim if succeeds { result.add_up(lots) }
+
+  var sold_head = 0, rejected_head = 0
+  for lot in lots {
+    sold_head = sold_head.checked_add(lot.sold_head) else fail TooLarge {}
+    rejected_head = rejected_head.checked_add(lot.rejected_head) else fail TooLarge {}
+  }
+
+  Totals {
+    sold_head,
+    rejected_head,
+    pay_kg: total<SettledLot, Weight>(lots, lot => lot.pay_kg),
+    gross: total(lots, lot => lot.gross),
+    costs: total(lots, lot => lot.costs.total),
+    net: total(lots, lot => lot.net),
+  }
+}
+
+fn payments_of(lots: [SettledLot]) -> List<Payment> {
+  claim if succeeds {
+    paid(result) == lots.sum(lot => paid(lot.payments)) and is_in_date_order(result)
+  }
+
+  claim if succeeds {
+    every date: Date {
+      paid_on(date, result) == lots.sum(lot => paid_on(date, lot.payments))
+    }
+  }
+
+  var all = List<Payment>()
+  for at, lot in lots {
+    invariant paid(all) == lots[..at].sum(done => paid(done.payments))
+    invariant every date: Date {
+      paid_on(date, all) == lots[..at].sum(done => paid_on(date, done.payments))
+    }
+
+    all.extend(lot.payments)
+  }
+
+  by_date(all)
+}
+
+// Each lot of the contract is settled by all the rules, from the tickets that name it.
+spec fn are_settled(settled: [SettledLot], contract: Contract, tickets: [Ticket]) -> Bool {
+  settled.size == contract.lots.size and every i, lot in contract.lots {
+    is_settled(settled[i], lot, tickets.filter(ticket => ticket.lot == lot.id), contract)
+  }
+}
+
+spec fn is_settled(settled: SettledLot, lot: Lot, own: [Ticket], contract: Contract) -> Bool {
+  settled.id == lot.id
+    and settled.counts_each_animal_once(lot, own)
+    and settled.pays_for_accepted_weight(own, contract)
+    and settled.has_agreed_price(lot)
+    and settled.pays_out_net(lot, contract)
+}
+
+spec fn Totals.add_up(self, lots: [SettledLot]) -> Bool {
+  @sold_head == lots.sum(lot => lot.sold_head)
+    and @rejected_head == lots.sum(lot => lot.rejected_head)
+    and @pay_kg.units == lots.sum(lot => lot.pay_kg.units)
+    and @gross.units == lots.sum(lot => lot.gross.units)
+    and @costs.units == lots.sum(lot => lot.costs.total.units)
+    and @net.units == lots.sum(lot => lot.net.units)
+}

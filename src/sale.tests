@@ -1,0 +1,84 @@
+import ./payments { Installment }
+import ./samples { calf_ticket, calves, contract_for, shown }
+import ./tickets { ShrinkRule }
+
+fn cows() -> Lot {
+  Lot {
+    id: "B",
+    class: :cow,
+    head: 3,
+    price_per_kg: 2000,
+    payments: [Installment { days: 30 }, Installment { days: 7 }],
+  }
+}
+
+fn cow_ticket() -> Ticket {
+  Ticket {
+    id: "2",
+    lot: "B",
+    class: :cow,
+    weighing: "penned",
+    head: 3,
+    kg: 1350,
+    rejected_head: 1,
+    rejected_kg: 350,
+  }
+}
+
+test "a sale is settled by lot and by payment date" {
+  tickets = [calf_ticket("1", 4, 900), cow_ticket(), calf_ticket("3", 6, 1200)]
+  settlement = settle(contract_for([calves(), cows()]), tickets)
+  expect settlement.lots.map(lot => "{lot.id} {lot.net}") == ["A 7483528.60", "B 1899200.00"]
+  expect settlement.totals == Totals {
+    sold_head: 12,
+    rejected_head: 1,
+    pay_kg: 2975,
+    gross: 9_788_380,
+    costs: 405_651.40,
+    net: 9_382_728.60,
+  }
+
+  expect shown(settlement.payments)
+    == ["2027-01-14 949600.00", "2027-02-06 4691364.30", "2027-03-08 3741764.30"]
+}
+
+test "one lot's loss is set against another's proceeds" {
+  turned_away = Lot { ..calves(), rejected_unweighed: 10 }
+  settlement = settle(contract_for([turned_away, cows()]), [cow_ticket()])
+  expect shown(settlement.payments)
+    == ["2027-01-14 949600.00", "2027-02-06 899600.00", "2027-03-08 -50000.00"]
+}
+
+test "a ticket given twice is refused, even if the head count comes out right" {
+  half = calf_ticket("1", 5, 950)
+  expect settle(contract_for([calves()]), [half, half]) fails Problem.repeated_ticket("1")
+}
+
+test "a ticket for no lot is refused, and so is a lot with no tickets" {
+  tickets = [calf_ticket("1", 10, 1900), cow_ticket()]
+  expect settle(contract_for([calves()]), tickets) fails Problem.unknown_lot("2", "B")
+  expect settle(contract_for([calves(), cows()]), tickets[..1]) fails Problem.head_mismatch(
+    "B",
+    3,
+    0,
+  )
+}
+
+test "a contract that says something twice, or has no lots, is refused" {
+  tickets = [calf_ticket("1", 10, 1900)]
+  usual = contract_for([calves()])
+  expect settle(contract_for([]), []) fails Problem.no_lots
+  expect settle(contract_for([calves(), calves()]), tickets) fails Problem.repeated_lot("A")
+  expect settle(
+    Contract { ..usual, levies: usual.levies + usual.levies },
+    tickets,
+  ) fails Problem.repeated_levy("Permit")
+
+  shrink = usual.shrink + [ShrinkRule { weighing: "penned", percent: 3 }]
+  expect settle(Contract { ..usual, shrink }, tickets) fails Problem.repeated_shrink_rule("penned")
+}
+
+test "a sale that's too large to add up is refused" {
+  dear = Lot { ..cows(), price_per_kg: 900_000_000_000_000 }
+  expect settle(contract_for([dear]), [cow_ticket()]) fails Problem.too_large
+}
