@@ -7,7 +7,7 @@ import ./payments { Installment }
 import ./sale { settle }
 import ./samples { day }
 import ./slide { Slide }
-import ./tickets { ShrinkRule, Ticket }
+import ./tickets { Shrink, ShrinkRule, Ticket }
 import ./units { Money, Price, Weight }
 
 // The weights straddle the slide's tolerance, and the rates are too small to use up a price.
@@ -173,32 +173,39 @@ test "adding a rejected animal of any weight changes no money" (pen: Pen, kg: An
 }
 
 test "any figures at all are settled or refused, and never panic" (
-  terms: Contract,
+  contract: Contract,
   lot: Lot,
-  drawn: List<Ticket>,
-  rule: ShrinkRule,
+  first: Ticket,
+  others: List<Ticket>,
+  shrink: Shrink,
 ) {
-  // The names and the head count are made to agree, so that most runs reach the arithmetic.
+  // The names and the head count are made to agree, so that every run reaches the arithmetic.
   var tickets = List<Ticket>(), head = 0
-  for at, ticket in drawn {
+  for drawn in [first] + others {
+    head = head.checked_add(drawn.head) else Int.max_value()
     tickets.push(Ticket {
-      ..ticket,
-      id: "{at}",
+      ..drawn,
+      id: "{tickets.size}",
       lot: lot.id,
       class: lot.class,
-      weighing: rule.weighing,
+      weighing: "any",
     })
-
-    head = head.checked_add(ticket.head) else lot.head
   }
 
-  contract = Contract {
-    ..terms,
-    shrink: [ShrinkRule { ..rule, class: none }],
-    lots: [Lot { ..lot, head: if head > 0 { head } else { lot.head }, rejected_unweighed: 0 }],
+  var agreed = Contract {
+    ..contract,
+    shrink: [ShrinkRule { weighing: "any", percent: shrink }],
+    lots: [Lot { ..lot, head, rejected_unweighed: 0 }],
   }
 
-  settlement = settle(contract, tickets) catch _ { return }
-  expect settlement.payments.sum(payment => i128(payment.amount.units))
-    == settlement.totals.net.units
+  for at in 0..agreed.levies.size { agreed.levies[at].name = "{at}" }
+
+  is_right = {
+    settlement = settle(agreed, tickets)
+    settlement.payments.sum(payment => i128(payment.amount.units)) == settlement.totals.net.units
+  } catch problem {
+    problem is :too_large | :no_price_left(_, _)
+  }
+
+  expect is_right
 }
