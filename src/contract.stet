@@ -1,4 +1,5 @@
 // What the breeder and the buyer agreed.
+import json { Json }
 import time { Date }
 import ./costs { CostPercent, Levy }
 import ./payments { Terms }
@@ -14,6 +15,8 @@ pub data Contract {
   payments: Terms,
   lots: List<Lot>,
 }
+
+Contract is Json
 
 // Animals of one class that are sold at one price.
 pub data Lot {

@@ -1,4 +1,5 @@
 // The library's entry point: `settle` turns a contract and its scale tickets into a settlement.
+import json { Json }
 import time { Date }
 import ./contract { Contract, Lot }
 import ./lots { SettledLot, settle_lot }
@@ -13,6 +14,8 @@ pub data Settlement {
   totals: Totals,
   payments: List<Payment>,  // of all the lots, one for each date
 }
+
+Settlement is Json
 
 pub data Totals {
   sold_head: Int,

@@ -1,4 +1,5 @@
 // Scale tickets, and the weight on each that the buyer pays for.
+import csv
 import ./units { Class, Head, Kg, Name, Percent, nearest }
 
 pub type Shrink = Percent where 0 <= it < 100, "must be at least 0 and less than 100"
@@ -19,6 +20,8 @@ pub data Ticket {
     rejected_head <= head and rejected_kg <= kg, "more is rejected than was weighed",
     (rejected_head == 0) == (rejected_kg == 0), "give both rejected_head and rejected_kg",
     (rejected_head == head) == (rejected_kg == kg), "reject all the weight only with all the head"
+
+Ticket is csv.Csv { id as "ticket" }
 
 // The allowance for gut contents under some weighing conditions, for one class or for all.
 pub data ShrinkRule { weighing: Name, class: Class? = none, percent: Shrink }

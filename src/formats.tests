@@ -1,0 +1,58 @@
+import ./samples { calf_ticket }
+
+const heading = "ticket,lot,class,weighing,head,kg,rejected_head,rejected_kg\n"
+const demo_contract: Str = embed "../demo/contract.json"
+
+fn tickets_error(text: Str) -> Text {
+  _ = read_tickets(text) catch e { return "{e}" }
+  "accepted"
+}
+
+// The error for the demo's contract after one change.
+fn contract_error(from: Str, to: Str) -> Text {
+  _ = read_contract(demo_contract.replace(from, to)) catch e { return "{e}" }
+  "accepted"
+}
+
+test "tickets are read with commas, or with semicolons and a decimal comma" {
+  expected = [calf_ticket("7", 10, 1900.5)]
+  expect read_tickets(heading + "7, A, steer_calf, off_pasture, 10, 1900.5, 0, 0\n") == expected
+
+  spanish = "\u{feff}" + heading.replace(",", ";") + "7;A;steer_calf;off_pasture;10;1900,5;0;0\r\n"
+  expect read_tickets(spanish) == expected
+  expect tickets_error(spanish.replace("1900,5", "1.900"))
+    == "kg: has a point, but its decimal mark should be a comma, on line 2"
+}
+
+test "a ticket that contradicts itself is refused" {
+  (figures, message) = each(
+    ("0,900,0,0", "a ticket needs at least one animal, and a weight"),
+    ("5,0,0,0", "a ticket needs at least one animal, and a weight"),
+    ("5,-900,0,0", "kg: can't be negative"),
+    ("5,900,6,100", "more is rejected than was weighed"),
+    ("5,900,1,901", "more is rejected than was weighed"),
+    ("5,900,1,0", "give both rejected_head and rejected_kg"),
+    ("5,900,0,100", "give both rejected_head and rejected_kg"),
+    ("5,900,5,800", "reject all the weight only with all the head"),
+    ("5,900,4,900", "reject all the weight only with all the head"),
+  )
+  expect tickets_error("{heading}1,A,cow,penned,{figures}\n") == "{message}, on line 2"
+}
+
+test "a misspelled heading or field is refused" {
+  expect tickets_error(heading.replace("rejected_head", "rejects")).contains("there's no column")
+  expect contract_error("freight", "frieght").contains("frieght isn't allowed here")
+}
+
+test "a contract's figures are checked as they're read" {
+  expect contract_error("4200", "0") == `"lots[0].price_per_kg": must be more than 0`
+  expect contract_error("850000", "-1") == `"lots[0].freight": can't be negative`
+  expect contract_error(`"percent": 7`, `"percent": 100`)
+    == `"shrink[1].percent": must be at least 0 and less than 100`
+  expect contract_error(`"parts": 40`, `"parts": 0`)
+    == `"lots[1].payments[0].parts": must be at least 1`
+  expect contract_error(`[{ "days": 30 }, { "days": 60 }, { "days": 90 }]`, "[]")
+    == `"payments": needs at least one payment`
+  expect contract_error(`"rejected_unweighed": 1`, `"rejected_unweighed": 26`)
+    == `"lots[1]": rejected_unweighed is more than the lot's head`
+}
