@@ -6,11 +6,18 @@ import json
 import system
 import ./formats
 import ./sale
+import ./statement { statement }
 
 // Settles a cattle sale, from its contract (JSON) and its scale tickets (CSV).
-data Options { contract: cli.File, tickets: cli.File }
+data Options {
+  contract: cli.File,
+  tickets: cli.File,
+  as_json: Bool,  // print JSON in place of a statement
+}
 
-Options is cli.Cli { contract as "CONTRACT", tickets as "TICKETS" }
+Options is cli.Cli {
+  contract as "CONTRACT", tickets as "TICKETS", as_json as "--json"
+}
 
 fn report(exit_code: u8, message: Str) -> u8 {
   io.report(exit_code, "settle: {system.unquoted_line(message)}")
@@ -24,7 +31,12 @@ fn main() -> u8 {
   tickets = formats.read_tickets(tickets_text) catch e { return report(2, "tickets: {e}") }
   settlement = sale.settle(contract, tickets) catch problem { return report(1, "{problem}") }
 
-  output = json.pretty(json.encode(settlement)) + "\n"
+  output = if options.as_json {
+    json.pretty(json.encode(settlement)) + "\n"
+  } else {
+    statement(settlement)
+  }
+
   io.write_stdout(output) catch e { return report(3, "the output is incomplete: {e}") }
   0
 }

@@ -3,6 +3,7 @@ import server/scenarios { CommandResult, run_command, write_file }
 
 const contract: Str = embed "../demo/contract.json"
 const tickets: Str = embed "../demo/tickets.csv"
+const demo_statement: Str = embed "../demo/statement.txt"
 
 fn with_demo(scene: fn()) {
   scenarios.run(
@@ -13,9 +14,15 @@ fn with_demo(scene: fn()) {
   )
 }
 
+test "the demo's statement is printed" with scenarios {
+  with_demo(() => {
+    expect run_command("contract tickets") == CommandResult { stdout: demo_statement }
+  })
+}
+
 test "the demo is settled as JSON" with scenarios {
   with_demo(() => {
-    result = run_command("contract tickets")
+    result = run_command("--json contract tickets")
     expect result.exit_code == 0 and result.stderr == ""
     settlement = json.parse(result.stdout)
     expect settlement.at("lots").item(0).at("price_per_kg").json() == "4130.8000"
