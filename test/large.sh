@@ -1,0 +1,40 @@
+#!/bin/sh
+# Settles 20,000 lots from 200,000 tickets with the built program, far more than any real sale, so
+# that work which grows with lots times tickets would show.
+set -eu
+
+awk 'BEGIN {
+  print "{\"sale_date\": \"2027-01-07\", \"commission_percent\": 3,"
+  print " \"shrink\": [{\"weighing\": \"pasture\", \"percent\": 5}],"
+  print " \"payments\": [{\"days\": 30}, {\"days\": 60}, {\"days\": 90}], \"lots\": ["
+  for (lot = 0; lot < 20000; lot++)
+    printf "%s{\"id\": \"L%d\", \"class\": \"steer\", \"head\": 110, \"price_per_kg\": 3000, \"freight\": 0.01}\n", (lot ? "," : ""), lot
+  print "]}"
+}' > contract.json
+
+awk 'BEGIN {
+  print "ticket,lot,class,weighing,head,kg,rejected_head,rejected_kg"
+  for (n = 0; n < 200000; n++) printf "%d,L%d,steer,pasture,11,4350,1,350\n", n, n % 20000
+}' > tickets.csv
+
+# Each lot is 38,000 kg at 3,000, less 3% and a cent, so it nets 110,579,999.99.
+"$PROGRAM" contract.json tickets.csv > statement
+grep -qx 'Whole sale: 2000000 sold, 200000 rejected' statement
+grep -qx 'Net proceeds *2,211,599,999,800.00' statement
+tail -n 3 statement > payments
+cat > expected <<END
+2027-02-06  737,200,000,000.00
+2027-03-08  737,200,000,000.00
+2027-04-07  737,199,999,800.00
+END
+diff expected payments
+
+"$PROGRAM" --json contract.json tickets.csv | grep -c '"net": 2211599999800.00' > /dev/null
+
+# One ticket given twice refuses the whole sale.
+echo '0,L0,steer,pasture,11,4350,1,350' >> tickets.csv
+code=0
+"$PROGRAM" contract.json tickets.csv > statement 2> errors || code=$?
+[ "$code" = 1 ]
+[ ! -s statement ]
+grep -qx 'settle: ticket 0 is given twice' errors
