@@ -27,6 +27,7 @@ pub data Totals {
 }
 
 pub fn settle(contract: Contract, tickets: [Ticket]) -> Settlement fails Problem {
+  claim never panics
   claim if succeeds { are_settled(result.lots, contract, tickets) }
   claim if succeeds { result.totals.add_up(result.lots) }
 
