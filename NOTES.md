@@ -24,3 +24,20 @@ SPEC.md is a short brief, so these were decided here. Each one changes what a br
 5. I'm never paid a price of zero or less, and being heavy never raises the price.
 6. Net proceeds are the gross value less commission, freight and levies, and nothing else.
 7. The scheduled payments add up to net proceeds exactly, for each lot and for the sale.
+
+## Other rules
+- An average that's exactly on the edge of the tolerance is inside it. The test uses the exact
+  average of the lot's sold animals, and not the rounded one on the statement.
+- Each figure is rounded once, with a half going away from zero: a ticket's shrink to 0.01 kg, the
+  slide to four places, and a lot's gross value, commission and each levy to the cent.
+- Cents that don't divide go to the installments that rounding cost the most, and in a tie to the
+  one that's listed first.
+- Payments count calendar days, and don't move for weekends or holidays. Those on one date are merged.
+- A lot that sells nothing still pays its freight and the levies that are by the lot.
+- One problem refuses the whole sale, and only the first is reported. Besides a wrong head count,
+  these are problems: a contract with no lots; a repeated ticket, lot, levy or shrink rule; and a
+  ticket whose lot is unknown, whose class isn't its lot's, or that no shrink rule covers.
+- Names are compared exactly, so `a` and `A` are different lots. Spaces around a CSV cell are dropped.
+- An unknown field in the contract is refused. An extra column in the tickets is ignored.
+- A figure that doesn't fit in 64 bits of its smallest unit, or a payment after the year 9999, is
+  refused.
