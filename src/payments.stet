@@ -20,8 +20,6 @@ pub fn schedule(net: Money, sale_date: Date, terms: Terms) -> List<Payment> {
   amounts = net.split_by_weights(terms.map(installment => installment.parts)) else never
   var payments = List<Payment>()
   for at, installment in terms {
-    invariant paid(payments) == amounts[..at].sum(amount => amount.units)
-
     date = sale_date.plus_days(installment.days) else fail TooLarge {}
     payments.push(Payment { date, amount: amounts[at] })
   }

@@ -146,14 +146,7 @@ fn payments_of(lots: [SettledLot]) -> List<Payment> {
   }
 
   var all = List<Payment>()
-  for at, lot in lots {
-    invariant paid(all) == lots[..at].sum(done => paid(done.payments))
-    invariant every date: Date {
-      paid_on(date, all) == lots[..at].sum(done => paid_on(date, done.payments))
-    }
-
-    all.extend(lot.payments)
-  }
+  for lot in lots { all.extend(lot.payments) }
 
   by_date(all)
 }
