@@ -24,7 +24,7 @@ pub data SettledLot {
 
 // `tickets` are the lot's own.
 pub fn settle_lot(lot: Lot, tickets: [Ticket], contract: Contract) -> SettledLot {
-  claim if succeeds { result.id == lot.id and result.class == lot.class }
+  claim if succeeds { result.describes(lot) }
   claim if succeeds { result.counts_each_animal_once(lot, tickets) }
   claim if succeeds { result.pays_for_accepted_weight(tickets, contract) }
   claim if succeeds { result.has_agreed_price(lot) }
@@ -106,6 +106,18 @@ fn value_of(pay_kg: Kg, price_per_kg: Price) -> Money {
   Money.units(
     pay_kg.units.mul_div(price_per_kg.units, Price(1).units, :half_up) else fail TooLarge {}
   )
+}
+
+// The lot has the contract's name and class, holds no other class, and shows its true average.
+pub spec fn SettledLot.describes(self, lot: Lot) -> Bool {
+  @id == lot.id
+    and @class == lot.class
+    and (every weighed in @tickets { weighed.ticket.class == lot.class })
+    and if @average_kg is some(average) {
+      @sold_head > 0 and average.units == nearest(@pay_kg.units, @sold_head)
+    } else {
+      @sold_head == 0
+    }
 }
 
 pub spec fn SettledLot.counts_each_animal_once(self, lot: Lot, tickets: [Ticket]) -> Bool {

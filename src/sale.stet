@@ -28,6 +28,7 @@ pub data Totals {
 
 pub fn settle(contract: Contract, tickets: [Ticket]) -> Settlement fails Problem {
   claim never panics
+  claim if succeeds { result.sale_date == contract.sale_date }
   claim if succeeds { are_settled(result.lots, contract, tickets) }
   claim if succeeds { result.totals.add_up(result.lots) }
 
@@ -159,7 +160,7 @@ spec fn are_settled(settled: [SettledLot], contract: Contract, tickets: [Ticket]
 }
 
 spec fn is_settled(settled: SettledLot, lot: Lot, own: [Ticket], contract: Contract) -> Bool {
-  settled.id == lot.id
+  settled.describes(lot)
     and settled.counts_each_animal_once(lot, own)
     and settled.pays_for_accepted_weight(own, contract)
     and settled.has_agreed_price(lot)
