@@ -1,7 +1,9 @@
 // Settles one lot, from its tickets to its payments.
 import ./contract { Contract, Lot }
 import ./costs { Costs, are_agreed_costs, costs_of }
-import ./payments { Payment, is_in_date_order, paid, schedule }
+import ./payments {
+  Payment, falls_on_due_dates, has_agreed_shares, has_sign_of, is_in_date_order, paid, schedule,
+}
 import ./problems { Problem }
 import ./tickets { Ticket, WeighedTicket, is_agreed_shrink, is_shrunk_once, shrink_for, weigh }
 import ./units { Class, Head, Kg, Money, Name, Price, TooLarge, Weight, nearest, total }
@@ -29,6 +31,7 @@ pub fn settle_lot(lot: Lot, tickets: [Ticket], contract: Contract) -> SettledLot
   claim if succeeds { result.pays_for_accepted_weight(tickets, contract) }
   claim if succeeds { result.has_agreed_price(lot) }
   claim if succeeds { result.pays_out_net(lot, contract) }
+  claim if succeeds { result.pays_on_agreed_terms(lot, contract) }
 
   // A lot that's rejected whole earns nothing.
   claim if succeeds and result.sold_head == 0 { result.gross == 0 }
@@ -169,4 +172,12 @@ pub spec fn SettledLot.pays_out_net(self, lot: Lot, contract: Contract) -> Bool 
     and @net.units == @gross.units - @costs.total.units
     and paid(@payments) == @net.units
     and is_in_date_order(@payments)
+}
+
+// A lot is paid on its own terms if it has any, and otherwise on the contract's.
+pub spec fn SettledLot.pays_on_agreed_terms(self, lot: Lot, contract: Contract) -> Bool {
+  terms = lot.payments else contract.payments
+  falls_on_due_dates(@payments, contract.sale_date, terms)
+    and has_agreed_shares(@payments, @net.units, contract.sale_date, terms)
+    and has_sign_of(@payments, @net.units)
 }

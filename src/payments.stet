@@ -16,15 +16,47 @@ pub data Payment { date: Date, amount: Money }
 // Returns one payment for each date, earliest first.
 pub fn schedule(net: Money, sale_date: Date, terms: Terms) -> List<Payment> {
   claim if succeeds { paid(result) == net.units and is_in_date_order(result) }
+  claim if succeeds { falls_on_due_dates(result, sale_date, terms) }
+  claim if succeeds { has_agreed_shares(result, net.units, sale_date, terms) }
 
-  amounts = net.split_by_weights(terms.map(installment => installment.parts)) else never
+  // No payment charges the breeder for a lot that earned, or pays out on one that lost.
+  claim if succeeds { has_sign_of(result, net.units) }
+
+  by_date(installments_of(net, sale_date, terms))
+}
+
+// Returns one payment for each installment, in the order of the terms.
+fn installments_of(net: Money, sale_date: Date, terms: Terms) -> List<Payment> {
+  claim if succeeds { paid(result) == net.units and result.size == terms.size }
+  claim if succeeds { has_sign_of(result, net.units) }
+  claim if succeeds {
+    every i, installment in terms {
+      installment.is_due_on(result[i].date, sale_date)
+        and installment.is_share(result[i].amount.units, net.units, terms)
+    }
+  }
+
+  amounts = shares_of(net, terms)
   var payments = List<Payment>()
   for at, installment in terms {
+    invariant payments.size == at and every i in 0..at {
+      terms[i].is_due_on(payments[i].date, sale_date) and payments[i].amount == amounts[i]
+    }
+
     date = sale_date.plus_days(installment.days) else fail TooLarge {}
+    proof time.date_round_trip_from_day(time.epoch_day(sale_date) + installment.days)
     payments.push(Payment { date, amount: amounts[at] })
   }
 
-  by_date(payments)
+  payments
+}
+
+fn shares_of(net: Money, terms: Terms) -> List<Money> {
+  claim result.size == terms.size and result.sum(share => share.units) == net.units
+  claim every i, installment in terms { installment.is_share(result[i].units, net.units, terms) }
+  claim every share in result { (net < 0 or share >= 0) and (net > 0 or share <= 0) }
+
+  net.split_by_weights(terms.map(installment => installment.parts)) else never
 }
 
 // Adds up the payments that fall on each date, earliest first.
@@ -36,11 +68,26 @@ pub fn by_date(payments: [Payment]) -> List<Payment> {
     every date: Date { paid_on(date, result) == paid_on(date, payments) }
   }
 
+  claim if succeeds {
+    every date: Date { has_date(result, date) == has_date(payments, date) }
+  }
+
+  claim if succeeds {
+    every net: Int {
+      if has_sign_of(payments, net) { has_sign_of(result, net) }
+    }
+  }
+
   sorted = payments.sorted_by(payment => payment.date)
   var merged = List<Payment>()
   for at, payment in sorted {
     invariant paid(merged) == paid(sorted[..at]) and is_in_date_order(merged)
     invariant every date: Date { paid_on(date, merged) == paid_on(date, sorted[..at]) }
+    invariant every date: Date { has_date(merged, date) == has_date(sorted[..at], date) }
+    invariant every net: Int {
+      if has_sign_of(payments, net) { has_sign_of(merged, net) }
+    }
+
     invariant if merged.size > 0 {
       at > 0 and merged[merged.size - 1].date == sorted[at - 1].date
     }
@@ -65,3 +112,57 @@ pub spec fn paid_on(date: Date, payments: [Payment]) -> Int {
 pub spec fn is_in_date_order(payments: [Payment]) -> Bool {
   every i in 1..payments.size { payments[i - 1].date < payments[i].date }
 }
+
+pub spec fn has_date(payments: [Payment], date: Date) -> Bool {
+  any payment in payments { payment.date == date }
+}
+
+pub spec fn has_sign_of(payments: [Payment], net: Int) -> Bool {
+  every payment in payments {
+    (net < 0 or payment.amount >= 0) and (net > 0 or payment.amount <= 0)
+  }
+}
+
+// There's a payment on the day that each installment is due, and on no other.
+pub spec fn falls_on_due_dates(payments: [Payment], sale_date: Date, terms: [Installment]) -> Bool {
+  (every installment in terms {
+    any payment in payments { installment.is_due_on(payment.date, sale_date) }
+  })
+    and every payment in payments {
+      any installment in terms { installment.is_due_on(payment.date, sale_date) }
+    }
+}
+
+// Each day pays the exact shares of the installments that are due on it, each rounded down or up to
+// a cent.
+pub spec fn has_agreed_shares(
+  payments: [Payment],
+  net: Int,
+  sale_date: Date,
+  terms: [Installment],
+) -> Bool {
+  every date: Date {
+    terms.sum(each => if each.is_due_on(date, sale_date) { each.least(net, terms) } else { 0 })
+      <= paid_on(date, payments)
+      <= terms.sum(each => if each.is_due_on(date, sale_date) { each.most(net, terms) } else { 0 })
+  }
+}
+
+spec fn Installment.is_due_on(self, date: Date, sale_date: Date) -> Bool {
+  time.epoch_day(date) == time.epoch_day(sale_date) + @days
+}
+
+spec fn Installment.is_share(self, cents: Int, net: Int, terms: [Installment]) -> Bool {
+  @least(net, terms) <= cents <= @most(net, terms)
+}
+
+spec fn Installment.least(self, net: Int, terms: [Installment]) -> Int {
+  (net * @parts).floor_div(all_parts(terms))
+}
+
+spec fn Installment.most(self, net: Int, terms: [Installment]) -> Int {
+  (net * @parts).ceil_div(all_parts(terms))
+}
+
+// The `max` only gives an empty list a divisor.
+spec fn all_parts(terms: [Installment]) -> Int { max(terms.sum(each => each.parts), 1) }

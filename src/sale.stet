@@ -3,7 +3,7 @@ import json { Json }
 import time { Date }
 import ./contract { Contract, Lot }
 import ./lots { SettledLot, settle_lot }
-import ./payments { Payment, by_date, is_in_date_order, paid, paid_on }
+import ./payments { Payment, by_date, has_date, is_in_date_order, paid, paid_on }
 import ./problems { Problem }
 import ./tickets { Ticket }
 import ./units { Money, TooLarge, Weight, total }
@@ -57,6 +57,12 @@ pub fn settle(contract: Contract, tickets: [Ticket]) -> Settlement fails Problem
   claim if succeeds {
     every date: Date {
       paid_on(date, result.payments) == result.lots.sum(lot => paid_on(date, lot.payments))
+    }
+  }
+
+  claim if succeeds {
+    every date: Date {
+      has_date(result.payments, date) == any lot in result.lots { has_date(lot.payments, date) }
     }
   }
 
@@ -146,6 +152,12 @@ fn payments_of(lots: [SettledLot]) -> List<Payment> {
     }
   }
 
+  claim if succeeds {
+    every date: Date {
+      has_date(result, date) == any lot in lots { has_date(lot.payments, date) }
+    }
+  }
+
   var all = List<Payment>()
   for lot in lots { all.extend(lot.payments) }
 
@@ -165,6 +177,7 @@ spec fn is_settled(settled: SettledLot, lot: Lot, own: [Ticket], contract: Contr
     and settled.pays_for_accepted_weight(own, contract)
     and settled.has_agreed_price(lot)
     and settled.pays_out_net(lot, contract)
+    and settled.pays_on_agreed_terms(lot, contract)
 }
 
 spec fn Totals.add_up(self, lots: [SettledLot]) -> Bool {
