@@ -5,7 +5,13 @@ import ./payments {
   Payment, falls_on_due_dates, has_agreed_shares, has_sign_of, is_in_date_order, paid, schedule,
 }
 import ./problems { Problem }
-import ./tickets { Ticket, WeighedTicket, is_agreed_shrink, is_shrunk_once, shrink_for, weigh }
+import ./soundness {
+  accepted_head, agreed_weight, counted_head, is_sound_lot, lot_has_problem, price_at,
+}
+import ./tickets {
+  Ticket, WeighedTicket, agreed_pay_weight, is_covered, is_agreed_shrink, is_shrunk_once,
+  shrink_for, weigh,
+}
 import ./units { Class, Head, Kg, Money, Name, Price, TooLarge, Weight, nearest, total }
 
 pub data SettledLot {
@@ -26,6 +32,8 @@ pub data SettledLot {
 
 // `tickets` are the lot's own.
 pub fn settle_lot(lot: Lot, tickets: [Ticket], contract: Contract) -> SettledLot {
+  claim if succeeds { is_sound_lot(lot, tickets, contract) }
+  claim if fails Problem(problem) { lot_has_problem(lot, tickets, contract, problem) }
   claim if succeeds { result.describes(lot) }
   claim if succeeds { result.counts_each_animal_once(lot, tickets) }
   claim if succeeds { result.pays_for_accepted_weight(tickets, contract) }
@@ -50,7 +58,7 @@ pub fn settle_lot(lot: Lot, tickets: [Ticket], contract: Contract) -> SettledLot
     rejected_head: lot.head - sold_head,
     tickets: weighed,
     pay_kg,
-    average_kg: if sold_head > 0 { pay_kg.div(sold_head, :half_up) } else { none },
+    average_kg: average_of(pay_kg, sold_head),
     agreed_price_per_kg: lot.price_per_kg,
     price_per_kg,
     gross,
@@ -71,6 +79,13 @@ fn count_sold(lot: Lot, tickets: [Ticket]) -> Head {
     lot.head - result == lot.rejected_unweighed + tickets.sum(ticket => ticket.rejected_head)
   }
 
+  claim if fails Problem(problem) {
+    problem is :head_mismatch(id, agreed, counted)
+      and id == lot.id
+      and agreed == lot.head
+      and counted == counted_head(lot, tickets)
+  }
+
   var counted: Int = lot.rejected_unweighed, sold = 0
   for ticket in tickets {
     counted = counted.checked_add(ticket.head) else fail TooLarge {}
@@ -84,8 +99,16 @@ fn count_sold(lot: Lot, tickets: [Ticket]) -> Head {
 fn weigh_all(lot: Lot, tickets: [Ticket], contract: Contract) -> List<WeighedTicket> {
   claim if succeeds { are_weighed_as_agreed(result, tickets, contract) }
   claim if succeeds {
-    every ticket in tickets { ticket.class == lot.class }
+    every ticket in tickets {
+      ticket.class == lot.class and is_covered(ticket, contract.shrink)
+    }
   }
+
+  claim if succeeds {
+    result.sum(weighed => weighed.pay_kg.units) == agreed_weight(tickets, contract)
+  }
+
+  claim if fails problem { lot_has_problem(lot, tickets, contract, problem) }
 
   tickets.map(ticket => {
     if ticket.class != lot.class { fail Problem.wrong_class(ticket.id, ticket.class, lot.class) }
@@ -95,7 +118,25 @@ fn weigh_all(lot: Lot, tickets: [Ticket], contract: Contract) -> List<WeighedTic
   })
 }
 
+fn average_of(pay_kg: Kg, sold_head: Head) -> Weight? {
+  claim (result is none) == (sold_head == 0)
+  claim if result is some(average) { average.units == nearest(pay_kg.units, sold_head) }
+
+  if sold_head > 0 { pay_kg.div(sold_head, :half_up) } else { none }
+}
+
 fn slid_price(lot: Lot, sold_head: Head, pay_kg: Kg) -> Price {
+  claim if succeeds {
+    result.units == price_at(lot, sold_head, pay_kg.units) and result > 0
+  }
+
+  claim if fails Problem(problem) {
+    problem is :no_price_left(id, price)
+      and id == lot.id
+      and price.units == price_at(lot, sold_head, pay_kg.units)
+      and price <= 0
+  }
+
   slide = lot.slide else return lot.price_per_kg
   if sold_head == 0 { return lot.price_per_kg }
 

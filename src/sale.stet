@@ -5,6 +5,9 @@ import ./contract { Contract, Lot }
 import ./lots { SettledLot, settle_lot }
 import ./payments { Payment, by_date, has_date, is_in_date_order, paid, paid_on }
 import ./problems { Problem }
+import ./soundness {
+  are_for_lots, has_problem, is_sound, is_sound_lot, says_nothing_twice, tickets_for,
+}
 import ./tickets { Ticket }
 import ./units { Money, TooLarge, Weight, total }
 
@@ -28,6 +31,14 @@ pub data Totals {
 
 pub fn settle(contract: Contract, tickets: [Ticket]) -> Settlement fails Problem {
   claim never panics
+
+  // Only a sound sale is settled, and the reason for a refusal is true.
+  claim if succeeds { is_sound(contract, tickets) }
+  claim if is_sound(contract, tickets) { succeeds or fails :too_large }
+  claim if fails problem {
+    problem is :too_large or has_problem(contract, tickets, problem)
+  }
+
   claim if succeeds { result.sale_date == contract.sale_date }
   claim if succeeds { are_settled(result.lots, contract, tickets) }
   claim if succeeds { result.totals.add_up(result.lots) }
@@ -82,6 +93,8 @@ pub fn settle(contract: Contract, tickets: [Ticket]) -> Settlement fails Problem
 }
 
 fn check_contract(contract: Contract) {
+  claim succeeds == (contract.lots.size > 0 and says_nothing_twice(contract))
+
   if contract.lots.is_empty() { fail Problem.no_lots }
   if first_repeat(contract.lots.map(lot => lot.id)) is some(id) { fail Problem.repeated_lot(id) }
   if first_repeat(contract.levies.map(levy => levy.name)) is some(name) {
@@ -94,6 +107,8 @@ fn check_contract(contract: Contract) {
 }
 
 fn check_tickets(tickets: [Ticket], lots: [Lot]) {
+  claim succeeds == are_for_lots(tickets, lots)
+
   if first_repeat(tickets.map(ticket => ticket.id)) is some(id) { fail Problem.repeated_ticket(id) }
 
   lot_ids = Set.of(lots.map(lot => lot.id))
@@ -107,8 +122,18 @@ fn first_repeat<K: Key + Copy>(keys: [K]) -> K? {
     every j in 0..i { keys[i] != keys[j] }
   }
 
+  claim if result is some(key) {
+    any i in 0..keys.size {
+      any j in 0..i { keys[i] == key and keys[j] == key }
+    }
+  }
+
   var seen = Set<K>()
-  for key in keys {
+  for at, key in keys {
+    invariant every other in seen {
+      any j in 0..at { keys[j] == other }
+    }
+
     if not seen.add(key) { return key }
   }
 
@@ -117,6 +142,11 @@ fn first_repeat<K: Key + Copy>(keys: [K]) -> K? {
 
 fn settle_lots(contract: Contract, tickets: [Ticket]) -> List<SettledLot> {
   claim if succeeds { are_settled(result, contract, tickets) }
+  claim if succeeds {
+    every lot in contract.lots { is_sound_lot(lot, tickets_for(lot, tickets), contract) }
+  }
+
+  claim if fails Problem(problem) { has_problem(contract, tickets, problem) }
 
   by_lot = tickets.group_by(ticket => ticket.lot)
   contract.lots.map(lot => settle_lot(lot, by_lot.get(lot.id) else [], contract))
@@ -167,7 +197,7 @@ fn payments_of(lots: [SettledLot]) -> List<Payment> {
 // Each lot of the contract is settled by all the rules, from the tickets that name it.
 spec fn are_settled(settled: [SettledLot], contract: Contract, tickets: [Ticket]) -> Bool {
   settled.size == contract.lots.size and every i, lot in contract.lots {
-    is_settled(settled[i], lot, tickets.filter(ticket => ticket.lot == lot.id), contract)
+    is_settled(settled[i], lot, tickets_for(lot, tickets), contract)
   }
 }
 

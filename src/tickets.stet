@@ -32,6 +32,7 @@ pub data WeighedTicket { ticket: Ticket, shrink_percent: Shrink, shrink_kg: Kg, 
 // Returns none if no rule covers the ticket. A rule for its class comes before one for all classes.
 pub fn shrink_for(ticket: Ticket, rules: [ShrinkRule]) -> Shrink? {
   claim (result is none) == every rule in rules { not covers(rule, ticket) }
+  claim if result is some(percent) { percent.units == agreed_shrink(ticket, rules) }
   claim if result is some(percent) { is_agreed_shrink(percent, ticket, rules) }
 
   found = rules.first_where(rule => rule.weighing == ticket.weighing and rule.class == ticket.class)
@@ -41,6 +42,22 @@ pub fn shrink_for(ticket: Ticket, rules: [ShrinkRule]) -> Shrink? {
 
 spec fn covers(rule: ShrinkRule, ticket: Ticket) -> Bool {
   rule.weighing == ticket.weighing and (rule.class is none or rule.class == ticket.class)
+}
+
+pub spec fn is_covered(ticket: Ticket, rules: [ShrinkRule]) -> Bool {
+  any rule in rules { covers(rule, ticket) }
+}
+
+// In hundredths of a percent, and 0 for a ticket that no rule covers.
+spec fn agreed_shrink(ticket: Ticket, rules: [ShrinkRule]) -> Int {
+  own = rules.find_where(rule => covers(rule, ticket) and rule.class is not none)
+  found = own else rules.find_where(rule => covers(rule, ticket))
+  if found is some(at) { rules[at].percent.units } else { 0 }
+}
+
+pub spec fn agreed_pay_weight(ticket: Ticket, rules: [ShrinkRule]) -> Int {
+  accepted = ticket.kg.units - ticket.rejected_kg.units
+  accepted - nearest(accepted * agreed_shrink(ticket, rules), 10_000)
 }
 
 pub spec fn is_agreed_shrink(percent: Percent, ticket: Ticket, rules: [ShrinkRule]) -> Bool {

@@ -1,0 +1,131 @@
+// Says which sales have to be settled, and what each reason for refusing one means. These terms are
+// only for claims. They start from the contract and the tickets, and call none of the code that
+// they judge.
+import ./contract { Contract, Lot }
+import ./problems { Problem }
+import ./tickets { Ticket, agreed_pay_weight, is_covered }
+
+// Nothing is said twice, each ticket is for a lot, and each lot is sound.
+pub spec fn is_sound(contract: Contract, tickets: [Ticket]) -> Bool {
+  says_nothing_twice(contract)
+    and contract.lots.size > 0
+    and are_for_lots(tickets, contract.lots)
+    and every lot in contract.lots { is_sound_lot(lot, tickets_for(lot, tickets), contract) }
+}
+
+pub spec fn says_nothing_twice(contract: Contract) -> Bool {
+  lots = contract.lots
+  levies = contract.levies
+  rules = contract.shrink
+  (every i in 0..lots.size {
+    every j in 0..i { lots[i].id != lots[j].id }
+  })
+    and (every i in 0..levies.size {
+      every j in 0..i { levies[i].name != levies[j].name }
+    })
+    and every i in 0..rules.size {
+      every j in 0..i {
+        rules[i].weighing != rules[j].weighing or rules[i].class != rules[j].class
+      }
+    }
+}
+
+// Each ticket is given once, and names one of the lots.
+pub spec fn are_for_lots(tickets: [Ticket], lots: [Lot]) -> Bool {
+  (every i in 0..tickets.size {
+    every j in 0..i { tickets[i].id != tickets[j].id }
+  })
+    and every ticket in tickets {
+      any lot in lots { lot.id == ticket.lot }
+    }
+}
+
+pub spec fn is_sound_lot(lot: Lot, own: [Ticket], contract: Contract) -> Bool {
+  counted_head(lot, own) == lot.head
+    and (every ticket in own {
+      ticket.class == lot.class and is_covered(ticket, contract.shrink)
+    })
+    and agreed_price(lot, own, contract) > 0
+}
+
+// The sale has this problem, with the very names and figures that it reports.
+pub spec fn has_problem(contract: Contract, tickets: [Ticket], problem: Problem) -> Bool {
+  lots = contract.lots
+  levies = contract.levies
+  rules = contract.shrink
+  match problem {
+    :no_lots => lots.size == 0
+    :repeated_lot(id) => any i in 0..lots.size {
+      any j in 0..i { lots[i].id == id and lots[j].id == id }
+    }
+    :repeated_levy(name) => any i in 0..levies.size {
+      any j in 0..i { levies[i].name == name and levies[j].name == name }
+    }
+    :repeated_shrink_rule(weighing) => any i in 0..rules.size {
+      any j in 0..i {
+        rules[i].weighing == weighing
+          and rules[j].weighing == weighing
+          and rules[i].class == rules[j].class
+      }
+    }
+    :repeated_ticket(id) => any i in 0..tickets.size {
+      any j in 0..i { tickets[i].id == id and tickets[j].id == id }
+    }
+    :unknown_lot(id, lot_id) => (any ticket in tickets { ticket.id == id and ticket.lot == lot_id })
+      and every lot in lots { lot.id != lot_id }
+    :wrong_class(_, _, _)
+      | :no_shrink_rule(_, _, _)
+      | :head_mismatch(_, _, _)
+      | :no_price_left(_, _) => any lot in lots {
+        lot_has_problem(lot, tickets_for(lot, tickets), contract, problem)
+      }
+    :too_large => false
+  }
+}
+
+pub spec fn lot_has_problem(lot: Lot, own: [Ticket], contract: Contract, problem: Problem) -> Bool {
+  match problem {
+    :wrong_class(id, on_ticket, on_lot) => on_lot == lot.class
+      and on_ticket != on_lot
+      and any ticket in own { ticket.id == id and ticket.class == on_ticket }
+    :no_shrink_rule(id, weighing, class) => any ticket in own {
+      ticket.id == id
+        and ticket.weighing == weighing
+        and ticket.class == class
+        and not is_covered(ticket, contract.shrink)
+    }
+    :head_mismatch(id, agreed, counted) => id == lot.id
+      and agreed == lot.head
+      and counted == counted_head(lot, own)
+      and counted != agreed
+    :no_price_left(id, price) =>
+      id == lot.id and price.units == agreed_price(lot, own, contract) and price <= 0
+    else => false
+  }
+}
+
+pub spec fn tickets_for(lot: Lot, tickets: [Ticket]) -> [Ticket] {
+  tickets.filter(ticket => ticket.lot == lot.id)
+}
+
+// A lot's figures, each in its type's smallest unit. `own` is the lot's tickets.
+pub spec fn counted_head(lot: Lot, own: [Ticket]) -> Int {
+  lot.rejected_unweighed + own.sum(ticket => ticket.head)
+}
+
+pub spec fn accepted_head(own: [Ticket]) -> Int {
+  own.sum(ticket => ticket.head - ticket.rejected_head)
+}
+
+pub spec fn agreed_weight(own: [Ticket], contract: Contract) -> Int {
+  own.sum(ticket => agreed_pay_weight(ticket, contract.shrink))
+}
+
+pub spec fn agreed_price(lot: Lot, own: [Ticket], contract: Contract) -> Int {
+  price_at(lot, accepted_head(own), agreed_weight(own, contract))
+}
+
+pub spec fn price_at(lot: Lot, head: Int, pay: Int) -> Int {
+  lot.price_per_kg.units
+    + if lot.slide is some(slide) and head > 0 { slide.agreed_change(head, pay) } else { 0 }
+}
