@@ -1,5 +1,5 @@
 // What it costs to sell a lot: commission, freight and levies.
-import ./units { Amount, Head, Money, Name, Percent, nearest, plus, times, total }
+import ./units { Amount, Head, Money, Name, Percent, fits, nearest, plus, times, total }
 
 pub type CostPercent = Percent where 0 <= it <= 100, "must be from 0 to 100"
 
@@ -21,6 +21,11 @@ pub fn costs_of(
   freight: Amount,
   levies: [Levy],
 ) -> Costs {
+  claim succeeds == fits(agreed_costs(gross.units, sold_head, commission_percent, freight, levies))
+  claim if succeeds {
+    result.total.units == agreed_costs(gross.units, sold_head, commission_percent, freight, levies)
+  }
+
   claim if succeeds {
     are_agreed_costs(result, gross, sold_head, commission_percent, freight, levies)
   }
@@ -40,8 +45,9 @@ pub fn costs_of(
 }
 
 fn Levy.charge(self, gross: Amount, sold_head: Head) -> LevyCharge {
+  claim succeeds == fits(@due(gross.units, sold_head))
   claim if succeeds {
-    result.name == @name and result.amount.units == @due(gross, sold_head)
+    result.name == @name and result.amount.units == @due(gross.units, sold_head)
   }
 
   claim if succeeds { result.amount >= 0 }
@@ -56,8 +62,23 @@ fn percent_of(gross: Amount, percent: CostPercent) -> Amount {
   gross.mul_div(percent.units, Percent(100).units, :half_up) else never
 }
 
-spec fn Levy.due(self, gross: Money, sold_head: Int) -> Int {
-  nearest(gross.units * @percent.units, 10_000) + @per_head.units * sold_head + @per_lot.units
+spec fn Levy.due(self, gross: Int, sold_head: Int) -> Int {
+  claim if gross >= 0 and sold_head >= 0 { result >= 0 }
+
+  nearest(gross * @percent.units, 10_000) + @per_head.units * sold_head + @per_lot.units
+}
+
+// All of a lot's costs, in cents.
+pub spec fn agreed_costs(
+  gross: Int,
+  sold_head: Int,
+  commission_percent: Percent,
+  freight: Money,
+  levies: [Levy],
+) -> Int {
+  nearest(gross * commission_percent.units, 10_000)
+    + freight.units
+    + levies.sum(levy => levy.due(gross, sold_head))
 }
 
 // Each cost is charged once, at the contract's rate, and the total has nothing else in it.
@@ -74,7 +95,7 @@ pub spec fn are_agreed_costs(
     and costs.levies.size == levies.size
     and (every i, levy in levies {
       costs.levies[i].name == levy.name
-        and costs.levies[i].amount.units == levy.due(gross, sold_head)
+        and costs.levies[i].amount.units == levy.due(gross.units, sold_head)
     })
     and costs.total.units
       == costs.commission.units + freight.units + costs.levies.sum(charge => charge.amount.units)

@@ -2,17 +2,19 @@
 import ./contract { Contract, Lot }
 import ./costs { Costs, are_agreed_costs, costs_of }
 import ./payments {
-  Payment, falls_on_due_dates, has_agreed_shares, has_sign_of, is_in_date_order, paid, schedule,
+  Payment, credits, debits, falls_on_due_dates, has_agreed_shares, has_sign_of, is_in_date_order,
+  paid, schedule,
 }
 import ./problems { Problem }
 import ./soundness {
-  accepted_head, agreed_weight, counted_head, is_sound_lot, lot_has_problem, price_at,
+  accepted_head, agreed_gross, lot_costs, lot_fits, price_fits, agreed_weight, counted_head,
+  is_sound_lot, lot_has_problem, price_at,
 }
 import ./tickets {
   Ticket, WeighedTicket, agreed_pay_weight, is_covered, is_agreed_shrink, is_shrunk_once,
   shrink_for, weigh,
 }
-import ./units { Class, Head, Kg, Money, Name, Price, TooLarge, Weight, nearest, total }
+import ./units { Class, Head, Kg, Money, Name, Price, TooLarge, Weight, fits, nearest, total }
 
 pub data SettledLot {
   id: Name,
@@ -32,9 +34,15 @@ pub data SettledLot {
 
 // `tickets` are the lot's own.
 pub fn settle_lot(lot: Lot, tickets: [Ticket], contract: Contract) -> SettledLot {
-  claim if succeeds { is_sound_lot(lot, tickets, contract) }
+  claim if succeeds {
+    is_sound_lot(lot, tickets, contract) and lot_fits(lot, tickets, contract)
+  }
+
+  claim if fails TooLarge(_) { not lot_fits(lot, tickets, contract) }
   claim if fails Problem(problem) { lot_has_problem(lot, tickets, contract, problem) }
   claim if succeeds { result.describes(lot) }
+  claim if succeeds { result.is_bounded() }
+  claim if succeeds { result.has_agreed_figures(lot, tickets, contract) }
   claim if succeeds { result.counts_each_animal_once(lot, tickets) }
   claim if succeeds { result.pays_for_accepted_weight(tickets, contract) }
   claim if succeeds { result.has_agreed_price(lot) }
@@ -86,6 +94,8 @@ fn count_sold(lot: Lot, tickets: [Ticket]) -> Head {
       and counted == counted_head(lot, tickets)
   }
 
+  claim if fails TooLarge(_) { not fits(counted_head(lot, tickets)) }
+
   var counted: Int = lot.rejected_unweighed, sold = 0
   for ticket in tickets {
     counted = counted.checked_add(ticket.head) else fail TooLarge {}
@@ -130,6 +140,8 @@ fn slid_price(lot: Lot, sold_head: Head, pay_kg: Kg) -> Price {
     result.units == price_at(lot, sold_head, pay_kg.units) and result > 0
   }
 
+  claim (fails TooLarge(_)) == not price_fits(lot, sold_head, pay_kg.units)
+
   claim if fails Problem(problem) {
     problem is :no_price_left(id, price)
       and id == lot.id
@@ -146,6 +158,13 @@ fn slid_price(lot: Lot, sold_head: Head, pay_kg: Kg) -> Price {
 }
 
 fn value_of(pay_kg: Kg, price_per_kg: Price) -> Money {
+  proved require price_per_kg > 0
+
+  claim succeeds == fits(nearest(pay_kg.units * price_per_kg.units, 10_000))
+  claim if succeeds {
+    result.units == nearest(pay_kg.units * price_per_kg.units, 10_000) and result >= 0
+  }
+
   // Weight and Money both have two places, so the product's units are cents.
   Money.units(
     pay_kg.units.mul_div(price_per_kg.units, Price(1).units, :half_up) else fail TooLarge {}
@@ -162,6 +181,29 @@ pub spec fn SettledLot.describes(self, lot: Lot) -> Bool {
     } else {
       @sold_head == 0
     }
+}
+
+// The figures that the sale adds up are the ones that the contract and the tickets give.
+pub spec fn SettledLot.has_agreed_figures(
+  self,
+  lot: Lot,
+  tickets: [Ticket],
+  contract: Contract,
+) -> Bool {
+  @sold_head == accepted_head(tickets)
+    and @rejected_head == lot.head - accepted_head(tickets)
+    and @pay_kg.units == agreed_weight(tickets, contract)
+    and @gross.units == agreed_gross(lot, tickets, contract)
+    and @costs.total.units == lot_costs(lot, tickets, contract)
+}
+
+// The breeder is never paid more than the lot's gross value, or charged more than its costs.
+pub spec fn SettledLot.is_bounded(self) -> Bool {
+  @gross >= 0
+    and @costs.total >= 0
+    and -@costs.total.units <= @net.units <= @gross.units
+    and credits(@payments) <= @gross.units
+    and debits(@payments) >= -@costs.total.units
 }
 
 pub spec fn SettledLot.counts_each_animal_once(self, lot: Lot, tickets: [Ticket]) -> Bool {

@@ -80,3 +80,10 @@ test "a slide that leaves no price is refused" {
     calf_ticket("1", 10, 2100),
   ]) fails Problem.no_price_left("A", 0)
 }
+
+test "a premium that takes the price past the largest figure is refused" {
+  dear = Lot { ..calves(), price_per_kg: Price.units(Int.max_value()) }
+  expect settled(dear, [calf_ticket("1", 10, 1)]) fails TooLarge {}
+  expect settled(Lot { ..dear, slide: none }, [calf_ticket("1", 10, 1)]).price_per_kg
+    == dear.price_per_kg
+}

@@ -1,6 +1,6 @@
 // Splits proceeds into dated payments.
 import time { Date }
-import ./units { Money, TooLarge, plus }
+import ./units { Money, TooLarge, fits, plus }
 
 pub type Days = Int where it >= 0, "can't be negative"
 pub type Parts = Int where it >= 1, "must be at least 1"
@@ -15,6 +15,7 @@ pub data Payment { date: Date, amount: Money }
 
 // Returns one payment for each date, earliest first.
 pub fn schedule(net: Money, sale_date: Date, terms: Terms) -> List<Payment> {
+  claim succeeds == ends_by_year_9999(sale_date, terms)
   claim if succeeds { paid(result) == net.units and is_in_date_order(result) }
   claim if succeeds { falls_on_due_dates(result, sale_date, terms) }
   claim if succeeds { has_agreed_shares(result, net.units, sale_date, terms) }
@@ -22,11 +23,20 @@ pub fn schedule(net: Money, sale_date: Date, terms: Terms) -> List<Payment> {
   // No payment charges the breeder for a lot that earned, or pays out on one that lost.
   claim if succeeds { has_sign_of(result, net.units) }
 
-  by_date(installments_of(net, sale_date, terms))
+  claim if succeeds {
+    credits(result) == max(net.units, 0) and debits(result) == min(net.units, 0)
+  }
+
+  installments = installments_of(net, sale_date, terms)
+  proof one_sided_total(installments, net.units)
+  payments = by_date(installments)
+  proof one_sided_total(payments, net.units)
+  payments
 }
 
 // Returns one payment for each installment, in the order of the terms.
 fn installments_of(net: Money, sale_date: Date, terms: Terms) -> List<Payment> {
+  claim succeeds == ends_by_year_9999(sale_date, terms)
   claim if succeeds { paid(result) == net.units and result.size == terms.size }
   claim if succeeds { has_sign_of(result, net.units) }
   claim if succeeds {
@@ -63,6 +73,8 @@ fn shares_of(net: Money, terms: Terms) -> List<Money> {
 pub fn by_date(payments: [Payment]) -> List<Payment> {
   claim if succeeds { paid(result) == paid(payments) and is_in_date_order(result) }
 
+  claim if fails { not fits(credits(payments)) or not fits(debits(payments)) }
+
   // No money moves to another day.
   claim if succeeds {
     every date: Date { paid_on(date, result) == paid_on(date, payments) }
@@ -92,6 +104,14 @@ pub fn by_date(payments: [Payment]) -> List<Payment> {
       at > 0 and merged[merged.size - 1].date == sorted[at - 1].date
     }
 
+    invariant credits(merged) <= credits(sorted[..at]) and debits(merged) >= debits(sorted[..at])
+
+    prove credits(sorted[..at + 1]) <= credits(payments)
+      and debits(sorted[..at + 1]) >= debits(payments)
+    prove if merged.size > 0 {
+      debits(merged) <= merged[merged.size - 1].amount.units <= credits(merged)
+    }
+
     if merged.last() is some(latest) and latest.date == payment.date {
       merged[merged.size - 1].amount = plus(latest.amount, payment.amount)
     } else {
@@ -104,6 +124,14 @@ pub fn by_date(payments: [Payment]) -> List<Payment> {
 
 // The total of the payments, in cents.
 pub spec fn paid(payments: [Payment]) -> Int { payments.sum(payment => payment.amount.units) }
+
+pub spec fn credits(payments: [Payment]) -> Int {
+  payments.sum(payment => max(payment.amount.units, 0))
+}
+
+pub spec fn debits(payments: [Payment]) -> Int {
+  payments.sum(payment => min(payment.amount.units, 0))
+}
 
 pub spec fn paid_on(date: Date, payments: [Payment]) -> Int {
   payments.sum(payment => if payment.date == date { payment.amount.units } else { 0 })
@@ -148,6 +176,13 @@ pub spec fn has_agreed_shares(
   }
 }
 
+pub spec fn ends_by_year_9999(sale_date: Date, terms: [Installment]) -> Bool {
+  every installment in terms {
+    time.epoch_day(sale_date) + installment.days
+      <= time.epoch_day(Date { year: 9999, month: 12, day: 31 })
+  }
+}
+
 spec fn Installment.is_due_on(self, date: Date, sale_date: Date) -> Bool {
   time.epoch_day(date) == time.epoch_day(sale_date) + @days
 }
@@ -166,3 +201,9 @@ spec fn Installment.most(self, net: Int, terms: [Installment]) -> Int {
 
 // The `max` only gives an empty list a divisor.
 spec fn all_parts(terms: [Installment]) -> Int { max(terms.sum(each => each.parts), 1) }
+
+proof fn one_sided_total(payments: [Payment], net: Int) {
+  require has_sign_of(payments, net), paid(payments) == net
+
+  claim credits(payments) == max(net, 0) and debits(payments) == min(net, 0)
+}

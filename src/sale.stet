@@ -3,13 +3,14 @@ import json { Json }
 import time { Date }
 import ./contract { Contract, Lot }
 import ./lots { SettledLot, settle_lot }
-import ./payments { Payment, by_date, has_date, is_in_date_order, paid, paid_on }
+import ./payments { Payment, by_date, credits, debits, has_date, is_in_date_order, paid, paid_on }
 import ./problems { Problem }
 import ./soundness {
-  are_for_lots, has_problem, is_sound, is_sound_lot, says_nothing_twice, tickets_for,
+  accepted_head, agreed_gross, agreed_totals_fit, agreed_weight, are_for_lots, has_problem,
+  lot_costs, lot_fits, sale_fits, is_sound, is_sound_lot, says_nothing_twice, tickets_for,
 }
 import ./tickets { Ticket }
-import ./units { Money, TooLarge, Weight, total }
+import ./units { Money, TooLarge, Weight, fits, total }
 
 pub data Settlement {
   sale_date: Date,
@@ -32,12 +33,9 @@ pub data Totals {
 pub fn settle(contract: Contract, tickets: [Ticket]) -> Settlement fails Problem {
   claim never panics
 
-  // Only a sound sale is settled, and the reason for a refusal is true.
-  claim if succeeds { is_sound(contract, tickets) }
-  claim if is_sound(contract, tickets) { succeeds or fails :too_large }
-  claim if fails problem {
-    problem is :too_large or has_problem(contract, tickets, problem)
-  }
+  // A sale is settled exactly when it's sound and its figures fit, and a refusal's reason is true.
+  claim succeeds == (is_sound(contract, tickets) and sale_fits(contract, tickets))
+  claim if fails problem { has_problem(contract, tickets, problem) }
 
   claim if succeeds { result.sale_date == contract.sale_date }
   claim if succeeds { are_settled(result.lots, contract, tickets) }
@@ -81,6 +79,7 @@ pub fn settle(contract: Contract, tickets: [Ticket]) -> Settlement fails Problem
   check_tickets(tickets, contract.lots)
   {
     lots = settle_lots(contract, tickets)
+    proof totals_are_agreed(lots, contract, tickets)
     Settlement {
       sale_date: contract.sale_date,
       lots,
@@ -146,13 +145,23 @@ fn settle_lots(contract: Contract, tickets: [Ticket]) -> List<SettledLot> {
     every lot in contract.lots { is_sound_lot(lot, tickets_for(lot, tickets), contract) }
   }
 
+  claim if succeeds {
+    every lot in contract.lots { lot_fits(lot, tickets_for(lot, tickets), contract) }
+  }
+
   claim if fails Problem(problem) { has_problem(contract, tickets, problem) }
+  claim if fails TooLarge(_) {
+    any lot in contract.lots { not lot_fits(lot, tickets_for(lot, tickets), contract) }
+  }
 
   by_lot = tickets.group_by(ticket => ticket.lot)
   contract.lots.map(lot => settle_lot(lot, by_lot.get(lot.id) else [], contract))
 }
 
 fn totals_of(lots: [SettledLot]) -> Totals {
+  proved require every lot in lots { lot.is_bounded() }
+
+  claim succeeds == totals_fit(lots)
   claim if succeeds { result.add_up(lots) }
 
   var sold_head = 0, rejected_head = 0
@@ -161,6 +170,8 @@ fn totals_of(lots: [SettledLot]) -> Totals {
     rejected_head = rejected_head.checked_add(lot.rejected_head) else fail TooLarge {}
   }
 
+  proof sum_le(lots, lot => max(lot.net.units, 0), lot => lot.gross.units)
+  proof sum_le(lots, lot => -lot.costs.total.units, lot => min(lot.net.units, 0))
   Totals {
     sold_head,
     rejected_head,
@@ -172,6 +183,9 @@ fn totals_of(lots: [SettledLot]) -> Totals {
 }
 
 fn payments_of(lots: [SettledLot]) -> List<Payment> {
+  proved require every lot in lots { lot.is_bounded() }
+
+  claim if totals_fit(lots) { succeeds }
   claim if succeeds {
     paid(result) == lots.sum(lot => paid(lot.payments)) and is_in_date_order(result)
   }
@@ -188,10 +202,38 @@ fn payments_of(lots: [SettledLot]) -> List<Payment> {
     }
   }
 
-  var all = List<Payment>()
-  for lot in lots { all.extend(lot.payments) }
+  proof sum_le(lots, lot => credits(lot.payments), lot => lot.gross.units)
+  proof sum_le(lots, lot => -lot.costs.total.units, lot => debits(lot.payments))
+  prove lots.sum(lot => credits(lot.payments)) >= 0 and lots.sum(lot => debits(lot.payments)) <= 0
+  by_date(all_payments(lots))
+}
 
-  by_date(all)
+fn all_payments(lots: [SettledLot]) -> List<Payment> {
+  claim paid(result) == lots.sum(lot => paid(lot.payments))
+  claim credits(result) == lots.sum(lot => credits(lot.payments))
+  claim debits(result) == lots.sum(lot => debits(lot.payments))
+  claim every date: Date {
+    paid_on(date, result) == lots.sum(lot => paid_on(date, lot.payments))
+  }
+
+  claim every date: Date {
+    has_date(result, date) == any lot in lots { has_date(lot.payments, date) }
+  }
+
+  var all = List<Payment>()
+  for at, lot in lots {
+    invariant every date: Date {
+      paid_on(date, all) == lots[..at].sum(done => paid_on(date, done.payments))
+    }
+
+    invariant every date: Date {
+      has_date(all, date) == any done in lots[..at] { has_date(done.payments, date) }
+    }
+
+    all.extend(lot.payments)
+  }
+
+  all
 }
 
 // Each lot of the contract is settled by all the rules, from the tickets that name it.
@@ -203,6 +245,8 @@ spec fn are_settled(settled: [SettledLot], contract: Contract, tickets: [Ticket]
 
 spec fn is_settled(settled: SettledLot, lot: Lot, own: [Ticket], contract: Contract) -> Bool {
   settled.describes(lot)
+    and settled.is_bounded()
+    and settled.has_agreed_figures(lot, own, contract)
     and settled.counts_each_animal_once(lot, own)
     and settled.pays_for_accepted_weight(own, contract)
     and settled.has_agreed_price(lot)
@@ -217,4 +261,29 @@ spec fn Totals.add_up(self, lots: [SettledLot]) -> Bool {
     and @gross.units == lots.sum(lot => lot.gross.units)
     and @costs.units == lots.sum(lot => lot.costs.total.units)
     and @net.units == lots.sum(lot => lot.net.units)
+}
+
+spec fn totals_fit(lots: [SettledLot]) -> Bool {
+  fits(lots.sum(lot => lot.sold_head))
+    and fits(lots.sum(lot => lot.rejected_head))
+    and fits(lots.sum(lot => lot.pay_kg.units))
+    and fits(lots.sum(lot => lot.gross.units))
+    and fits(lots.sum(lot => lot.costs.total.units))
+}
+
+proof fn totals_are_agreed(lots: [SettledLot], contract: Contract, tickets: [Ticket]) {
+  require are_settled(lots, contract, tickets)
+
+  claim totals_fit(lots) == agreed_totals_fit(contract, tickets)
+
+  prove lots.sum(lot => lot.sold_head)
+    == contract.lots.sum(lot => accepted_head(tickets_for(lot, tickets)))
+  prove lots.sum(lot => lot.rejected_head)
+    == contract.lots.sum(lot => lot.head - accepted_head(tickets_for(lot, tickets)))
+  prove lots.sum(lot => lot.pay_kg.units)
+    == contract.lots.sum(lot => agreed_weight(tickets_for(lot, tickets), contract))
+  prove lots.sum(lot => lot.gross.units)
+    == contract.lots.sum(lot => agreed_gross(lot, tickets_for(lot, tickets), contract))
+  prove lots.sum(lot => lot.costs.total.units)
+    == contract.lots.sum(lot => lot_costs(lot, tickets_for(lot, tickets), contract))
 }

@@ -1,5 +1,5 @@
 import ./payments { Installment }
-import ./samples { calf_ticket, calves, contract_for, shown }
+import ./samples { calf_ticket, calves, contract_for, day, shown }
 import ./tickets { ShrinkRule }
 
 fn cows() -> Lot {
@@ -81,4 +81,42 @@ test "a contract that says something twice, or has no lots, is refused" {
 test "a sale that's too large to add up is refused" {
   dear = Lot { ..cows(), price_per_kg: 900_000_000_000_000 }
   expect settle(contract_for([dear]), [cow_ticket()]) fails Problem.too_large
+}
+
+// Each lot fits by itself, so it's only the sale's totals that don't.
+test "a sale's head count may be the largest number, and no more" {
+  most = Lot { ..cows(), head: Int.max_value() - 1 }
+  is_sold = each(true, false)
+  extra = each(1, 2)
+  lots = [most, Lot { ..cows(), id: "C", head: extra }].map(lot => Lot {
+    ..lot,
+    rejected_unweighed: if is_sold { 0 } else { lot.head },
+  })
+
+  tickets = lots.filter(_ => is_sold).map(lot => Ticket {
+    id: lot.id,
+    lot: lot.id,
+    class: :cow,
+    weighing: "penned",
+    head: lot.head,
+    kg: 1000,
+  })
+
+  contract = Contract { ..contract_for(lots), levies: [] }
+  if extra == 1 {
+    totals = settle(contract, tickets).totals
+    expect totals.sold_head + totals.rejected_head == Int.max_value()
+  } else {
+    expect settle(contract, tickets) fails Problem.too_large
+  }
+}
+
+test "a payment may be on the last day of the year 9999, and no later" {
+  contract = contract_for([cows()])
+  expect shown(
+    settle(Contract { ..contract, sale_date: day("9999-12-01") }, [cow_ticket()]).payments
+  ) == ["9999-12-08 949600.00", "9999-12-31 949600.00"]
+  expect settle(Contract { ..contract, sale_date: day("9999-12-02") }, [
+    cow_ticket(),
+  ]) fails Problem.too_large
 }

@@ -1,5 +1,5 @@
 // The price slide, which adjusts the agreed price when a lot's average weight misses its target.
-import ./units { Head, Kg, Price, TooLarge, Weight, nearest, times }
+import ./units { Head, Kg, Price, TooLarge, Weight, fits, nearest, times }
 
 pub type AgreedPrice = Price where it > 0, "must be more than 0"
 pub type PriceChange = Price where it >= 0, "can't be negative"
@@ -18,6 +18,7 @@ pub data Slide {
 pub fn Slide.price_change(self, head: Head, pay_kg: Kg) -> Price {
   require head > 0
 
+  claim succeeds == @can_be_worked_out(head, pay_kg.units)
   claim if succeeds { result.units == @agreed_change(head, pay_kg.units) }
   claim if succeeds and @is_within_tolerance(head, pay_kg.units) { result == 0 }
 
@@ -31,9 +32,20 @@ pub fn Slide.price_change(self, head: Head, pay_kg: Kg) -> Price {
   if beyond_kg <= 0 { return 0 }
 
   rate = if miss_kg > 0 { @discount_per_kg_over } else { @premium_per_kg_under }
-  uncapped = rate.mul_div_decimal(beyond_kg, times(Weight(1), head), :half_up) else fail TooLarge {}
+  uncapped = change_for(rate, beyond_kg, head)
   change = if @max_change is some(cap) { min(uncapped, cap) } else { uncapped }
   if miss_kg > 0 { -change } else { change }
+}
+
+// The rate for each kilogram that the average animal is beyond the tolerance.
+fn change_for(rate: PriceChange, beyond_kg: Weight, head: Head) -> Price {
+  proved require beyond_kg > 0 and head > 0
+
+  spec exact = nearest(rate.units * beyond_kg.units, 100 * head)
+  claim succeeds == (fits(100 * head) and fits(exact))
+  claim if succeeds { result.units == exact and result >= 0 }
+
+  rate.mul_div_decimal(beyond_kg, times(Weight(1), head), :half_up) else fail TooLarge {}
 }
 
 // The specs count in each type's smallest unit.
@@ -48,6 +60,22 @@ pub spec fn Slide.agreed_change(self, head: Int, pay: Int) -> Int {
     @capped(nearest(@premium_per_kg_under.units * (@lightest(head) - pay), 100 * head))
   } else {
     0
+  }
+}
+
+// The whole lot's target and tolerance have to fit. If it slides, so does the change before any
+// cap, and the weight of a kilogram on each animal.
+pub spec fn Slide.can_be_worked_out(self, head: Int, pay: Int) -> Bool {
+  fits(@target_kg.units * head)
+    and fits(@tolerance_kg.units * head)
+    and (@is_within_tolerance(head, pay) or fits(100 * head) and fits(@uncapped(head, pay)))
+}
+
+spec fn Slide.uncapped(self, head: Int, pay: Int) -> Int {
+  if pay > @heaviest(head) {
+    nearest(@discount_per_kg_over.units * (pay - @heaviest(head)), 100 * head)
+  } else {
+    nearest(@premium_per_kg_under.units * (@lightest(head) - pay), 100 * head)
   }
 }
 

@@ -2,8 +2,11 @@
 // only for claims. They start from the contract and the tickets, and call none of the code that
 // they judge.
 import ./contract { Contract, Lot }
+import ./costs { agreed_costs }
+import ./payments { ends_by_year_9999 }
 import ./problems { Problem }
 import ./tickets { Ticket, agreed_pay_weight, is_covered }
+import ./units { fits, nearest }
 
 // Nothing is said twice, each ticket is for a lot, and each lot is sound.
 pub spec fn is_sound(contract: Contract, tickets: [Ticket]) -> Bool {
@@ -48,6 +51,39 @@ pub spec fn is_sound_lot(lot: Lot, own: [Ticket], contract: Contract) -> Bool {
     and agreed_price(lot, own, contract) > 0
 }
 
+// Each lot's figures fit, and so do the sale's totals.
+pub spec fn sale_fits(contract: Contract, tickets: [Ticket]) -> Bool {
+  (every lot in contract.lots { lot_fits(lot, tickets_for(lot, tickets), contract) })
+    and agreed_totals_fit(contract, tickets)
+}
+
+pub spec fn agreed_totals_fit(contract: Contract, tickets: [Ticket]) -> Bool {
+  lots = contract.lots
+  fits(lots.sum(lot => accepted_head(tickets_for(lot, tickets))))
+    and fits(lots.sum(lot => lot.head - accepted_head(tickets_for(lot, tickets))))
+    and fits(lots.sum(lot => agreed_weight(tickets_for(lot, tickets), contract)))
+    and fits(lots.sum(lot => agreed_gross(lot, tickets_for(lot, tickets), contract)))
+    and fits(lots.sum(lot => lot_costs(lot, tickets_for(lot, tickets), contract)))
+}
+
+pub spec fn lot_fits(lot: Lot, own: [Ticket], contract: Contract) -> Bool {
+  fits(counted_head(lot, own))
+    and fits(agreed_weight(own, contract))
+    and price_fits(lot, accepted_head(own), agreed_weight(own, contract))
+    and fits(agreed_gross(lot, own, contract))
+    and fits(lot_costs(lot, own, contract))
+    and ends_by_year_9999(contract.sale_date, lot.payments else contract.payments)
+}
+
+pub spec fn price_fits(lot: Lot, head: Int, pay: Int) -> Bool {
+  fits(price_at(lot, head, pay))
+    and if lot.slide is some(slide) and head > 0 {
+      slide.can_be_worked_out(head, pay)
+    } else {
+      true
+    }
+}
+
 // The sale has this problem, with the very names and figures that it reports.
 pub spec fn has_problem(contract: Contract, tickets: [Ticket], problem: Problem) -> Bool {
   lots = contract.lots
@@ -79,7 +115,7 @@ pub spec fn has_problem(contract: Contract, tickets: [Ticket], problem: Problem)
       | :no_price_left(_, _) => any lot in lots {
         lot_has_problem(lot, tickets_for(lot, tickets), contract, problem)
       }
-    :too_large => false
+    :too_large => not sale_fits(contract, tickets)
   }
 }
 
@@ -128,4 +164,18 @@ pub spec fn agreed_price(lot: Lot, own: [Ticket], contract: Contract) -> Int {
 pub spec fn price_at(lot: Lot, head: Int, pay: Int) -> Int {
   lot.price_per_kg.units
     + if lot.slide is some(slide) and head > 0 { slide.agreed_change(head, pay) } else { 0 }
+}
+
+pub spec fn agreed_gross(lot: Lot, own: [Ticket], contract: Contract) -> Int {
+  nearest(agreed_weight(own, contract) * agreed_price(lot, own, contract), 10_000)
+}
+
+pub spec fn lot_costs(lot: Lot, own: [Ticket], contract: Contract) -> Int {
+  agreed_costs(
+    agreed_gross(lot, own, contract),
+    accepted_head(own),
+    contract.commission_percent,
+    lot.freight,
+    contract.levies,
+  )
 }

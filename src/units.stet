@@ -16,12 +16,14 @@ pub type Class = steer_calf | heifer_calf | young_steer | steer | heifer | cow |
 pub data TooLarge {}
 
 pub fn plus<D: Decimal>(a: D, b: D) -> D {
+  claim succeeds == fits(a.units + b.units)
   claim if succeeds { result.units == a.units + b.units }
 
   a.checked_add(b) else fail TooLarge {}
 }
 
 pub fn times<D: Decimal>(amount: D, count: Int) -> D {
+  claim succeeds == fits(amount.units * count)
   claim if succeeds { result.units == amount.units * count }
 
   D.units(amount.units.checked_mul(count) else fail TooLarge {})
@@ -31,10 +33,19 @@ pub fn times<D: Decimal>(amount: D, count: Int) -> D {
 pub fn total<T, D: Decimal>(items: [T], figure: pure fn(T) -> D) -> D {
   claim if succeeds { result.units == items.sum(item => figure(item).units) }
 
+  // It fails only if the gains or the losses, taken alone, don't fit.
+  claim if fails {
+    not fits(items.sum(item => max(figure(item).units, 0)))
+      or not fits(items.sum(item => min(figure(item).units, 0)))
+  }
+
   var sum = D.units(0)
   for item in items { sum = plus(sum, figure(item)) }
   sum
 }
+
+// A figure fits in 64 bits of its smallest unit.
+pub spec fn fits(units: Int) -> Bool { Int.min_value() <= units <= Int.max_value() }
 
 // The whole number nearest to `amount / divisor`, for an amount that isn't negative. A half goes
 // up.
