@@ -26,6 +26,9 @@ pub fn Slide.price_change(self, head: Head, pay_kg: Kg) -> Price {
   claim if succeeds and pay_kg.units >= @target_kg.units * head { result <= 0 }
   claim if succeeds and pay_kg.units <= @target_kg.units * head { result >= 0 }
 
+  // The price never moves by more than the cap.
+  claim if succeeds and @max_change is some(cap) { -cap.units <= result.units <= cap.units }
+
   // Totals are compared, since a rounded average could land on the wrong side of the tolerance.
   miss_kg = pay_kg - times<Weight>(@target_kg, head)
   beyond_kg = miss_kg.abs() - times<Weight>(@tolerance_kg, head)
@@ -46,6 +49,13 @@ fn change_for(rate: PriceChange, beyond_kg: Weight, head: Head) -> Price {
   claim if succeeds { result.units == exact and result >= 0 }
 
   rate.mul_div_decimal(beyond_kg, times(Weight(1), head), :half_up) else fail TooLarge {}
+}
+
+// Of two lots with the same head and slide, the heavier never gets more for each kilogram.
+pub proof fn heavier_never_raises_price(slide: Slide, head: Head, lighter: Kg, heavier: Kg) {
+  require head > 0, lighter <= heavier
+
+  claim slide.agreed_change(head, heavier.units) <= slide.agreed_change(head, lighter.units)
 }
 
 // The specs count in each type's smallest unit.

@@ -71,6 +71,9 @@ pub fn weigh(ticket: Ticket, shrink_percent: Shrink) -> WeighedTicket {
   claim result.ticket == ticket and result.shrink_percent == shrink_percent
   claim is_shrunk_once(result)
 
+  // Shrink never adds weight, and none of a rejected animal's is paid for.
+  claim 0 <= result.pay_kg.units <= ticket.kg.units - ticket.rejected_kg.units
+
   // A group that's rejected whole has no weight to pay for.
   claim if ticket.rejected_head == ticket.head { result.pay_kg == 0 }
 

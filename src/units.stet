@@ -50,5 +50,7 @@ pub spec fn fits(units: Int) -> Bool { Int.min_value() <= units <= Int.max_value
 // The whole number nearest to `amount / divisor`, for an amount that isn't negative. A half goes
 // up.
 pub spec fn nearest(amount: Int, divisor: Int) -> Int {
+  claim if amount >= 0 and divisor > 0 { -divisor < 2 * (result * divisor - amount) <= divisor }
+
   if divisor > 0 { (2 * amount + divisor) / (2 * divisor) } else { 0 }
 }
