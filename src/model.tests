@@ -1,75 +1,124 @@
 // Compares `settle` with a plain model on generated sales. The model knows each animal, where the
 // library only sees groups, and it works in whole cents with none of the library's arithmetic.
-import time
+import time { Date }
 import ./contract { Contract, Lot }
 import ./costs { Levy }
-import ./payments { Installment }
-import ./sale { settle }
+import ./payments { Installment, Payment, Terms }
+import ./sale { Settlement, settle }
 import ./samples { day }
 import ./slide { Slide }
 import ./tickets { Shrink, ShrinkRule, Ticket }
-import ./units { Money, Price, Weight }
+import ./units { Class, Money, Percent, Price, Weight }
 
-// The weights straddle the slide's tolerance, and the rates are too small to use up a price.
-type AnimalKg = Int where 170 <= it <= 230
+// Each number counts its type's smallest unit. Animals and targets are drawn from one range, so
+// that lots fall on every side of the tolerance, and the rates are too small to use up a price.
+type AnimalWeight = Int where 17_000 <= it <= 23_000
+type Tolerance = Int where 0 <= it <= 2000
 type Rate = Int where 0 <= it <= 99_999
 type PriceUnits = Int where 20_000_000 <= it <= 60_000_000
+type ShrinkUnits = Int where 0 <= it <= 1500
+type CostUnits = Int where 0 <= it <= 10_000
+type DayOfDecade = Int where 0 <= it <= 3652
 type Few = Int where 0 <= it <= 3
 
-data Animal { kg: AnimalKg, is_rejected: Bool }
-data Group { first: Animal, others: List<Animal>, is_penned: Bool }
+type Weighing = pasture | penned | trucked
+data Animal { weight: AnimalWeight, is_rejected: Bool }
+data Group { first: Animal, others: List<Animal>, weighing: Weighing }
 data Share { months: Few, extra_parts: Few }
+data Plan { first: Share, others: List<Share> }
+data Band { target: AnimalWeight, tolerance: Tolerance, discount: Rate, premium: Rate, cap: Rate? }
 
 data Pen {
-  is_cows: Bool,
+  class: Class,
   first: Group,
   others: List<Group>,
   turned_away: Few,
   price: PriceUnits,
-  discount: Rate,
-  premium: Rate,
-  cap: Rate?,
+  band: Band?,
   freight: u32,
-  shares: [Share; 3],
+  plan: Plan?,
+}
+
+// The shrink under one weighing, with a place for each class's own.
+data Allowance { usual: ShrinkUnits, by_class: [ShrinkUnits?; 8] }
+data Tax { percent: CostUnits, per_head: u16, per_lot: u16 }
+
+data Deal {
+  sale_day: DayOfDecade,
+  allowances: [Allowance; 3],
+  commission: CostUnits,
+  taxes: List<Tax>,
+  plan: Plan,
 }
 
 fn Group.animals(self) -> List<Animal> { [@first] + @others }
 fn Pen.groups(self) -> List<Group> { [@first] + @others }
+fn Plan.shares(self) -> List<Share> { [@first] + @others }
 
-fn contract_of(pens: [Pen]) -> Contract {
-  var lots = List<Lot>()
+fn Deal.date(self) -> Date {
+  day("2027-01-07").plus_days(@sale_day) else panic("that's a date")
+}
+
+fn terms_of(plan: Plan) -> Terms {
+  plan.shares().map(share => Installment { days: 30 * share.months, parts: 1 + share.extra_parts })
+}
+
+fn slide_of(band: Band) -> Slide {
+  Slide {
+    target_kg: Weight.units(band.target),
+    tolerance_kg: Weight.units(band.tolerance),
+    discount_per_kg_over: Price.units(band.discount),
+    premium_per_kg_under: Price.units(band.premium),
+    max_change: if band.cap is some(cap) { Price.units(cap) } else { none },
+  }
+}
+
+// The rules are sorted by percent, so a class's own may be before or after the usual one.
+fn shrink_rules_of(deal: Deal) -> List<ShrinkRule> {
+  var rules = List<ShrinkRule>()
+  for weighing in Weighing.all {
+    allowance = deal.allowances[Int(weighing)]
+    rules.push(ShrinkRule { weighing: weighing.name, percent: Percent.units(allowance.usual) })
+    for class in Class.all {
+      if allowance.by_class[Int(class)] is some(own) {
+        rules.push(ShrinkRule { weighing: weighing.name, class, percent: Percent.units(own) })
+      }
+    }
+  }
+
+  rules.sorted_by(rule => rule.percent)
+}
+
+fn contract_of(deal: Deal, pens: [Pen]) -> Contract {
+  var lots = List<Lot>(), levies = List<Levy>()
   for at, pen in pens {
     lots.push(Lot {
       id: "{at}",
-      class: if pen.is_cows { :cow } else { :steer },
+      class: pen.class,
       head: pen.turned_away + pen.groups().sum(group => group.animals().size),
       rejected_unweighed: pen.turned_away,
       price_per_kg: Price.units(pen.price),
-      slide: Slide {
-        target_kg: 190,
-        tolerance_kg: 5,
-        discount_per_kg_over: Price.units(pen.discount),
-        premium_per_kg_under: Price.units(pen.premium),
-        max_change: if pen.cap is some(cap) { Price.units(cap) } else { none },
-      },
+      slide: pen.band.map(band => slide_of(band)),
       freight: Money.units(pen.freight),
-      payments: pen.shares.map(share => Installment {
-        days: 30 * share.months,
-        parts: 1 + share.extra_parts,
-      }),
+      payments: pen.plan.map(plan => terms_of(plan)),
+    })
+  }
+
+  for at, tax in deal.taxes {
+    levies.push(Levy {
+      name: "{at}",
+      percent: Percent.units(tax.percent),
+      per_head: Money.units(tax.per_head),
+      per_lot: Money.units(tax.per_lot),
     })
   }
 
   Contract {
-    sale_date: day("2027-01-07"),
-    shrink: [
-      ShrinkRule { weighing: "pasture", percent: 4.25 },
-      ShrinkRule { weighing: "pasture", class: :cow, percent: 7 },
-      ShrinkRule { weighing: "penned", percent: 1.5 },
-    ],
-    commission_percent: 3.5,
-    levies: [Levy { name: "Tax", percent: 1.05, per_head: 9.99, per_lot: 50 }],
-    payments: [Installment { days: 1 }],
+    sale_date: deal.date(),
+    shrink: shrink_rules_of(deal),
+    commission_percent: Percent.units(deal.commission),
+    levies,
+    payments: terms_of(deal.plan),
     lots,
   }
 }
@@ -83,12 +132,12 @@ fn tickets_of(pens: [Pen]) -> List<Ticket> {
       tickets.push(Ticket {
         id: "{tickets.size}",
         lot: "{at}",
-        class: if pen.is_cows { :cow } else { :steer },
-        weighing: if group.is_penned { "penned" } else { "pasture" },
+        class: pen.class,
+        weighing: group.weighing.name,
         head: group.animals().size,
-        kg: Weight(group.animals().sum(animal => animal.kg)),
+        kg: Weight.units(group.animals().sum(animal => animal.weight)),
         rejected_head: rejected.size,
-        rejected_kg: Weight(rejected.sum(animal => animal.kg)),
+        rejected_kg: Weight.units(rejected.sum(animal => animal.weight)),
       })
     }
   }
@@ -96,13 +145,30 @@ fn tickets_of(pens: [Pen]) -> List<Ticket> {
   tickets.sorted_by(ticket => ticket.kg)
 }
 
-data Expected { sold: Int, rejected: Int, price: Int, gross: Int, net: Int }
+fn settled(deal: Deal, pens: [Pen]) -> Settlement {
+  settle(contract_of(deal, pens), tickets_of(pens))
+}
+
+// Some cents that are due some days after the sale.
+data Due { days: Int, cents: Int }
+
+data Expected {
+  sold: Int,
+  rejected: Int,
+  weight: Int,
+  price: Int,
+  gross: Int,
+  commission: Int,
+  levies: List<Int>,
+  net: Int,
+  dues: List<Due>,
+}
 
 fn rounded(amount: Int, divisor: Int) -> Int {
   amount / divisor + if 2 * (amount % divisor) >= divisor { 1 } else { 0 }
 }
 
-fn expected_of(pen: Pen) -> Expected {
+fn expected_of(deal: Deal, pen: Pen) -> Expected {
   var sold = 0, rejected: Int = pen.turned_away, weight = 0
   for group in pen.groups() {
     var accepted = 0
@@ -111,63 +177,112 @@ fn expected_of(pen: Pen) -> Expected {
         rejected += 1
       } else {
         sold += 1
-        accepted += 100 * animal.kg
+        accepted += animal.weight
       }
     }
 
-    shrink = if group.is_penned { 150 } else if pen.is_cows { 700 } else { 425 }
+    allowance = deal.allowances[Int(group.weighing)]
+    shrink = allowance.by_class[Int(pen.class)] else allowance.usual
     weight += accepted - rounded(accepted * shrink, 10_000)
   }
 
-  cap: Int = if pen.cap is some(given) { given } else { Int.max_value() }
   var price: Int = pen.price
-  if weight > 19_500 * sold {
-    price -= min(cap, rounded(pen.discount * (weight - 19_500 * sold), 100 * sold))
-  }
-
-  if weight < 18_500 * sold {
-    price += min(cap, rounded(pen.premium * (18_500 * sold - weight), 100 * sold))
+  if pen.band is some(band) {
+    cap: Int = if band.cap is some(given) { given } else { Int.max_value() }
+    over = weight - (band.target + band.tolerance) * sold
+    under = (band.target - band.tolerance) * sold - weight
+    if over > 0 { price -= min(cap, rounded(band.discount * over, 100 * sold)) }
+    if under > 0 { price += min(cap, rounded(band.premium * under, 100 * sold)) }
   }
 
   gross = rounded(weight * price, 10_000)
-  costs = rounded(gross * 35, 1000) + pen.freight + rounded(gross * 105, 10_000) + 999 * sold + 5000
-  Expected { sold, rejected, price, gross, net: gross - costs }
+  commission = rounded(gross * deal.commission, 10_000)
+  levies =
+    deal.taxes.map(tax => rounded(gross * tax.percent, 10_000) + sold * tax.per_head + tax.per_lot)
+  net = gross - commission - pen.freight - levies.sum()
+  dues = by_day(split(net, pen.plan else deal.plan))
+  Expected { sold, rejected, weight, price, gross, commission, levies, net, dues }
 }
 
-test "a settlement matches the model's" (first: Pen, others: List<Pen>) {
+// Cuts each share down to a cent, and then hands out the rest a cent at a time, each to the share
+// that's furthest short, or the first of those.
+fn split(net: Int, plan: Plan) -> List<Due> {
+  shares = plan.shares()
+  whole = shares.sum(share => 1 + share.extra_parts)
+  exact = shares.map(share => net.abs() * (1 + share.extra_parts))
+  var cents = exact.map(amount => amount / whole)
+  while cents.sum() < net.abs() {
+    var neediest = 0
+    for at in 1..cents.size {
+      if exact[at] - cents[at] * whole > exact[neediest] - cents[neediest] * whole { neediest = at }
+    }
+
+    cents[neediest] += 1
+  }
+
+  List.filled_by(shares.size, at => Due {
+    days: 30 * shares[at].months,
+    cents: net.sign() * cents[at],
+  })
+}
+
+fn by_day(dues: [Due]) -> List<Due> {
+  Set.of(dues.map(due => due.days))
+    .keys()
+    .sorted()
+    .map(days => Due { days, cents: dues.filter(due => due.days == days).sum(due => due.cents) })
+}
+
+fn dues_of(payments: [Payment], deal: Deal) -> List<Due> {
+  payments.map(payment => Due {
+    days: time.days_between(deal.date(), payment.date),
+    cents: payment.amount.units,
+  })
+}
+
+test "a settlement matches the model's, to the cent" (deal: Deal, first: Pen, others: List<Pen>) {
   pens = [first] + others
-  settlement = settle(contract_of(pens), tickets_of(pens))
+  settlement = settled(deal, pens)
+  expected = pens.map(pen => expected_of(deal, pen))
   expect settlement.lots.map(lot => Expected {
     sold: lot.sold_head,
     rejected: lot.rejected_head,
+    weight: lot.pay_kg.units,
     price: lot.price_per_kg.units,
     gross: lot.gross.units,
+    commission: lot.costs.commission.units,
+    levies: lot.costs.levies.map(levy => levy.amount.units),
     net: lot.net.units,
-  }) == pens.map(pen => expected_of(pen))
+    dues: dues_of(lot.payments, deal),
+  }) == expected
 
-  expect settlement.payments.sum(payment => payment.amount.units)
-    == pens.sum(pen => expected_of(pen).net)
+  expect dues_of(settlement.payments, deal) == by_day(expected.flat_map(lot => lot.dues))
+  expect settlement.payments.sum(payment => payment.amount.units) == expected.sum(lot => lot.net)
 }
 
-test "each date gets its share, to within a cent for each installment" (pen: Pen) {
-  net = expected_of(pen).net
-  whole = pen.shares.sum(share => 1 + share.extra_parts)
-  payments = settle(contract_of([pen]), tickets_of([pen])).payments
-  expect payments.map(payment => time.days_between(day("2027-01-07"), payment.date))
-    == Set.of(pen.shares.map(share => 30 * share.months)).keys().sorted()
+test "each date gets its share, to within a cent for each installment" (deal: Deal, pen: Pen) {
+  net = expected_of(deal, pen).net
+  shares = (pen.plan else deal.plan).shares()
+  whole = shares.sum(share => 1 + share.extra_parts)
+  dues = dues_of(settled(deal, [pen]).payments, deal)
+  expect dues.map(due => due.days) == Set.of(shares.map(share => 30 * share.months)).keys().sorted()
 
-  for payment in payments {
-    due = pen.shares.filter(share => day("2027-01-07").plus_days(30 * share.months) == payment.date)
-    exact = net * due.sum(share => 1 + share.extra_parts)
-    expect (payment.amount.units * whole - exact).abs() < whole * due.size
+  for due in dues {
+    that_day = shares.filter(share => 30 * share.months == due.days)
+    exact = net * that_day.sum(share => 1 + share.extra_parts)
+    expect (due.cents * whole - exact).abs() < whole * that_day.size
   }
 }
 
-test "adding a rejected animal of any weight changes no money" (pen: Pen, kg: AnimalKg) {
+test "adding a rejected animal of any weight changes no money" (
+  deal: Deal,
+  pen: Pen,
+  weight: AnimalWeight,
+) {
   var larger = copy pen
-  larger.first.others.push(Animal { kg, is_rejected: true })
-  before = settle(contract_of([pen]), tickets_of([pen]))
-  after = settle(contract_of([larger]), tickets_of([larger]))
+  larger.first.others.push(Animal { weight, is_rejected: true })
+  before = settled(deal, [pen])
+  after = settled(deal, [larger])
   expect after.totals.rejected_head == before.totals.rejected_head + 1
   expect after.totals.gross == before.totals.gross and after.payments == before.payments
 }
