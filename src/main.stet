@@ -24,6 +24,13 @@ fn report(exit_code: u8, message: Str) -> u8 {
 }
 
 fn main() -> u8 {
+  // Apart from --help, exit code 0 means that the sale was settled and all the output was written.
+  claim if result == 0 {
+    cli.read failed _ or (sale.settle returned _ and io.write_stdout returned _)
+  }
+
+  claim before io.write_stdout(_) { sale.settle returned _ }
+
   options = cli.read<Options>("settle") catch e { return cli.report(e) }
   contract_text = io.read_text(options.contract.path()) catch e { return report(2, "{e}") }
   tickets_text = io.read_text(options.tickets.path()) catch e { return report(2, "{e}") }

@@ -1,9 +1,10 @@
 // These tests run the real main on a simulated machine.
-import server/scenarios { CommandResult, run_command, write_file }
+import server/scenarios { CommandResult, run_command, start_command, write_file }
 
 const contract: Str = embed "../demo/contract.json"
 const tickets: Str = embed "../demo/tickets.csv"
 const demo_statement: Str = embed "../demo/statement.txt"
+const demo_json: Str = embed "../demo/settlement.json"
 
 fn with_demo(scene: fn()) {
   scenarios.run(
@@ -23,7 +24,7 @@ test "the demo's statement is printed" with scenarios {
 test "the demo is settled as JSON" with scenarios {
   with_demo(() => {
     result = run_command("--json contract tickets")
-    expect result.exit_code == 0 and result.stderr == ""
+    expect result == CommandResult { stdout: demo_json }
     settlement = json.parse(result.stdout)
     expect settlement.at("lots").item(0).at("price_per_kg").json() == "4130.8000"
     expect settlement.at("totals").at("net").json() == "64933273.54"
@@ -41,14 +42,105 @@ test "a refused sale exits with 1, and prints no settlement" with scenarios {
   })
 }
 
+test "each kind of refusal says what's wrong" with scenarios {
+  with_demo(() => {
+    (file, from, to, message) = each(
+      ("contract", `"id": "B"`, `"id": "A"`, "the contract has lot A twice"),
+      ("contract", "Transit permit", "Stamp tax", `the contract has the levy "Stamp tax" twice`),
+      (
+        "contract",
+        "penned_overnight",
+        "off_pasture",
+        `the contract has two shrink rules for the same animals weighed "off_pasture"`,
+      ),
+      (
+        "contract",
+        `"price_per_kg": 4200`,
+        `"price_per_kg": 69`,
+        "lot A: the slide takes the price to -0.2000 per kg",
+      ),
+      (
+        "contract",
+        "2027-01-07",
+        "9999-12-01",
+        "a figure is too large to work out exactly, or a payment is after the year 9999",
+      ),
+      ("tickets", "1042", "1041", "ticket 1041 is given twice"),
+      ("tickets", "1043,B", "1043,b", "ticket 1043 is for lot b, which isn't in the contract"),
+      (
+        "tickets",
+        "1043,B",
+        "1043,\"B\nC\"",
+        `ticket 1043 is for lot B\x0aC, which isn't in the contract`,
+      ),
+      ("tickets", "B,cow", "B,bull", "ticket 1043 is for class bull, but its lot is cow"),
+      (
+        "tickets",
+        "penned_overnight",
+        "wet",
+        `ticket 1042: the contract has no shrink for class steer_calf weighed "wet"`,
+      ),
+    )
+    write_file(file, (if file == "contract" { contract } else { tickets }).replace(from, to))
+    expect run_command("contract tickets")
+      == CommandResult { exit_code: 1, stderr: "settle: {message}\n" }
+  })
+}
+
+test "a contract with no lots is refused" with scenarios {
+  with_demo(() => {
+    write_file("contract", contract.cut_text(`"lots"`).0 + `"lots": [] }`)
+    expect run_command("--json contract tickets")
+      == CommandResult { exit_code: 1, stderr: "settle: the contract has no lots\n" }
+  })
+}
+
 test "a file that can't be read exits with 2" with scenarios {
   with_demo(() => {
     write_file("empty", "")
     (arguments, message) = each(
+      ("missing tickets", `"missing": no such file or folder`),
       ("contract missing", `"missing": no such file or folder`),
       ("empty tickets", "contract: must be JSON, but is empty"),
       ("contract empty", "tickets: ticket: there's no column with this name, on line 1"),
     )
     expect run_command(arguments) == CommandResult { exit_code: 2, stderr: "settle: {message}\n" }
+  })
+}
+
+test "a wrong command line exits with 2" with scenarios {
+  with_demo(() => {
+    expect run_command("contract") == CommandResult {
+      exit_code: 2,
+      stderr: "settle: too few arguments for CONTRACT TICKETS: expected 2 (see --help)\n",
+    }
+  })
+}
+
+test "lost output exits with 3" with scenarios {
+  with_demo(() => {
+    command = start_command(each("contract tickets", "--json contract tickets"))
+    command.close_output()
+    expect command.wait_for_exit(1s) == 3
+    expect command.stderr()
+      == "settle: the output is incomplete: \"standard output\": it's closed\n"
+  })
+}
+
+test "a loss is negative in JSON, and a lot that sold nothing has no average" with scenarios {
+  with_demo(() => {
+    write_file("contract", contract.replace(`"rejected_unweighed": 1`, `"rejected_unweighed": 25`))
+    write_file("tickets", tickets.cut_text("1043").0)
+    result = run_command("--json contract tickets")
+    expect result.exit_code == 0 and result.stderr == ""
+    expect json.parse(result.stdout).at("lots").item(1).json()
+      == [
+        `{"id":"B","class":"cow","sold_head":0,"rejected_head":25,"tickets":[],"pay_kg":0.00,`,
+        `"agreed_price_per_kg":2150.5000,"price_per_kg":2150.5000,"gross":0.00,`,
+        `"costs":{"commission":0.00,"freight":620000.00,"levies":[{"name":"Stamp tax","amount":0.00},`,
+        `{"name":"Transit permit","amount":5000.00}],"total":625000.00},"net":-625000.00,`,
+        `"payments":[{"date":"2027-01-14","amount":-250000.00},`,
+        `{"date":"2027-02-06","amount":-375000.00}]}`,
+      ].join("")
   })
 }

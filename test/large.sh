@@ -31,6 +31,11 @@ diff expected payments
 
 "$PROGRAM" --json contract.json tickets.csv | grep -c '"net": 2211599999800.00' > /dev/null
 
+# A reader that stops partway through loses the rest of the statement.
+{ "$PROGRAM" contract.json tickets.csv 2> errors || echo $? > code; } | head -n 1 > /dev/null
+[ "$(cat code)" = 3 ]
+grep -q '^settle: the output is incomplete: ' errors
+
 # One ticket given twice refuses the whole sale.
 echo '0,L0,steer,pasture,11,4350,1,350' >> tickets.csv
 code=0
