@@ -56,3 +56,50 @@ test "a contract's figures are checked as they're read" {
   expect contract_error(`"rejected_unweighed": 1`, `"rejected_unweighed": 26`)
     == `"lots[1]": rejected_unweighed is more than the lot's head`
 }
+
+test "a row that could be read in two ways is refused" {
+  (row, message) = each(
+    ("5,1900,,", "rejected_head: is empty, but must be a whole number"),
+    ("5,1900", "a row has a different number of cells than the header"),
+    ("5,1,900,0,0", "a row has a different number of cells than the header"),
+    (`5,"1,900",0,0`, "kg: must be a number with at most 2 decimal places"),
+    ("5,1900.005,0,0", "kg: must be a number with at most 2 decimal places"),
+  )
+  expect tickets_error("{heading}1,A,cow,penned,{row}\n") == "{message}, on line 2"
+  expect tickets_error("kg,{heading}") == "two columns have the same name, on line 1"
+}
+
+test "columns may be in any order, and an extra one is ignored" {
+  text = "rejected_kg,kg,note,rejected_head,head,weighing,class,lot,ticket\n"
+    + "150,1900.5,wet; muddy,1,10,off_pasture,steer_calf,A,7\n"
+  expect read_tickets(text)
+    == [Ticket { ..calf_ticket("7", 10, 1900.5), rejected_head: 1, rejected_kg: 150 }]
+}
+
+test "any tickets are read back as they were written" (drawn: List<Ticket>, has_semicolons: Bool) {
+  var tickets = List<Ticket>(), text = copy heading
+  for ticket in drawn {
+    tickets.push(Ticket { ..ticket, id: "{tickets.size}", lot: "A", weighing: "penned" })
+    text.add("{tickets.size - 1},A,{ticket.class.name},penned,{ticket.head},{ticket.kg},")
+    text.add("{ticket.rejected_head},{ticket.rejected_kg}\n")
+  }
+
+  expect read_tickets(if has_semicolons { text.replace(",", ";").replace(".", ",") } else { text })
+    == tickets
+}
+
+test "a contract is never rounded or guessed at" {
+  (from, to, message) = each(
+    ("850000", `850000, "freight": 1`, `"lots[0].freight": appears twice`),
+    ("850000", "850000.005", `"lots[0].freight": must have at most 2 digits after the point`),
+    ("850000", "null", `"lots[0].freight": is null`),
+    ("2027-01-07", "2027-02-30", `"sale_date": must be a date, such as 2026-01-02`),
+    (`"head": 60`, `"head": 0`, `"lots[0]": a lot needs at least one animal`),
+    (`"days": 7`, `"days": -1`, `"lots[1].payments[0].days": can't be negative`),
+    (`"target_kg": 180`, `"target_kg": 0`, `"lots[0].slide": target_kg must be more than 0`),
+    (`_over": 8`, `_over": -8`, `"lots[0].slide.discount_per_kg_over": can't be negative`),
+    (`_percent": 3`, `_percent": 100.01`, `"commission_percent": must be from 0 to 100`),
+    (`"id": "A"`, `"id": " "`, `"lots[0].id": can't be blank`),
+  )
+  expect contract_error(from, to) == message
+}
