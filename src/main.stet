@@ -23,6 +23,13 @@ fn report(exit_code: u8, message: Str) -> u8 {
   io.report(exit_code, "settle: {system.unquoted_line(message)}")
 }
 
+fn settlement_json(settlement: sale.Settlement) -> Text {
+  // No figure is lost or changed on the way out.
+  claim json.try_decode<sale.Settlement>(result) == settlement
+
+  json.pretty(json.encode(settlement)) + "\n"
+}
+
 fn main() -> u8 {
   // Apart from --help, exit code 0 means that the sale was settled and all the output was written.
   claim if result == 0 {
@@ -38,12 +45,7 @@ fn main() -> u8 {
   tickets = formats.read_tickets(tickets_text) catch e { return report(2, "tickets: {e}") }
   settlement = sale.settle(contract, tickets) catch problem { return report(1, "{problem}") }
 
-  output = if options.as_json {
-    json.pretty(json.encode(settlement)) + "\n"
-  } else {
-    statement(settlement)
-  }
-
+  output = if options.as_json { settlement_json(settlement) } else { statement(settlement) }
   io.write_stdout(output) catch e { return report(3, "the output is incomplete: {e}") }
   0
 }

@@ -7,6 +7,7 @@ import ./payments { Installment, Payment, Terms }
 import ./sale { Settlement, settle }
 import ./samples { day }
 import ./slide { Slide }
+import ./statement { statement }
 import ./tickets { Shrink, ShrinkRule, Ticket }
 import ./units { Class, Money, Percent, Price, Weight }
 
@@ -260,6 +261,34 @@ test "a settlement matches the model's, to the cent" (deal: Deal, first: Pen, ot
   expect settlement.payments.sum(payment => payment.amount.units) == expected.sum(lot => lot.net)
 }
 
+// The breeder adds up the statement's own lines, as they're printed.
+test "each lot's lines on the statement add up to its net proceeds" (
+  deal: Deal,
+  first: Pen,
+  others: List<Pen>,
+) {
+  pens = [first] + others
+  var nets = List<Int>(), sum = 0, unpaid = 0
+  for line in statement(settled(deal, pens)).cut_text("Whole sale").0.lines() {
+    last_word = line.cut_last(' ').1 else continue
+    cents = Money.read(last_word.replace(",", ""))?.units else continue
+    if line.starts_with("Gross value") {
+      expect unpaid == 0
+      sum = cents
+    } else if line.starts_with("Net proceeds") {
+      expect cents == sum
+      nets.push(cents)
+      unpaid = cents
+    } else if line.starts_with("  due") {
+      unpaid -= cents
+    } else {
+      sum += cents
+    }
+  }
+
+  expect unpaid == 0 and nets == pens.map(pen => expected_of(deal, pen).net)
+}
+
 test "each date gets its share, to within a cent for each installment" (deal: Deal, pen: Pen) {
   net = expected_of(deal, pen).net
   shares = (pen.plan else deal.plan).shares()
@@ -293,6 +322,7 @@ test "any figures at all are settled or refused, and never panic" (
   first: Ticket,
   others: List<Ticket>,
   shrink: Shrink,
+  is_paid_soon: Bool,
 ) {
   // The names and the head count are made to agree, so that every run reaches the arithmetic.
   var tickets = List<Ticket>(), head = 0
@@ -315,8 +345,21 @@ test "any figures at all are settled or refused, and never panic" (
 
   for at in 0..agreed.levies.size { agreed.levies[at].name = "{at}" }
 
+  // Nearly all drawn terms end after the year 9999, which would refuse the sale whatever its
+  // figures.
+  if is_paid_soon {
+    agreed.sale_date = day("2027-01-07")
+    agreed.payments = (lot.payments else contract.payments).map(each => Installment {
+      ..each,
+      days: each.days % 1000,
+    })
+
+    agreed.lots[0].payments = none
+  }
+
   is_right = {
     settlement = settle(agreed, tickets)
+    expect statement(settlement).contains("{settlement.totals.net}".with_commas())
     settlement.payments.sum(payment => i128(payment.amount.units)) == settlement.totals.net.units
   } catch problem {
     problem is :too_large | :no_price_left(_, _)

@@ -1,6 +1,8 @@
-import ./contract { Lot }
+import ./contract { Contract, Lot }
+import ./costs { Levy }
 import ./sale { settle }
-import ./samples { calves, contract_for }
+import ./samples { calf_ticket, calves, contract_for }
+import ./tickets { Ticket }
 
 fn turned_away(id: Str) -> Text {
   statement(settle(contract_for([Lot { ..calves(), id, rejected_unweighed: 10 }]), []))
@@ -15,4 +17,28 @@ test "a lot that sold nothing shows what's owed, and no average" {
 
 test "a lot's name can't add a line to the statement" {
   expect turned_away("A\nNet proceeds 1").lines().size == turned_away("A").lines().size
+}
+
+test "nor can a ticket's or a levy's" {
+  lines = ["1", "1\nNet proceeds 1"].map(name => {
+    contract = Contract { ..contract_for([calves()]), levies: [Levy { name }] }
+    statement(settle(contract, [calf_ticket(name, 10, 1900)])).lines().size
+  })
+
+  expect lines[0] == lines[1]
+}
+
+test "a light lot shows its premium, and the rejects on and off the scale" {
+  lot = Lot { ..calves(), head: 13, rejected_unweighed: 2 }
+  ticket = Ticket { ..calf_ticket("1", 11, 1780), rejected_head: 1, rejected_kg: 80 }
+  text = statement(settle(contract_for([lot]), [ticket]))
+  expect text.contains("Lot A, steer_calf: 10 sold, 3 rejected (2 before the scale)\n")
+  expect text.contains(
+    [
+      "Average, kg                161.50\n",
+      "Agreed price per kg    4,000.0000\n",
+      "Slide                     42.5000\n",
+      "Price per kg           4,042.5000\n",
+    ].join("")
+  )
 }
