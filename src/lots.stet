@@ -7,12 +7,11 @@ import ./payments {
 }
 import ./problems { Problem }
 import ./soundness {
-  accepted_head, agreed_gross, lot_costs, lot_fits, price_fits, agreed_weight, counted_head,
-  is_sound_lot, lot_has_problem, price_at,
+  accepted_head, agreed_gross, agreed_weight, counted_head, is_sound_lot, lot_costs, lot_fits,
+  lot_has_problem, price_at, price_fits,
 }
 import ./tickets {
-  Ticket, WeighedTicket, agreed_pay_weight, is_covered, is_agreed_shrink, is_shrunk_once,
-  shrink_for, weigh,
+  Ticket, WeighedTicket, is_agreed_shrink, is_covered, is_shrunk_once, shrink_for, weigh,
 }
 import ./units { Class, Head, Kg, Money, Name, Price, TooLarge, Weight, fits, nearest, total }
 

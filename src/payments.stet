@@ -54,7 +54,6 @@ fn installments_of(net: Money, sale_date: Date, terms: Terms) -> List<Payment> {
     }
 
     date = sale_date.plus_days(installment.days) else fail TooLarge {}
-    proof time.date_round_trip_from_day(time.epoch_day(sale_date) + installment.days)
     payments.push(Payment { date, amount: amounts[at] })
   }
 

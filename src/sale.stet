@@ -7,7 +7,7 @@ import ./payments { Payment, by_date, credits, debits, has_date, is_in_date_orde
 import ./problems { Problem }
 import ./soundness {
   accepted_head, agreed_gross, agreed_totals_fit, agreed_weight, are_for_lots, has_problem,
-  lot_costs, lot_fits, sale_fits, is_sound, is_sound_lot, says_nothing_twice, tickets_for,
+  is_sound, is_sound_lot, lot_costs, lot_fits, sale_fits, says_nothing_twice, tickets_for,
 }
 import ./tickets { Ticket }
 import ./units { Money, TooLarge, Weight, fits, total }
@@ -155,7 +155,13 @@ fn settle_lots(contract: Contract, tickets: [Ticket]) -> List<SettledLot> {
   }
 
   by_lot = tickets.group_by(ticket => ticket.lot)
-  contract.lots.map(lot => settle_lot(lot, by_lot.get(lot.id) else [], contract))
+  contract.lots.map(lot => {
+    own = by_lot.get(lot.id) else []
+
+    // Without this step, the claims about a failure need the prover's longer search.
+    prove own == tickets_for(lot, tickets)
+    settle_lot(lot, own, contract)
+  })
 }
 
 fn totals_of(lots: [SettledLot]) -> Totals {
@@ -202,9 +208,9 @@ fn payments_of(lots: [SettledLot]) -> List<Payment> {
     }
   }
 
+  // A day's total is between the sale's costs and its gross value, so it fits if they do.
   proof sum_le(lots, lot => credits(lot.payments), lot => lot.gross.units)
   proof sum_le(lots, lot => -lot.costs.total.units, lot => debits(lot.payments))
-  prove lots.sum(lot => credits(lot.payments)) >= 0 and lots.sum(lot => debits(lot.payments)) <= 0
   by_date(all_payments(lots))
 }
 
