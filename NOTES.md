@@ -15,6 +15,9 @@ SPEC.md is a short brief, so these were decided here. Each one changes what a br
 5. **Who pays when a lot's costs exceed its value,** as when all of it is rejected? The breeder
    does. Its net proceeds are negative, and are charged on the lot's payment dates.
 6. **Is there VAT?** No. Prices and costs are taken as given, in one currency.
+7. **Should `1.900` be refused?** In JSON, and in CSV that isn't separated by semicolons, it's read as
+   1.9, though a breeder who writes it likely means 1,900. Refusing a third decimal place in weights
+   and money would catch that, but would also refuse a scale that prints `1900.500`.
 
 ## Rules that must always hold
 1. Every animal is counted once, as sold or as rejected.
@@ -24,6 +27,8 @@ SPEC.md is a short brief, so these were decided here. Each one changes what a br
 5. I'm never paid a price of zero or less, and being heavy never raises the price.
 6. Net proceeds are the gross value less commission, freight and levies, and nothing else.
 7. The scheduled payments add up to net proceeds exactly, for each lot and for the sale.
+8. A lot is paid on the agreed dates, in the agreed shares to within a cent for each installment.
+9. A sound sale whose figures fit is never refused, and the reason for a refusal is true.
 
 ## Other rules
 - An average that's exactly on the edge of the tolerance is inside it. The test uses the exact
@@ -40,4 +45,7 @@ SPEC.md is a short brief, so these were decided here. Each one changes what a br
 - Names are compared exactly, so `a` and `A` are different lots. Spaces around a CSV cell are dropped.
 - An unknown field in the contract is refused. An extra column in the tickets is ignored.
 - A figure that doesn't fit in 64 bits of its smallest unit, or a payment after the year 9999, is
-  refused.
+  refused. That covers the head, pay weight, gross value and costs of each lot and of the sale, and
+  each price. It also covers a slide's working figures: its target and its tolerance for the whole
+  lot and, if the price slides, one kilogram for each animal and the change before any cap.
+- Tickets may also be separated by tabs or bars, and then the decimal mark is a point.

@@ -16,9 +16,10 @@ NOTES.md has the decisions that were made where the brief is silent.
     tmp/main demo/contract.json demo/tickets.csv
     tmp/main --json demo/contract.json demo/tickets.csv
 
-The first run prints [demo/statement.txt](demo/statement.txt). The exit code is 1 if the sale is
-refused, as when the tickets don't match a lot's head count, 2 if the command line or a file can't
-be read, and 3 if output was lost.
+The first run prints [demo/statement.txt](demo/statement.txt), and the second
+[demo/settlement.json](demo/settlement.json). The exit code is 1 if the sale is refused, as when the
+tickets don't match a lot's head count, 2 if the command line or a file can't be read, and 3 if
+output was lost.
 
 **The contract** is JSON, as in [demo/contract.json](demo/contract.json). Fields in brackets may be
 left out.
@@ -74,22 +75,56 @@ A record's own rules, such as that a ticket rejects no more than it weighed, are
 made. The readers report a breach as an error, but code that builds such a record panics.
 
 ## What's proved, and what's tested
-These are proved for every settlement that `settle` returns:
+### Proved
+For every contract and list of tickets:
 
+- `settle` returns a settlement exactly when the sale is sound and its figures fit, and never panics.
+  A sale is sound if it has a lot, says nothing twice, has the right head count for each lot, leaves
+  each a price, and has a lot of the same class and a shrink rule for each ticket. NOTES.md says
+  which figures have to fit, and src/soundness.stet defines both terms.
+- The `Problem` that it refuses a sale with is true, and so are the names and figures in it.
+
+For every settlement that it returns:
+
+- It has the contract's sale date, and the contract's lots in order, with their names and classes.
+  A lot holds only tickets of its class.
 - Each lot's sold and rejected animals add up to its head in the contract, and match its tickets and
   its unweighed rejects. Every ticket belongs to exactly one lot, and no ticket number is used twice.
 - Rejected animals earn nothing: the gross value is the price of the accepted weight after shrink.
-- Each ticket's shrink is the contract's for its conditions and class, and is taken once.
+- Each ticket's shrink is the contract's for its conditions and class, and is taken once. A lot's
+  average is its pay weight for each animal sold, rounded.
 - The price is the agreed one unless the average weight after shrink is outside the tolerance, and
-  then it moves by the contract's slide. It's always above zero. Being heavy never raises it, and
-  being light never lowers it.
+  then it moves by the contract's slide, up to any cap. It's always above zero. Being heavy never
+  raises it, and being light never lowers it.
 - Net proceeds are the gross value less commission, freight and levies, at the contract's rates.
-- The payments add up to net proceeds exactly, for each lot and for the sale. The sale's payment on
-  each date is the sum of the lots' payments on that date.
+- A lot is paid on its own terms, or else the contract's, on the days that they give and no others.
+  Each installment is its exact share, rounded down or up to a cent. No payment of a lot that earned
+  is a charge, and no payment of a lot that lost is a credit.
+- The payments add up to net proceeds exactly, for each lot and for the sale. The sale has a payment
+  on just the dates that a lot has one, and it's the sum of the lots' payments on that date.
 
-It's also proved that `settle` never panics.
+For the command:
 
-These are only tested: that a sound sale is accepted and an unsound one gets the right message, each
-payment's date and share, the rounded average that's shown, reading the files, and writing the
-statement and the JSON. Generated sales are compared with a separate model, and test/large.sh
-settles 200,000 tickets, which takes about half a second and 230 MB.
+- It writes its output only after `settle` has succeeded, and once it has read its command line,
+  exits with 0 only if that write succeeded.
+- The JSON that it makes of a settlement reads back as the same settlement.
+
+### Where the proofs stop
+They start from a `Contract` and `Ticket`s that have already been read, so they don't say that those
+match the files. They rely on what Stet's own library claims of decimals, dates and JSON. They don't
+say which installments get the odd cents, or which problem is reported when a sale has several. Only
+`settle` is proved not to panic, and not the readers or the writers.
+
+### Checked at run time
+A record's own rules, such as that a percentage is at most 100, are checked whenever one is made.
+
+### Only tested
+- Who gets the odd cents. Generated sales are compared to the cent with a separate model, with
+  their dates, classes, shrink, slides, costs and terms all drawn.
+- Reading the two files, and the words of each error and refusal.
+- The statement. The demo's is compared whole, and on generated sales each lot's printed lines have
+  to add up to its net proceeds.
+- The JSON's names and layout, and exit codes 1, 2 and 3.
+- Size. test/large.sh settles 200,000 tickets, which takes about half a second and up to 230 MB.
+
+No test fixes which problem is reported when a sale has several.

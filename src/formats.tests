@@ -24,6 +24,11 @@ test "tickets are read with commas, or with semicolons and a decimal comma" {
     == "kg: has a point, but its decimal mark should be a comma, on line 2"
 }
 
+test "tickets that are separated by tabs or bars use a decimal point" {
+  text = heading + "7,A,steer_calf,off_pasture,10,1900.5,0,0\n"
+  expect read_tickets(text.replace(",", each("\t", "|"))) == [calf_ticket("7", 10, 1900.5)]
+}
+
 test "a ticket that contradicts itself is refused" {
   (figures, message) = each(
     ("0,900,0,0", "a ticket needs at least one animal, and a weight"),
