@@ -43,17 +43,15 @@ Write no thousands marks: `850.000` is 850.
 part of it that was rejected, or 0. A file that's separated by semicolons uses a decimal comma.
 
 ## The library
-`sale.settle(contract, tickets)` returns a `Settlement`, or fails with a `Problem`
-(src/problems.stet). It reads no files and no clock. src/formats.stet reads the two formats above,
-and src/statement.stet writes the statement. This program, saved in src/, prints
-`2027-02-06 25569200.00`:
+Add it to your project with `stet add THIS_FOLDER pampas/cattle_sale`.
+[cattle_sale.stet](cattle_sale.stet) lists all that it offers. `settle(contract, tickets)` returns a
+`Settlement`, or fails with a `Problem` (src/problems.stet). It reads no files and no clock.
+`read_contract` and `read_tickets` read the two formats above, and `statement` writes the statement.
+This program prints `2027-02-06 25569200.00`:
 
 ```stet
 import time
-import ./contract { Contract, Lot }
-import ./payments { Installment }
-import ./sale
-import ./tickets { ShrinkRule, Ticket }
+import pampas/cattle_sale { Contract, Installment, Lot, ShrinkRule, Ticket }
 
 fn main() {
   contract = Contract {
@@ -65,7 +63,7 @@ fn main() {
   }
 
   ticket = Ticket { id: "1", lot: "A", class: :steer, weighing: "off_pasture", head: 20, kg: 9000 }
-  for payment in sale.settle(contract, [ticket]).payments {
+  for payment in cattle_sale.settle(contract, [ticket]).payments {
     Console.print("{payment.date} {payment.amount}")
   }
 }
@@ -125,6 +123,7 @@ A record's own rules, such as that a percentage is at most 100, are checked when
 - The statement. The demo's is compared whole, and on generated sales each lot's printed lines have
   to add up to its net proceeds.
 - The JSON's names and layout, and exit codes 1, 2 and 3.
+- That another project can add the library. test/library.sh runs the example above in one.
 - Size. test/large.sh settles 200,000 tickets, which takes about half a second and up to 230 MB.
 
 No test fixes which problem is reported when a sale has several.

@@ -4,9 +4,7 @@ import cli
 import io
 import json
 import system
-import ./formats
-import ./sale
-import ./statement { statement }
+import ../cattle_sale { Settlement, read_contract, read_tickets, settle, statement }
 
 // Settles a cattle sale, from its contract (JSON) and its scale tickets (CSV).
 data Options {
@@ -23,9 +21,9 @@ fn report(exit_code: u8, message: Str) -> u8 {
   io.report(exit_code, "settle: {system.unquoted_line(message)}")
 }
 
-fn settlement_json(settlement: sale.Settlement) -> Text {
+fn settlement_json(settlement: Settlement) -> Text {
   // No figure is lost or changed on the way out.
-  claim json.try_decode<sale.Settlement>(result) == settlement
+  claim json.try_decode<Settlement>(result) == settlement
 
   json.pretty(json.encode(settlement)) + "\n"
 }
@@ -33,17 +31,17 @@ fn settlement_json(settlement: sale.Settlement) -> Text {
 fn main() -> u8 {
   // Apart from --help, exit code 0 means that the sale was settled and all the output was written.
   claim if result == 0 {
-    cli.read failed _ or (sale.settle returned _ and io.write_stdout returned _)
+    cli.read failed _ or (settle returned _ and io.write_stdout returned _)
   }
 
-  claim before io.write_stdout(_) { sale.settle returned _ }
+  claim before io.write_stdout(_) { settle returned _ }
 
   options = cli.read<Options>("settle") catch e { return cli.report(e) }
   contract_text = io.read_text(options.contract.path()) catch e { return report(2, "{e}") }
   tickets_text = io.read_text(options.tickets.path()) catch e { return report(2, "{e}") }
-  contract = formats.read_contract(contract_text) catch e { return report(2, "contract: {e}") }
-  tickets = formats.read_tickets(tickets_text) catch e { return report(2, "tickets: {e}") }
-  settlement = sale.settle(contract, tickets) catch problem { return report(1, "{problem}") }
+  contract = read_contract(contract_text) catch e { return report(2, "contract: {e}") }
+  tickets = read_tickets(tickets_text) catch e { return report(2, "tickets: {e}") }
+  settlement = settle(contract, tickets) catch problem { return report(1, "{problem}") }
 
   output = if options.as_json { settlement_json(settlement) } else { statement(settlement) }
   io.write_stdout(output) catch e { return report(3, "the output is incomplete: {e}") }

@@ -15,7 +15,7 @@ pub data Slide {
 } where target_kg > 0, "target_kg must be more than 0"
 
 // Returns what to add to the agreed price, for `head` sold animals that weigh `pay_kg` together.
-pub fn Slide.price_change(self, head: Head, pay_kg: Kg) -> Price {
+internal fn Slide.price_change(self, head: Head, pay_kg: Kg) -> Price {
   require head > 0
 
   claim succeeds == @can_be_worked_out(head, pay_kg.units)
