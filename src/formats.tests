@@ -1,4 +1,5 @@
 import ./samples { calf_ticket }
+import ./units { Weight }
 
 const heading = "ticket,lot,class,weighing,head,kg,rejected_head,rejected_kg\n"
 const demo_contract: Str = embed "../demo/contract.json"
@@ -114,4 +115,62 @@ test "a thousands mark isn't taken for a decimal mark" {
   expect tickets_error("{heading}1,A,cow,penned,24,10.850,0,0\n") == "kg: {advice}, on line 2"
   expect contract_error("850000", "850.000") == `"lots[0].freight": ` + advice
   expect contract_error("2150.50", "2.150") == `"lots[1].price_per_kg": ` + advice
+}
+
+type Thousands = Int where 1000 <= it <= 999_999
+
+fn marked(number: Int, mark: Str) -> Text { "{number}".with_commas().replace(",", mark) }
+
+test "a weight with its thousands marked is read in full, or not at all" (drawn: Thousands) {
+  kg = if each(true, false) { drawn } else { drawn - drawn % 10 }
+  separator = each(",", ";", "\t", "|")
+  cell = "\"{marked(kg, each(".", ","))}\""
+  is_rejected = each(true, false)
+  row = if is_rejected { "1,A,cow,penned,9,1000000,1,KG" } else { "1,A,cow,penned,9,KG,0,0" }
+  text = (heading + row).replace(",", separator).replace("KG", cell)
+  tickets = read_tickets(text) catch _ { return }
+  expect (if is_rejected { tickets[0].rejected_kg } else { tickets[0].kg }).units == 100 * kg
+}
+
+// A price may need three places, so only round figures are drawn (NOTES.md, question 7).
+test "so is a round figure anywhere in the contract" (drawn: Thousands) {
+  number = drawn - drawn % 10
+  field = each(
+    `"days": 7`,
+    `"parts": 40`,
+    `"head": 60`,
+    `"per_head": 900`,
+    `"per_lot": 5000`,
+    `"freight": 620000`,
+    `"price_per_kg": 4200`,
+    `"target_kg": 180`,
+    `"tolerance_kg": 10`,
+    `"discount_per_kg_over": 8`,
+    `"premium_per_kg_under": 5`,
+    `"max_change": 200`,
+  )
+  name = field.cut(' ').0
+  quote = each("", "\"")
+  meant = read_contract(demo_contract.replace(field, "{name} {number}"))
+  written = demo_contract.replace(field, "{name} {quote}{marked(number, ".")}{quote}")
+  contract = read_contract(written) catch _ { return }
+  expect contract == meant
+}
+
+test "a figure or a name that has only one meaning is still read" {
+  kg = each("1900.500", "0.500", "450.50", "450.5000")
+  expect read_tickets("{heading}1.040,1.040,cow,1.040,1,{kg},0,0\n")[0].kg == Weight.read(kg)
+
+  (from, to) = each(
+    ("1.05", "1.050"),
+    (`_percent": 3`, `_percent": 3.500`),
+    ("2150.50", "2150.500"),
+    ("2150.50", "2.155"),
+    ("2150.50", "2.1500"),
+    ("850000", "8.500e5"),
+    (`"A"`, `"1.040"`),
+    ("Stamp tax", "1.040"),
+    ("penned_overnight", "1.040"),
+  )
+  expect contract_error(from, to) == "accepted"
 }
