@@ -15,9 +15,9 @@ SPEC.md is a short brief, so these were decided here. Each one changes what a br
 5. **Who pays when a lot's costs exceed its value,** as when all of it is rejected? The breeder
    does. Its net proceeds are negative, and are charged on the lot's payment dates.
 6. **Is there VAT?** No. Prices and costs are taken as given, in one currency.
-7. **Should `1.900` be refused?** In JSON, and in CSV that isn't separated by semicolons, it's read as
-   1.9, though a breeder who writes it likely means 1,900. Refusing a third decimal place in weights
-   and money would catch that, but would also refuse a scale that prints `1900.500`.
+7. **Should a price of `2.155` be refused?** It's read as a little over 2, though a breeder may mean
+   2,155, and is then paid a thousandth. `2.150` is refused, since it can be written `2.15`. Refusing
+   `2.155` too would make anyone who does quote three places, as in dollars, write `2.1550`.
 
 ## Rules that must always hold
 1. Every animal is counted once, as sold or as rejected.

@@ -36,7 +36,8 @@ left out.
 
 The classes are `steer_calf`, `heifer_calf`, `young_steer`, `steer`, `heifer`, `cow`, `young_bull`
 and `bull`. Prices have up to four decimal places, and money, weights and percentages up to two.
-Write no thousands marks: `850.000` is 850.
+Write no thousands marks. In either file, a figure such as `850.000` is refused, since it could mean
+850 or 850000. But a price such as `2.155` is read as having three places.
 
 **The tickets** are CSV, as in [demo/tickets.csv](demo/tickets.csv), with every column filled in.
 `head` and `kg` are of the whole group on the scale, and `rejected_head` and `rejected_kg` are the

@@ -5,7 +5,11 @@ import ./contract { Contract }
 import ./tickets { Ticket }
 
 // An unknown field is refused, since a misspelled "freight" or "slide" would change the proceeds.
-pub fn read_contract(text: Str) -> Contract { json.decode_strict<Contract>(text) }
+pub fn read_contract(text: Str) -> Contract {
+  contract = json.decode_strict<Contract>(text)
+  refuse_thousands_marks(json.parse(text).root())
+  contract
+}
 
 // Every column has to be there, so that a misspelled heading can't turn rejected animals into sold
 // ones. Other columns are ignored.
@@ -13,5 +17,49 @@ pub fn read_tickets(text: Str) -> List<Ticket> {
   // An Argentine spreadsheet separates cells with semicolons, and writes 6620,5.
   separator = csv.guess_separator(text)
   decimal_mark: csv.DecimalMark = if separator == ';' { :comma } else { :point }
-  csv.decode<Ticket>(text, separator, csv.RecordOptions { trim_cells: true, decimal_mark })
+  options = csv.RecordOptions { trim_cells: true, decimal_mark }
+  tickets = csv.decode<Ticket>(text, separator, options)
+
+  // A Ticket doesn't keep how its weights were written, so they're read again as text.
+  _ = csv.decode<WrittenWeights>(text, separator, options)
+  tickets
+}
+
+data WrittenWeights { kg: WrittenFigure, rejected_kg: WrittenFigure }
+
+WrittenWeights is csv.Csv
+
+type WrittenFigure = Text
+  where not could_mark_thousands(it),
+    "could have a thousands mark. Leave that out, or drop the last 0 of the decimals"
+
+// Whether a figure is written like 10.850, which a breeder may well mean as 10850. One that ends in
+// another digit has too many places to be read at all, unless it's a price, which may need them.
+fn could_mark_thousands(figure: Str) -> Bool {
+  [whole, decimals] = figure.trim().split_in(ascii_set(".,")).list() else return false
+  whole.to_int() is some(1..=999)
+    and decimals.size == 3
+    and decimals.parse_digits(10) is some(digits)
+    and digits % 10 == 0
+}
+
+// allow(may-not-terminate): it walks a text that was read as a Contract, which has a fixed depth.
+fn refuse_thousands_marks(node: json.Node) {
+  match node.value() {
+    :number(figure) | :text(figure) => if could_mark_thousands(figure) {
+      problem = node.error(
+        "could have a thousands mark. Leave that out, or drop the last 0 of the decimals"
+      )
+
+      // The path would be hidden as private, but its names are all the contract's own fields.
+      fail problem.with_logged_path("{problem.path}")
+    }
+    :list(items) => for item in items { refuse_thousands_marks(item) }
+    :object(members) => for member in members {
+      // A name may be any text, and a percentage is never in the thousands.
+      is_exempt = member.name is "id" | "name" | "weighing" | "percent" | "commission_percent"
+      if not is_exempt { refuse_thousands_marks(member.value) }
+    }
+    else => {}
+  }
 }

@@ -121,15 +121,13 @@ type Thousands = Int where 1000 <= it <= 999_999
 
 fn marked(number: Int, mark: Str) -> Text { "{number}".with_commas().replace(",", mark) }
 
-test "a weight with its thousands marked is read in full, or not at all" (drawn: Thousands) {
+test "a weight with its thousands marked is refused" (drawn: Thousands) {
   kg = if each(true, false) { drawn } else { drawn - drawn % 10 }
   separator = each(",", ";", "\t", "|")
   cell = "\"{marked(kg, each(".", ","))}\""
-  is_rejected = each(true, false)
-  row = if is_rejected { "1,A,cow,penned,9,1000000,1,KG" } else { "1,A,cow,penned,9,KG,0,0" }
-  text = (heading + row).replace(",", separator).replace("KG", cell)
-  tickets = read_tickets(text) catch _ { return }
-  expect (if is_rejected { tickets[0].rejected_kg } else { tickets[0].kg }).units == 100 * kg
+  (column, figures) = each(("kg", "KG,0,0"), ("rejected_kg", "1000000,1,KG"))
+  text = "{heading}1,A,cow,penned,9,{figures}".replace(",", separator).replace("KG", cell)
+  expect tickets_error(text).starts_with("{column}: ")
 }
 
 // A price may need three places, so only round figures are drawn (NOTES.md, question 7).
@@ -151,10 +149,8 @@ test "so is a round figure anywhere in the contract" (drawn: Thousands) {
   )
   name = field.cut(' ').0
   quote = each("", "\"")
-  meant = read_contract(demo_contract.replace(field, "{name} {number}"))
-  written = demo_contract.replace(field, "{name} {quote}{marked(number, ".")}{quote}")
-  contract = read_contract(written) catch _ { return }
-  expect contract == meant
+  expect contract_error(field, "{name} {number}") == "accepted"
+  expect contract_error(field, "{name} {quote}{marked(number, ".")}{quote}").contains(name[1..])
 }
 
 test "a figure or a name that has only one meaning is still read" {
@@ -168,6 +164,7 @@ test "a figure or a name that has only one meaning is still read" {
     ("2150.50", "2.155"),
     ("2150.50", "2.1500"),
     ("850000", "8.500e5"),
+    ("850000", "8.5e0"),
     (`"A"`, `"1.040"`),
     ("Stamp tax", "1.040"),
     ("penned_overnight", "1.040"),
