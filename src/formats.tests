@@ -171,3 +171,9 @@ test "a figure or a name that has only one meaning is still read" {
   )
   expect contract_error(from, to) == "accepted"
 }
+
+test "a note of two lines doesn't hide the semicolons" {
+  text = "ticket;lot;class;weighing;Obs., varias;head;kg;rejected_head;rejected_kg\r\n"
+    + "7;A;steer_calf;off_pasture;\"wet, cold\nand muddy\";10;1900,5;0;0\r\n"
+  expect read_tickets(text) == [calf_ticket("7", 10, 1900.5)]
+}
