@@ -177,3 +177,38 @@ test "a note of two lines doesn't hide the semicolons" {
     + "7;A;steer_calf;off_pasture;\"wet, cold\nand muddy\";10;1900,5;0;0\r\n"
   expect read_tickets(text) == [calf_ticket("7", 10, 1900.5)]
 }
+
+table Scrap | text: Str {
+  word      | "wet"
+  comma     | ", "
+  semicolon | ";"
+  tab       | "\t"
+  bar       | "|"
+  quote     | "\""
+  new_line  | "\n"
+}
+
+type Column = Int where 0 <= it <= 8
+
+fn remark(scraps: [Scrap]) -> Text { scraps.map(scrap => scrap.text).join("") }
+
+test "no extra column changes the tickets that are read" (
+  at: Column,
+  title: List<Scrap>,
+  notes: List<List<Scrap>>,
+) {
+  separator: csv.Separator = each(',', ';', '\t', '|')
+  kg = if separator == ';' { "1900,5" } else { "1900.5" }
+  var file = csv.Writer.for_programs(separator), expected = List<Ticket>()
+  var names = heading.trim().split(',').map(name => Text(name))
+  names.insert(at, remark(title))
+  file.write_row(names)
+  for id, note in notes {
+    var cells: List<Text> = ["{id}", "A", "steer_calf", "off_pasture", "10", kg, "0", "0"]
+    cells.insert(at, remark(note))
+    file.write_row(cells)
+    expected.push(calf_ticket("{id}", 10, 1900.5))
+  }
+
+  expect read_tickets(file.take_text()) == expected
+}
