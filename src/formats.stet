@@ -15,7 +15,7 @@ pub fn read_contract(text: Str) -> Contract {
 // ones. Other columns are ignored.
 pub fn read_tickets(text: Str) -> List<Ticket> {
   // An Argentine spreadsheet separates cells with semicolons, and writes 6620,5.
-  separator = csv.guess_separator(text)
+  separator = separator_of(text)
   decimal_mark: csv.DecimalMark = if separator == ';' { :comma } else { :point }
   options = csv.RecordOptions { trim_cells: true, decimal_mark }
   tickets = csv.decode<Ticket>(text, separator, options)
@@ -23,6 +23,19 @@ pub fn read_tickets(text: Str) -> List<Ticket> {
   // A Ticket doesn't keep how its weights were written, so they're read again as text.
   _ = csv.decode<WrittenWeights>(text, separator, options)
   tickets
+}
+
+// The separator that splits the first row into a ticket's columns. If none does, the file will be
+// refused, and a guess is only for the sake of the message.
+fn separator_of(text: Str) -> csv.Separator {
+  separators: List<csv.Separator> = [',', ';', '\t', '|']
+  separators.first_where(separator => has_ticket_columns(text, separator))
+    else csv.guess_separator(text)
+}
+
+fn has_ticket_columns(text: Str, separator: csv.Separator) -> Bool {
+  reader = csv.named_reader(text, separator) catch _ { return false }
+  csv.column_names<Ticket>().all(column => reader.names.any(name => name.trim() == column))
 }
 
 data WrittenWeights { kg: WrittenFigure, rejected_kg: WrittenFigure }
