@@ -34,6 +34,19 @@ test "a cap stops the slide in both directions" {
   expect slide.price_change(10, 1000) == 50
 }
 
+test "a cap stops even the steepest slide" {
+  steepest = Price.units(Int.max_value())
+  slide = Slide {
+    ..calf_slide(),
+    discount_per_kg_over: steepest,
+    premium_per_kg_under: steepest,
+    max_change: 50,
+  }
+
+  expect slide.price_change(1, 200) == -50
+  expect slide.price_change(1, 100) == 50
+}
+
 test "figures that don't fit are refused" {
   expect calf_slide().price_change(Int.max_value(), 1800) fails TooLarge {}
   steep = Slide { ..calf_slide(), discount_per_kg_over: Price.units(Int.max_value()) }
