@@ -73,20 +73,13 @@ pub spec fn Slide.agreed_change(self, head: Int, pay: Int) -> Int {
   }
 }
 
-// The whole lot's target and tolerance have to fit. If it slides, so does the change before any
-// cap, and the weight of a kilogram on each animal.
+// The whole lot's target and tolerance have to fit. If it slides, so does the weight of a kilogram
+// on each animal, and the size of the change that's agreed, after any cap.
 pub spec fn Slide.can_be_worked_out(self, head: Int, pay: Int) -> Bool {
   fits(@target_kg.units * head)
     and fits(@tolerance_kg.units * head)
-    and (@is_within_tolerance(head, pay) or fits(100 * head) and fits(@uncapped(head, pay)))
-}
-
-spec fn Slide.uncapped(self, head: Int, pay: Int) -> Int {
-  if pay > @heaviest(head) {
-    nearest(@discount_per_kg_over.units * (pay - @heaviest(head)), 100 * head)
-  } else {
-    nearest(@premium_per_kg_under.units * (@lightest(head) - pay), 100 * head)
-  }
+    and (@is_within_tolerance(head, pay) or fits(100 * head))
+    and fits(@agreed_change(head, pay).abs())
 }
 
 spec fn Slide.lightest(self, head: Int) -> Int { (@target_kg.units - @tolerance_kg.units) * head }
