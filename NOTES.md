@@ -47,5 +47,5 @@ SPEC.md is a short brief, so these were decided here. Each one changes what a br
 - A figure that doesn't fit in 64 bits of its smallest unit, or a payment after the year 9999, is
   refused. That covers the head, pay weight, gross value and costs of each lot and of the sale, and
   each price. It also covers a slide's working figures: its target and its tolerance for the whole
-  lot and, if the price slides, one kilogram for each animal and the change before any cap.
+  lot and, if the price slides, one kilogram for each animal and the change after any cap.
 - Tickets may also be separated by tabs or bars, and then the decimal mark is a point.

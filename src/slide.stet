@@ -35,20 +35,27 @@ internal fn Slide.price_change(self, head: Head, pay_kg: Kg) -> Price {
   if beyond_kg <= 0 { return 0 }
 
   rate = if miss_kg > 0 { @discount_per_kg_over } else { @premium_per_kg_under }
-  uncapped = change_for(rate, beyond_kg, head)
-  change = if @max_change is some(cap) { min(uncapped, cap) } else { uncapped }
+  change = if change_for(rate, beyond_kg, head) is some(uncapped) {
+    if @max_change is some(cap) { min(uncapped, cap) } else { uncapped }
+  } else {
+    @max_change else fail TooLarge {}  // A change that doesn't fit is above any cap.
+  }
+
   if miss_kg > 0 { -change } else { change }
 }
 
-// The rate for each kilogram that the average animal is beyond the tolerance.
-fn change_for(rate: PriceChange, beyond_kg: Weight, head: Head) -> Price {
+// The rate for each kilogram that the average animal is beyond the tolerance, or none if that
+// doesn't fit.
+fn change_for(rate: PriceChange, beyond_kg: Weight, head: Head) -> Price? {
   proved require beyond_kg > 0 and head > 0
 
   spec exact = nearest(rate.units * beyond_kg.units, 100 * head)
-  claim succeeds == (fits(100 * head) and fits(exact))
-  claim if succeeds { result.units == exact and result >= 0 }
+  claim succeeds == fits(100 * head)
+  claim if succeeds {
+    if result is some(change) { change.units == exact and change >= 0 } else { not fits(exact) }
+  }
 
-  rate.mul_div_decimal(beyond_kg, times(Weight(1), head), :half_up) else fail TooLarge {}
+  rate.mul_div_decimal(beyond_kg, times(Weight(1), head), :half_up)
 }
 
 // Of two lots with the same head and slide, the heavier never gets more for each kilogram.
