@@ -104,8 +104,9 @@ For every settlement that it returns:
 
 For the command:
 
-- It writes its output only after `settle` has succeeded, and once it has read its command line,
-  exits with 0 only if that write succeeded.
+- It settles the very contract and tickets that the readers returned, and writes that settlement's
+  statement or JSON, unchanged. Once it has read its command line, it exits with 0 only if that
+  write succeeded.
 - The JSON that it makes of a settlement reads back as the same settlement.
 
 ### Where the proofs stop

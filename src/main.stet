@@ -34,7 +34,17 @@ fn main() -> u8 {
     cli.read failed _ or (settle returned _ and io.write_stdout returned _)
   }
 
-  claim before io.write_stdout(_) { settle returned _ }
+  // What's settled is what the readers returned, and what's written is that settlement.
+  claim before settle(agreed, weighed) {
+    read_contract returned agreed and any read_tickets returned all { all == weighed }
+  }
+
+  claim before io.write_stdout(bytes) {
+    any settle returned settled {
+      (any statement(settlement: shown) returned text { shown == settled and text.bytes == bytes })
+        or any settlement_json(shown) returned text { shown == settled and text.bytes == bytes }
+    }
+  }
 
   options = cli.read<Options>("settle") catch e { return cli.report(e) }
   contract_text = io.read_text(options.contract.path()) catch e { return report(2, "{e}") }
