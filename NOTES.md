@@ -18,6 +18,11 @@ SPEC.md is a short brief, so these were decided here. Each one changes what a br
 7. **Should a price of `2.155` be refused?** It's read as a little over 2, though a breeder may mean
    2,155, and is then paid a thousandth. `2.150` is refused, since it can be written `2.15`. Refusing
    `2.155` too would make anyone who does quote three places, as in dollars, write `2.1550`.
+8. **Should a shrink rule that no ticket uses be refused?** It's ignored, so that one contract can
+   list every weighing. But if a class's own rule misspells the weighing, as `Off_pasture`, that
+   class silently gets the rule for all. The statement shows the percentage that was used.
+9. **Should `parts` be given for every installment, or for none?** One that's left out is 1, so a
+   forgotten 60 beside a 40 pays 40/41 on the first date. Nor do parts have to add up to 100.
 
 ## Rules that must always hold
 1. Every animal is counted once, as sold or as rejected.
@@ -42,8 +47,13 @@ SPEC.md is a short brief, so these were decided here. Each one changes what a br
 - One problem refuses the whole sale, and only the first is reported. Besides a wrong head count,
   these are problems: a contract with no lots; a repeated ticket, lot, levy or shrink rule; and a
   ticket whose lot is unknown, whose class isn't its lot's, or that no shrink rule covers.
-- Names are compared exactly, so `a` and `A` are different lots. Spaces around a CSV cell are dropped.
-- An unknown field in the contract is refused. An extra column in the tickets is ignored.
+- Names are compared exactly, so `a` and `A` are different lots. Spaces around a CSV cell are
+  dropped, but they're refused outside a cell's quotes.
+- An unknown field in the contract is refused. An extra column in the tickets is ignored, unless it
+  repeats a heading.
+- A figure from 1 to 999 with three places that end in 0 is refused, even a true weight such as
+  `450.500`. A percentage isn't, and nor is `1900.500`.
+- A levy with none of its three parts is charged as 0.
 - A figure that doesn't fit in 64 bits of its smallest unit, or a payment after the year 9999, is
   refused. That covers the head, pay weight, gross value and costs of each lot and of the sale, and
   each price. It also covers a slide's working figures: its target and its tolerance for the whole

@@ -19,7 +19,7 @@ NOTES.md has the decisions that were made where the brief is silent.
 The first run prints [demo/statement.txt](demo/statement.txt), and the second
 [demo/settlement.json](demo/settlement.json). The exit code is 1 if the sale is refused, as when the
 tickets don't match a lot's head count, 2 if the command line or a file can't be read, and 3 if
-output was lost.
+the settlement couldn't be written. Both files have to be UTF-8.
 
 **The contract** is JSON, as in [demo/contract.json](demo/contract.json). Fields in brackets may be
 left out.
@@ -121,7 +121,8 @@ A record's own rules, such as that a percentage is at most 100, are checked when
 ### Only tested
 - Who gets the odd cents. Generated sales are compared to the cent with a separate model, with
   their dates, classes, shrink, slides, costs and terms all drawn.
-- Reading the two files, and the words of each error and refusal.
+- Reading the two files, including the refusal of thousands marks, and the words of each error and
+  refusal.
 - The statement. The demo's is compared whole, and on generated sales each lot's printed lines have
   to add up to its net proceeds.
 - The JSON's names and layout, and exit codes 1, 2 and 3.
