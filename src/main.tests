@@ -144,3 +144,14 @@ test "a loss is negative in JSON, and a lot that sold nothing has no average" wi
       ].join("")
   })
 }
+
+test "a misspelled weighing in a class's shrink rule refuses the sale" with scenarios {
+  with_demo(() => {
+    write_file("contract", contract.replace(`"off_pasture", "class"`, `"Off_pasture", "class"`))
+    expect run_command("contract tickets") == CommandResult {
+      exit_code: 1,
+      stderr: `settle: the shrink rule for class cow has the weighing "Off_pasture", `
+        + "which is on no ticket and in no rule for all classes\n",
+    }
+  })
+}
