@@ -41,6 +41,14 @@ pub fn settle(contract: Contract, tickets: [Ticket]) -> Settlement fails Problem
   claim if succeeds { are_settled(result.lots, contract, tickets) }
   claim if succeeds { result.totals.add_up(result.lots) }
 
+  // No shrink rule is passed over for a weighing that only classes' own rules know of.
+  claim if succeeds {
+    every rule in contract.shrink {
+      tickets.any(ticket => ticket.weighing == rule.weighing)
+        or contract.shrink.any(usual => usual.class is none and usual.weighing == rule.weighing)
+    }
+  }
+
   // No ticket is left out or used twice.
   claim if succeeds {
     every ticket in tickets {

@@ -5,14 +5,15 @@ import ./contract { Contract, Lot }
 import ./costs { agreed_costs }
 import ./payments { ends_by_year_9999 }
 import ./problems { Problem }
-import ./tickets { Ticket, agreed_pay_weight, is_covered }
+import ./tickets { ShrinkRule, Ticket, agreed_pay_weight, is_covered }
 import ./units { fits, nearest }
 
-// Nothing is said twice, each ticket is for a lot, and each lot is sound.
+// Nothing is said twice, each ticket is for a lot, no shrink rule is stray, and each lot is sound.
 pub spec fn is_sound(contract: Contract, tickets: [Ticket]) -> Bool {
   says_nothing_twice(contract)
     and contract.lots.size > 0
     and are_for_lots(tickets, contract.lots)
+    and (every rule in contract.shrink { not is_stray(rule, contract.shrink, tickets) })
     and every lot in contract.lots { is_sound_lot(lot, tickets_for(lot, tickets), contract) }
 }
 
@@ -41,6 +42,13 @@ pub spec fn are_for_lots(tickets: [Ticket], lots: [Lot]) -> Bool {
     and every ticket in tickets {
       any lot in lots { lot.id == ticket.lot }
     }
+}
+
+// The rule names a class, and its weighing is on no ticket and in no rule for all classes.
+pub spec fn is_stray(rule: ShrinkRule, rules: [ShrinkRule], tickets: [Ticket]) -> Bool {
+  rule.class is not none
+    and (every ticket in tickets { ticket.weighing != rule.weighing })
+    and every other in rules { other.class is not none or other.weighing != rule.weighing }
 }
 
 pub spec fn is_sound_lot(lot: Lot, own: [Ticket], contract: Contract) -> Bool {
