@@ -39,6 +39,11 @@ and `bull`. Prices have up to four decimal places, and money, weights and percen
 Write no thousands marks. In either file, a figure such as `850.000` is refused, since it could mean
 850 or 850000. But a price such as `2.155` is read as having three places.
 
+A sale is refused if a class's shrink rule has a weighing that's on no ticket, of any class, and in
+no rule for all classes, since it may be misspelled. Any other rule may go unused, so one contract
+can list every weighing. A slip that happens to spell another weighing of the sale can't be told, so
+check each ticket's shrink on the statement.
+
 **The tickets** are CSV, as in [demo/tickets.csv](demo/tickets.csv), with every column filled in.
 `head` and `kg` are of the whole group on the scale, and `rejected_head` and `rejected_kg` are the
 part of it that was rejected, or 0. A file that's separated by semicolons uses a decimal comma.
@@ -79,8 +84,9 @@ For every contract and list of tickets:
 
 - `settle` returns a settlement exactly when the sale is sound and its figures fit, and never panics.
   A sale is sound if it has a lot, says nothing twice, has the right head count for each lot, leaves
-  each a price, and has a lot of the same class and a shrink rule for each ticket. NOTES.md says
-  which figures have to fit, and src/soundness.stet defines both terms.
+  each a price, has a lot of the same class and a shrink rule for each ticket, and has each shrink
+  rule's weighing on a ticket or in a rule for all classes. NOTES.md says which figures have to fit,
+  and src/soundness.stet defines both terms.
 - The `Problem` that it refuses a sale with is true, and so are the names and figures in it.
 
 For every settlement that it returns:

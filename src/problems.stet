@@ -7,6 +7,7 @@ pub type Problem =
   | repeated_lot(lot: Text)
   | repeated_levy(levy: Text)
   | repeated_shrink_rule(weighing: Text)
+  | stray_shrink_rule(weighing: Text, class: Class)
   | repeated_ticket(ticket: Text)
   | unknown_lot(ticket: Text, lot: Text)
   | wrong_class(ticket: Text, on_ticket: Class, on_lot: Class)
@@ -23,6 +24,9 @@ Problem is Shown {
       :repeated_levy(levy) => "the contract has the levy \"{levy}\" twice"
       :repeated_shrink_rule(weighing) =>
         "the contract has two shrink rules for the same animals weighed \"{weighing}\""
+      :stray_shrink_rule(weighing, class) =>
+        "the shrink rule for class {class.name} has the weighing \"{weighing}\", "
+          + "which is on no ticket and in no rule for all classes"
       :repeated_ticket(ticket) => "ticket {ticket} is given twice"
       :unknown_lot(ticket, lot) => "ticket {ticket} is for lot {lot}, which isn't in the contract"
       :wrong_class(ticket, on_ticket, on_lot) =>

@@ -7,9 +7,9 @@ import ./payments { Payment, by_date, credits, debits, has_date, is_in_date_orde
 import ./problems { Problem }
 import ./soundness {
   accepted_head, agreed_gross, agreed_totals_fit, agreed_weight, are_for_lots, has_problem,
-  is_sound, is_sound_lot, lot_costs, lot_fits, sale_fits, says_nothing_twice, tickets_for,
+  is_sound, is_sound_lot, is_stray, lot_costs, lot_fits, sale_fits, says_nothing_twice, tickets_for,
 }
-import ./tickets { Ticket }
+import ./tickets { ShrinkRule, Ticket }
 import ./units { Money, TooLarge, Weight, fits, total }
 
 pub data Settlement {
@@ -85,6 +85,7 @@ pub fn settle(contract: Contract, tickets: [Ticket]) -> Settlement fails Problem
 
   check_contract(contract)
   check_tickets(tickets, contract.lots)
+  check_weighings(contract.shrink, tickets)
   {
     lots = settle_lots(contract, tickets)
     proof totals_are_agreed(lots, contract, tickets)
@@ -121,6 +122,20 @@ fn check_tickets(tickets: [Ticket], lots: [Lot]) {
   lot_ids = Set.of(lots.map(lot => lot.id))
   for ticket in tickets {
     if not lot_ids.has(ticket.lot) { fail Problem.unknown_lot(ticket.id, ticket.lot) }
+  }
+}
+
+// If a class's rule misspelled its weighing, the class would silently get the rule for all.
+fn check_weighings(rules: [ShrinkRule], tickets: [Ticket]) {
+  claim succeeds == every rule in rules { not is_stray(rule, rules, tickets) }
+
+  on_tickets = Set.of(tickets.map(ticket => ticket.weighing))
+  for_all = Set.of(rules.filter(rule => rule.class is none).map(rule => rule.weighing))
+  for rule in rules {
+    class = rule.class else continue
+    if not on_tickets.has(rule.weighing) and not for_all.has(rule.weighing) {
+      fail Problem.stray_shrink_rule(rule.weighing, class)
+    }
   }
 }
 

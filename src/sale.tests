@@ -1,6 +1,5 @@
 import ./payments { Installment }
 import ./samples { calf_ticket, calves, contract_for, day, shown }
-import ./tickets { ShrinkRule }
 
 fn cows() -> Lot {
   Lot {
@@ -76,6 +75,47 @@ test "a contract that says something twice, or has no lots, is refused" {
 
   shrink = usual.shrink + [ShrinkRule { weighing: "penned", percent: 3 }]
   expect settle(Contract { ..usual, shrink }, tickets) fails Problem.repeated_shrink_rule("penned")
+}
+
+// The calves are weighed "off_pasture", and only they and "penned" have a rule for all classes.
+fn settle_calves_with(more_rules: List<ShrinkRule>) -> Settlement {
+  usual = contract_for([calves()])
+  settle(Contract { ..usual, shrink: usual.shrink + more_rules }, [calf_ticket("1", 10, 1900)])
+}
+
+test "a class's weighing is refused if it's unknown, even if another class's is spelled alike" {
+  weighing = each("off_pastrue", "Off_pasture", "off_pasture ")
+  expect settle_calves_with([
+    ShrinkRule { weighing, class: :cow, percent: 7 },
+    ShrinkRule { weighing, class: :bull, percent: 7 },
+  ]) fails Problem.stray_shrink_rule(weighing, :cow)
+}
+
+test "a class's rule may go unused if a rule for all classes has its weighing" {
+  expect settle_calves_with([
+    ShrinkRule { weighing: "penned", class: :steer_calf, percent: 3 },
+    ShrinkRule { weighing: "trucked", class: :cow, percent: 1 },
+    ShrinkRule { weighing: "trucked", percent: 4 },
+  ]) == settle_calves_with([])
+}
+
+test "or if a ticket of any class has it" {
+  contract = Contract {
+    ..contract_for([Lot { id: "A", class: :cow, head: 20, price_per_kg: 2000 }]),
+    shrink: [
+      ShrinkRule { weighing: "off_pasture", percent: 5 },
+      ShrinkRule { weighing: "penned_overnight", percent: 2 },
+      ShrinkRule { weighing: "penned_overnight", class: :cow, percent: 3 },
+      ShrinkRule { weighing: "at_plant", class: :cow, percent: 1 },
+      ShrinkRule { weighing: "at_plant", class: :bull, percent: 2 },
+    ],
+    levies: [],
+  }
+
+  grazed = Ticket { id: "1", lot: "A", class: :cow, weighing: "off_pasture", head: 10, kg: 4500 }
+  totals =
+    settle(contract, [grazed, Ticket { ..grazed, id: "2", weighing: "at_plant", kg: 4400 }]).totals
+  expect totals.pay_kg == 8631 and totals.net == 16_744_140
 }
 
 test "a sale that's too large to add up is refused" {

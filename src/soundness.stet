@@ -112,6 +112,9 @@ pub spec fn has_problem(contract: Contract, tickets: [Ticket], problem: Problem)
           and rules[i].class == rules[j].class
       }
     }
+    :stray_shrink_rule(weighing, class) => any rule in rules {
+      rule.weighing == weighing and rule.class == class and is_stray(rule, rules, tickets)
+    }
     :repeated_ticket(id) => any i in 0..tickets.size {
       any j in 0..i { tickets[i].id == id and tickets[j].id == id }
     }
