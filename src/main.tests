@@ -155,3 +155,17 @@ test "a misspelled weighing in a class's shrink rule refuses the sale" with scen
     }
   })
 }
+
+test "a forgotten `parts` is refused, with its list" with scenarios {
+  with_demo(() => {
+    (from, to, list) = each(
+      (`, "parts": 60`, "", "lots[1].payments"),
+      (`"days": 60`, `"days": 60, "parts": 1`, "payments"),
+    )
+    write_file("contract", contract.replace(from, to))
+    expect run_command("contract tickets") == CommandResult {
+      exit_code: 2,
+      stderr: "settle: contract: \"{list}\": give parts for every payment, or for none\n",
+    }
+  })
+}
