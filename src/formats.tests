@@ -1,3 +1,4 @@
+import ./payments { Parts, Terms }
 import ./samples { calf_ticket }
 import ./units { Weight }
 
@@ -211,4 +212,65 @@ test "no extra column changes the tickets that are read" (
   }
 
   expect read_tickets(file.take_text()) == expected
+}
+
+// The parts that a list of payments gives. Long lists would nearly all be mixed, so `gives` draws
+// the other two kinds as often.
+type Gives = every_part | no_parts | only_some
+data DrawnPayment { parts: Parts, is_given: Bool }
+data DrawnList { gives: Gives, first: DrawnPayment, others: List<DrawnPayment> }
+
+fn DrawnList.parts(self) -> List<Parts?> {
+  ([@first] + @others).map(payment => match @gives {
+    :every_part => some(payment.parts)
+    :only_some if payment.is_given => some(payment.parts)
+    else => none
+  })
+}
+
+fn DrawnList.is_mixed(self) -> Bool {
+  @parts().any(parts => parts is none) and @parts().any(parts => parts is not none)
+}
+
+fn DrawnList.json(self) -> Text {
+  payments = @parts().map(parts => if parts is some(given) {
+    `{ "days": 30, "parts": ` + "{given} }"
+  } else {
+    Text(`{ "days": 30 }`)
+  })
+
+  "[{payments.join(", ")}]"
+}
+
+// The shares are the ones that were written, or else they're all equal.
+fn DrawnList.is_read_as(self, terms: Terms) -> Bool {
+  written = @parts().filter_map(parts => parts)
+  shares = terms.map(installment => installment.parts)
+  shares.size == @parts().size
+    and if written.is_empty() { shares.all(share => share == 1) } else { shares == written }
+}
+
+test "no share is assumed beside a written one, in any list of payments" (
+  usual: DrawnList,
+  own: List<DrawnList?>,
+) {
+  var lots = List<Text>(), mixed = List<Text>()
+  if usual.is_mixed() { mixed.push("payments") }
+  for at, list in own {
+    payments = if list is some(given) { `, "payments": ` + given.json() } else { "" }
+    lots.push(`{ "id": "A", "class": "cow", "head": 1, "price_per_kg": 1` + payments + " }")
+    if list?.is_mixed() == true { mixed.push("lots[{at}].payments") }
+  }
+
+  text = `{ "sale_date": "2027-01-07", "shrink": [], "commission_percent": 3, `
+    + "\"payments\": {usual.json()}, \"lots\": [{lots.join(", ")}] }"
+  contract = read_contract(text) catch e {
+    expect mixed.any(list => "{e}" == "\"{list}\": give parts for every payment, or for none")
+    return
+  }
+
+  expect usual.is_read_as(contract.payments)
+  for at, list in own {
+    if list is some(given) { expect given.is_read_as(contract.lots[at].payments else []) }
+  }
 }
