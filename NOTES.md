@@ -18,8 +18,6 @@ SPEC.md is a short brief, so these were decided here. Each one changes what a br
 7. **Should a price of `2.155` be refused?** It's read as a little over 2, though a breeder may mean
    2,155, and is then paid a thousandth. `2.150` is refused, since it can be written `2.15`. Refusing
    `2.155` too would make anyone who does quote three places, as in dollars, write `2.1550`.
-9. **Should `parts` be given for every installment, or for none?** One that's left out is 1, so a
-   forgotten 60 beside a 40 pays 40/41 on the first date. Nor do parts have to add up to 100.
 
 ## Rules that must always hold
 1. Every animal is counted once, as sold or as rejected.
@@ -33,6 +31,8 @@ SPEC.md is a short brief, so these were decided here. Each one changes what a br
 9. A sound sale whose figures fit is never refused, and the reason for a refusal is true.
 10. A class's shrink rule whose weighing matches no ticket and no rule for all classes is never
     passed over in silence.
+11. In a list of payments that's read from my contract, no share is assumed beside one that I wrote
+    down.
 
 ## Other rules
 - An average that's exactly on the edge of the tolerance is inside it. The test uses the exact

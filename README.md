@@ -30,7 +30,7 @@ left out.
 | `shrink` | Rules of `weighing` (your name for the conditions), [`class`] and `percent`. A rule for a class comes before one for all |
 | `commission_percent` | A percentage of the gross value |
 | [`levies`] | Each has a `name`, and adds up [`percent`] of gross, [`per_head`] sold and [`per_lot`] |
-| `payments` | Each has `days` and [`parts`], which is 1 if left out. Shares are in proportion to the parts, so 1, 1, 1 is thirds |
+| `payments` | Each has `days` and [`parts`]. Shares are in proportion to the parts, which needn't add up to 100. In each list, give `parts` for every payment, or for none to have equal shares. A mixed list is refused, even if no lot is paid by it |
 | `lots` | Each has an `id`, `class`, `head` delivered, `price_per_kg`, [`slide`], [`freight`] for the whole lot, [`rejected_unweighed`] head that never reached the scale, and its own [`payments`] |
 | A lot's `slide` | `target_kg` and `tolerance_kg` for one animal after shrink, `discount_per_kg_over` and `premium_per_kg_under` (what the price moves for each kilogram beyond the tolerance), and [`max_change`] to the price |
 
@@ -76,7 +76,8 @@ fn main() {
 ```
 
 A record's own rules, such as that a ticket rejects no more than it weighed, are checked when it's
-made. The readers report a breach as an error, but code that builds such a record panics.
+made. The readers report a breach as an error, but code that builds such a record panics. Only
+`read_contract` refuses a list that gives some of its `parts`. In code, one that's left out is 1.
 
 ## What's proved, and what's tested
 ### Proved
@@ -127,8 +128,8 @@ A record's own rules, such as that a percentage is at most 100, are checked when
 ### Only tested
 - Who gets the odd cents. Generated sales are compared to the cent with a separate model, with
   their dates, classes, shrink, slides, costs and terms all drawn.
-- Reading the two files, including the refusal of thousands marks, and the words of each error and
-  refusal.
+- Reading the two files, including the refusal of thousands marks and of a list that gives only some
+  of its `parts`, and the words of each error and refusal.
 - The statement. The demo's is compared whole, and on generated sales each lot's printed lines have
   to add up to its net proceeds.
 - The JSON's names and layout, and exit codes 1, 2 and 3.

@@ -1,5 +1,6 @@
 // Reads a contract from JSON, and scale tickets from CSV.
 import csv
+import error
 import json
 import ./contract { Contract }
 import ./tickets { Ticket }
@@ -7,7 +8,12 @@ import ./tickets { Ticket }
 // An unknown field is refused, since a misspelled "freight" or "slide" would change the proceeds.
 pub fn read_contract(text: Str) -> Contract {
   contract = json.decode_strict<Contract>(text)
-  refuse_thousands_marks(json.parse(text).root())
+
+  // A Contract doesn't keep how its figures were written, or which were left out.
+  written = json.parse(text)
+  refuse_thousands_marks(written.root())
+  refuse_mixed_parts(written.at("payments"))
+  for lot in written.at("lots").items() { refuse_mixed_parts(lot.at("payments")) }
   contract
 }
 
@@ -60,12 +66,10 @@ fn could_mark_thousands(figure: Str) -> Bool {
 fn refuse_thousands_marks(node: json.Node) {
   match node.value() {
     :number(figure) | :text(figure) => if could_mark_thousands(figure) {
-      problem = node.error(
-        "could have a thousands mark. Leave that out, or drop the last 0 of the decimals"
+      fail error_at(
+        node,
+        "could have a thousands mark. Leave that out, or drop the last 0 of the decimals",
       )
-
-      // The path would be hidden as private, but its names are all the contract's own fields.
-      fail problem.with_logged_path("{problem.path}")
     }
     :list(items) => for item in items { refuse_thousands_marks(item) }
     :object(members) => for member in members {
@@ -75,4 +79,21 @@ fn refuse_thousands_marks(node: json.Node) {
     }
     else => {}
   }
+}
+
+// A `parts` that's left out is read as 1, which beside a 40 would be next to nothing.
+fn refuse_mixed_parts(terms: json.Node) {
+  if not terms.has_value() { return }  // A lot needn't have its own.
+
+  gives_parts = terms.items().map(payment => payment.at("parts").has_value())
+  if gives_parts.has(true) and gives_parts.has(false) {
+    fail error_at(terms, "give parts for every payment, or for none")
+  }
+}
+
+fn error_at(node: json.Node, reason: error.Sentence) -> json.Error {
+  problem = node.error(reason)
+
+  // The path would be hidden as private, but its names are all the contract's own fields.
+  problem.with_logged_path("{problem.path}")
 }

@@ -214,6 +214,19 @@ test "no extra column changes the tickets that are read" (
   expect read_tickets(file.take_text()) == expected
 }
 
+test "a mixed list is refused even if no lot is paid by it, and each list is judged alone" {
+  own_terms =
+    demo_contract.replace(`"freight": 850000`, `"payments": [{ "days": 1 }, { "days": 2 }]`)
+  expect read_contract(own_terms).lots.map(lot => (lot.payments else []).map(each => each.parts))
+    == [[1, 1], [40, 60]]
+  expect read_contract(own_terms.replace(`"days": 60`, `"days": 60, "parts": 1`)) fails json.Error {
+    path: "payments",
+    ..,
+  }
+
+  expect contract_error(`"freight": 850000`, `"payments": null`) == "accepted"
+}
+
 // The parts that a list of payments gives. Long lists would nearly all be mixed, so `gives` draws
 // the other two kinds as often.
 type Gives = every_part | no_parts | only_some

@@ -41,6 +41,12 @@ test "a sale is settled by lot and by payment date" {
     == ["2027-01-14 949600.00", "2027-02-06 4691364.30", "2027-03-08 3741764.30"]
 }
 
+test "a contract that's built in code may give the parts of only some payments" {
+  lot = Lot { ..cows(), payments: [Installment { days: 7, parts: 3 }, Installment { days: 30 }] }
+  expect shown(settle(contract_for([lot]), [cow_ticket()]).payments)
+    == ["2027-01-14 1424400.00", "2027-02-06 474800.00"]
+}
+
 test "one lot's loss is set against another's proceeds" {
   turned_away = Lot { ..calves(), rejected_unweighed: 10 }
   settlement = settle(contract_for([turned_away, cows()]), [cow_ticket()])
