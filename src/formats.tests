@@ -162,7 +162,7 @@ test "a figure or a name that has only one meaning is still read" {
     ("1.05", "1.050"),
     (`_percent": 3`, `_percent": 3.500`),
     ("2150.50", "2150.500"),
-    ("2150.50", "2.155"),
+    ("2150.50", "2.1550"),
     ("2150.50", "2.1500"),
     ("850000", "8.500e5"),
     ("850000", "8.5e0"),

@@ -169,3 +169,18 @@ test "a forgotten `parts` is refused, with its list" with scenarios {
     }
   })
 }
+
+test "a price that could have a thousands mark is refused, whatever it ends in" with scenarios {
+  with_demo(() => {
+    (from, to, field) = each(
+      ("2150.50", "2.155", "lots[1].price_per_kg"),
+      (`"max_change": 200`, `"max_change": "1.205"`, "lots[0].slide.max_change"),
+    )
+    write_file("contract", contract.replace(from, to))
+    expect run_command("contract tickets") == CommandResult {
+      exit_code: 2,
+      stderr: "settle: contract: \"{field}\": "
+        + "could have a thousands mark. Leave that out, or add a 0 after the decimals\n",
+    }
+  })
+}
