@@ -1,6 +1,6 @@
 import ./payments { Parts, Terms }
 import ./samples { calf_ticket }
-import ./units { Weight }
+import ./units { Price, Weight }
 
 const heading = "ticket,lot,class,weighing,head,kg,rejected_head,rejected_kg\n"
 const demo_contract: Str = embed "../demo/contract.json"
@@ -131,9 +131,8 @@ test "a weight with its thousands marked is refused" (drawn: Thousands) {
   expect tickets_error(text).starts_with("{column}: ")
 }
 
-// A price may need three places, so only round figures are drawn (NOTES.md, question 7).
-test "so is a round figure anywhere in the contract" (drawn: Thousands) {
-  number = drawn - drawn % 10
+test "so is a figure anywhere in the contract" (drawn: Thousands) {
+  number = if each(true, false) { drawn } else { drawn - drawn % 10 }
   field = each(
     `"days": 7`,
     `"parts": 40`,
@@ -154,6 +153,38 @@ test "so is a round figure anywhere in the contract" (drawn: Thousands) {
   expect contract_error(field, "{name} {quote}{marked(number, ".")}{quote}").contains(name[1..])
 }
 
+// Lot A's price and its slide's three, after a change to the demo's contract.
+fn prices_after(from: Str, to: Str) -> List<Price?> {
+  lot = read_contract(demo_contract.replace(from, to)).lots[0]
+  slide = lot.slide else panic("the demo's lot A has a slide")
+  [lot.price_per_kg, slide.discount_per_kg_over, slide.premium_per_kg_under, slide.max_change]
+}
+
+test "the advice on a price gives either meaning, when it's followed" (drawn: Thousands) {
+  number = if each(true, false) { drawn } else { drawn - drawn % 10 }
+  (at, field) = each(
+    (0, `"price_per_kg": 4200`),
+    (1, `"discount_per_kg_over": 8`),
+    (2, `"premium_per_kg_under": 5`),
+    (3, `"max_change": 200`),
+  )
+  quote = each("", "\"")
+  template = "{field.cut(' ').0} {quote}#{quote}"
+  figure = marked(number, ".")
+  advice = contract_error(field, template.replace("#", figure)).cut_text("Leave that out, or ").1
+  expect advice is some("add a 0 after the decimals" | "drop the last 0 of the decimals")
+
+  whole = figure.replace(".", "")
+  fraction = if advice == "add a 0 after the decimals" {
+    figure + "0"
+  } else {
+    Text(figure.trim_suffix("0"))
+  }
+
+  expect prices_after(field, template.replace("#", whole))[at] == Price.units(number * 10_000)
+  expect prices_after(field, template.replace("#", fraction))[at] == Price.units(number * 10)
+}
+
 test "a figure or a name that has only one meaning is still read" {
   kg = each("1900.500", "0.500", "450.50", "450.5000")
   expect read_tickets("{heading}1.040,1.040,cow,1.040,1,{kg},0,0\n")[0].kg == Weight.read(kg)
@@ -164,11 +195,17 @@ test "a figure or a name that has only one meaning is still read" {
     ("2150.50", "2150.500"),
     ("2150.50", "2.1550"),
     ("2150.50", "2.1500"),
+    ("2150.50", "0.125"),
+    ("2150.50", "1000.125"),
+    ("2150.50", "1500.125"),
     ("850000", "8.500e5"),
     ("850000", "8.5e0"),
     (`"A"`, `"1.040"`),
     ("Stamp tax", "1.040"),
     ("penned_overnight", "1.040"),
+    (`"A"`, `"1.045"`),
+    ("Stamp tax", "1.045"),
+    ("penned_overnight", "1.045"),
   )
   expect contract_error(from, to) == "accepted"
 }
