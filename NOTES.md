@@ -15,9 +15,6 @@ SPEC.md is a short brief, so these were decided here. Each one changes what a br
 5. **Who pays when a lot's costs exceed its value,** as when all of it is rejected? The breeder
    does. Its net proceeds are negative, and are charged on the lot's payment dates.
 6. **Is there VAT?** No. Prices and costs are taken as given, in one currency.
-7. **Should a price of `2.155` be refused?** It's read as a little over 2, though a breeder may mean
-   2,155, and is then paid a thousandth. `2.150` is refused, since it can be written `2.15`. Refusing
-   `2.155` too would make anyone who does quote three places, as in dollars, write `2.1550`.
 
 ## Rules that must always hold
 1. Every animal is counted once, as sold or as rejected.
@@ -33,6 +30,7 @@ SPEC.md is a short brief, so these were decided here. Each one changes what a br
     passed over in silence.
 11. In a list of payments that's read from my contract, no share is assumed beside one that I wrote
     down.
+12. A figure written with a thousands mark is never settled as a thousandth of itself.
 
 ## Other rules
 - An average that's exactly on the edge of the tolerance is inside it. The test uses the exact
@@ -50,8 +48,8 @@ SPEC.md is a short brief, so these were decided here. Each one changes what a br
   dropped, but they're refused outside a cell's quotes.
 - An unknown field in the contract is refused. An extra column in the tickets is ignored, unless it
   repeats a heading.
-- A figure from 1 to 999 with three places that end in 0 is refused, even a true weight such as
-  `450.500`. A percentage isn't, and nor is `1900.500`.
+- A true weight such as `450.500` is refused as if it had a thousands mark, and has to be written
+  `450.5`. `1900.500` is read.
 - A levy with none of its three parts is charged as 0.
 - A figure that doesn't fit in 64 bits of its smallest unit, or a payment after the year 9999, is
   refused. That covers the head, pay weight, gross value and costs of each lot and of the sale, and

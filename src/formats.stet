@@ -48,18 +48,15 @@ data WrittenWeights { kg: WrittenFigure, rejected_kg: WrittenFigure }
 
 WrittenWeights is csv.Csv
 
+// A weight has two places, so one that gets this far with three ends in 0.
 type WrittenFigure = Text
   where not could_mark_thousands(it),
     "could have a thousands mark. Leave that out, or drop the last 0 of the decimals"
 
-// Whether a figure is written like 10.850, which a breeder may well mean as 10850. One that ends in
-// another digit has too many places to be read at all, unless it's a price, which may need them.
+// Whether a figure is written like 10.850, which a breeder may well mean as 10850.
 fn could_mark_thousands(figure: Str) -> Bool {
   [whole, decimals] = figure.trim().split_in(ascii_set(".,")).list() else return false
-  whole.to_int() is some(1..=999)
-    and decimals.size == 3
-    and decimals.parse_digits(10) is some(digits)
-    and digits % 10 == 0
+  whole.to_int() is some(1..=999) and decimals.size == 3 and decimals.parse_digits(10) is not none
 }
 
 // allow(may-not-terminate): it walks a text that was read as a Contract, which has a fixed depth.
@@ -68,7 +65,11 @@ fn refuse_thousands_marks(node: json.Node) {
     :number(figure) | :text(figure) => if could_mark_thousands(figure) {
       fail error_at(
         node,
-        "could have a thousands mark. Leave that out, or drop the last 0 of the decimals",
+        if figure.ends_with("0") {
+          "could have a thousands mark. Leave that out, or drop the last 0 of the decimals"
+        } else {
+          "could have a thousands mark. Leave that out, or add a 0 after the decimals"
+        },
       )
     }
     :list(items) => for item in items { refuse_thousands_marks(item) }

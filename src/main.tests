@@ -184,3 +184,34 @@ test "a price that could have a thousands mark is refused, whatever it ends in" 
     }
   })
 }
+
+test "prices of three places are settled when they have only one meaning" with scenarios {
+  with_demo(() => {
+    write_file(
+      "contract",
+      [
+        `{"sale_date": "2027-01-07", "shrink": [{"weighing": "off_pasture", "percent": 5}],`,
+        `"commission_percent": 3, "payments": [{"days": 30}, {"days": 60}], "lots": [`,
+        `{"id": "A", "class": "steer", "head": 20, "price_per_kg": 2.1550,`,
+        `"slide": {"target_kg": 400, "tolerance_kg": 10,`,
+        `"discount_per_kg_over": 0.002, "premium_per_kg_under": 0.001}},`,
+        `{"id": "B", "class": "cow", "head": 10, "price_per_kg": 1500.125,`,
+        `"payments": [{"days": 7, "parts": 2}, {"days": 30, "parts": 1}]}]}`,
+      ].join("\n"),
+    )
+    write_file(
+      "tickets",
+      tickets.cut_text("1041").0
+        + "1,A,steer,off_pasture,20,9000,0,0\n2,B,cow,off_pasture,10,4000,0,0\n",
+    )
+    result = run_command("contract tickets")
+    expect result.exit_code == 0 and result.stderr == ""
+    expect result.stdout.contains(
+      "Agreed price per kg     2.1550\nSlide                  -0.0350\n"
+    )
+    expect result.stdout.contains("Price per kg        1,500.1250\n")
+    expect result.stdout.ends_with(
+      "2027-01-14  3,686,307.17\n2027-02-06  1,851,944.69\n2027-03-08      8,791.11\n"
+    )
+  })
+}
