@@ -1,20 +1,7 @@
 # Notes
 
 ## Open questions
-SPEC.md is a short brief, so these were decided here. Each one changes what a breeder is paid.
-
-1. **Where is the slide measured from?** From the edge of the tolerance, so the price doesn't jump
-   when a lot is one kilogram outside it. Some contracts measure from the target.
-2. **Which way does it go?** A heavy lot gets less per kilogram, and a light lot gets more. A
-   contract can't discount a light lot.
-3. **May a heavier lot earn less in total?** With a steep slide it can, since the lower price applies
-   to every kilogram. The contract is followed, and it can cap the slide. A slide that would leave
-   no price at all is refused.
-4. **What did a rejected animal weigh?** Its ticket has to say. The group's average isn't assumed,
-   because rejects are seldom average.
-5. **Who pays when a lot's costs exceed its value,** as when all of it is rejected? The breeder
-   does. Its net proceeds are negative, and are charged on the lot's payment dates.
-6. **Is there VAT?** No. Prices and costs are taken as given, in one currency.
+None.
 
 ## Rules that must always hold
 1. Every animal is counted once, as sold or as rejected.
@@ -33,6 +20,18 @@ SPEC.md is a short brief, so these were decided here. Each one changes what a br
 12. A figure written with a thousands mark is never settled as a thousandth of itself.
 
 ## Other rules
+- The slide is measured from the edge of the tolerance, and not from the target, so the price
+  doesn't jump when a lot is one kilogram outside it.
+- A heavy lot gets less per kilogram, and a light lot gets more. A contract can't discount a light
+  lot.
+- With a steep slide a heavier lot can earn less in total, since the lower price applies to every
+  kilogram. The contract is followed, and it can cap the slide. A slide that would leave no price at
+  all is refused.
+- A ticket has to say what its rejected animals weighed. The group's average isn't assumed, because
+  rejects are seldom average.
+- The breeder pays when a lot's costs exceed its value, as when all of it is rejected. Its net
+  proceeds are negative, and are charged on the lot's payment dates.
+- There's no VAT. Prices and costs are taken as given, in one currency.
 - An average that's exactly on the edge of the tolerance is inside it. The test uses the exact
   average of the lot's sold animals, and not the rounded one on the statement.
 - Each figure is rounded once, with a half going away from zero: a ticket's shrink to 0.01 kg, the
@@ -42,8 +41,9 @@ SPEC.md is a short brief, so these were decided here. Each one changes what a br
 - Payments count calendar days, and don't move for weekends or holidays. Those on one date are merged.
 - A lot that sells nothing still pays its freight and the levies that are by the lot.
 - One problem refuses the whole sale, and only the first is reported. Besides a wrong head count,
-  these are problems: a contract with no lots; a repeated ticket, lot, levy or shrink rule; and a
-  ticket whose lot is unknown, whose class isn't its lot's, or that no shrink rule covers.
+  these are problems: a contract with no lots; a repeated ticket, lot, levy or shrink rule; a
+  class's shrink rule whose weighing is on no ticket and in no rule for all classes; and a ticket
+  whose lot is unknown, whose class isn't its lot's, or that no shrink rule covers.
 - Names are compared exactly, so `a` and `A` are different lots. Spaces around a CSV cell are
   dropped, but they're refused outside a cell's quotes.
 - An unknown field in the contract is refused. An extra column in the tickets is ignored, unless it
