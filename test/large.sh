@@ -36,6 +36,22 @@ diff expected payments
 [ "$(cat code)" = 3 ]
 grep -q '^settle: the output is incomplete: ' errors
 
+# A misspelled weighing is found behind 100,000 rules, with no search of the tickets for each.
+awk 'NR == 2 {
+  print " \"shrink\": [{\"weighing\": \"pasture\", \"percent\": 5},"
+  for (n = 0; n < 50000; n++) {
+    printf "{\"weighing\": \"w%d\", \"class\": \"cow\", \"percent\": 7},\n", n
+    printf "{\"weighing\": \"w%d\", \"percent\": 5},\n", n
+  }
+  print "{\"weighing\": \"Pasture\", \"class\": \"steer\", \"percent\": 7}],"
+  next
+} { print }' contract.json > misspelled.json
+code=0
+"$PROGRAM" misspelled.json tickets.csv > statement 2> errors || code=$?
+[ "$code" = 1 ]
+[ ! -s statement ]
+grep -q '^settle: the shrink rule for class steer has the weighing "Pasture", ' errors
+
 # One ticket given twice refuses the whole sale.
 echo '0,L0,steer,pasture,11,4350,1,350' >> tickets.csv
 code=0
