@@ -1,6 +1,6 @@
 // Splits proceeds into dated payments.
 import time { Date }
-import ./units { Money, TooLarge, fits, plus }
+import ./units { Money, TooLarge, fits, narrowed }
 
 pub type Days = Int where it >= 0, "can't be negative"
 pub type Parts = Int where it >= 1, "must be at least 1"
@@ -72,7 +72,7 @@ fn shares_of(net: Money, terms: Terms) -> List<Money> {
 pub fn by_date(payments: [Payment]) -> List<Payment> {
   claim if succeeds { paid(result) == paid(payments) and is_in_date_order(result) }
 
-  claim if fails { not fits(credits(payments)) or not fits(debits(payments)) }
+  claim succeeds == every date: Date { fits(paid_on(date, payments)) }
 
   // No money moves to another day.
   claim if succeeds {
@@ -90,31 +90,12 @@ pub fn by_date(payments: [Payment]) -> List<Payment> {
   }
 
   sorted = payments.sorted_by(payment => payment.date)
-  var merged = List<Payment>()
+  var merged = List<Payment>(), cents: i128 = 0
   for at, payment in sorted {
-    invariant paid(merged) == paid(sorted[..at]) and is_in_date_order(merged)
-    invariant every date: Date { paid_on(date, merged) == paid_on(date, sorted[..at]) }
-    invariant every date: Date { has_date(merged, date) == has_date(sorted[..at], date) }
-    invariant every net: Int {
-      if has_sign_of(payments, net) { has_sign_of(merged, net) }
-    }
-
-    invariant if merged.size > 0 {
-      at > 0 and merged[merged.size - 1].date == sorted[at - 1].date
-    }
-
-    invariant credits(merged) <= credits(sorted[..at]) and debits(merged) >= debits(sorted[..at])
-
-    prove credits(sorted[..at + 1]) <= credits(payments)
-      and debits(sorted[..at + 1]) >= debits(payments)
-    prove if merged.size > 0 {
-      debits(merged) <= merged[merged.size - 1].amount.units <= credits(merged)
-    }
-
-    if merged.last() is some(latest) and latest.date == payment.date {
-      merged[merged.size - 1].amount = plus(latest.amount, payment.amount)
-    } else {
-      merged.push(payment)
+    cents += payment.amount.units
+    if sorted.get(at + 1)?.date != payment.date {
+      merged.push(Payment { date: payment.date, amount: narrowed<Money>(cents) })
+      cents = 0
     }
   }
 

@@ -40,3 +40,10 @@ test "a day's total that doesn't fit is refused" {
   expect by_date([largest, largest]) fails TooLarge {}
   expect by_date([]).is_empty()
 }
+
+test "a day's total that fits isn't refused for the order of its payments" {
+  largest = Payment { date: day("2027-01-07"), amount: Money.units(Int.max_value()) }
+  charge = Payment { ..largest, amount: -largest.amount }
+  expect by_date([largest, largest, charge]) == [largest]
+  expect by_date([charge, charge, largest]) == [charge]
+}

@@ -29,19 +29,20 @@ pub fn times<D: Decimal>(amount: D, count: Int) -> D {
   D.units(amount.units.checked_mul(count) else fail TooLarge {})
 }
 
-// Adds up a figure of each item. Unlike `sum`, it fails where that would panic.
+// Adds up a figure of each item. Unlike `sum`, it fails only if the total itself doesn't fit.
 pub fn total<T, D: Decimal>(items: [T], figure: pure fn(T) -> D) -> D {
+  claim succeeds == fits(items.sum(item => figure(item).units))
   claim if succeeds { result.units == items.sum(item => figure(item).units) }
 
-  // It fails only if the gains or the losses, taken alone, don't fit.
-  claim if fails {
-    not fits(items.sum(item => max(figure(item).units, 0)))
-      or not fits(items.sum(item => min(figure(item).units, 0)))
-  }
+  narrowed<D>(items.sum(item => i128(figure(item).units)))
+}
 
-  var sum = D.units(0)
-  for item in items { sum = plus(sum, figure(item)) }
-  sum
+// Makes a figure of a sum that was worked out in 128 bits, so that no step on the way overflowed.
+pub fn narrowed<D: Decimal>(units: i128) -> D {
+  claim succeeds == fits(units)
+  claim if succeeds { result.units == units }
+
+  D.units(Int.of(units) else fail TooLarge {})
 }
 
 // A figure fits in 64 bits of its smallest unit.
