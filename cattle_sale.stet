@@ -14,6 +14,7 @@ import ./src/problems
 import ./src/sale
 import ./src/slide
 import ./src/statement as statements
+import ./src/taxes
 import ./src/tickets as scale
 import ./src/units
 
@@ -23,6 +24,7 @@ pub type Lot = contracts.Lot
 pub type ShrinkRule = scale.ShrinkRule
 pub type Slide = slide.Slide
 pub type Levy = costs.Levy
+pub type Vat = taxes.Vat
 pub type Terms = payments.Terms
 pub type Installment = payments.Installment
 pub type Ticket = scale.Ticket
@@ -34,6 +36,7 @@ pub type SettledLot = lots.SettledLot
 pub type WeighedTicket = scale.WeighedTicket
 pub type Costs = costs.Costs
 pub type LevyCharge = costs.LevyCharge
+pub type VatAmounts = taxes.VatAmounts
 pub type Payment = payments.Payment
 pub type Problem = problems.Problem
 

@@ -4,6 +4,7 @@ import time { Date }
 import ./costs { CostPercent, Levy }
 import ./payments { Terms }
 import ./slide { AgreedPrice, Slide }
+import ./taxes { Vat }
 import ./tickets { ShrinkRule }
 import ./units { Amount, Class, Head, Name }
 
@@ -12,6 +13,7 @@ pub data Contract {
   shrink: List<ShrinkRule>,
   commission_percent: CostPercent,
   levies: List<Levy> = [],
+  vat: Vat? = none,
   payments: Terms,
   lots: List<Lot>,
 }

@@ -56,7 +56,7 @@ fn Levy.charge(self, gross: Amount, sold_head: Head) -> LevyCharge {
   LevyCharge { name: @name, amount: plus<Money>(percent_of(gross, @percent), fixed) }
 }
 
-fn percent_of(gross: Amount, percent: CostPercent) -> Amount {
+pub fn percent_of(gross: Amount, percent: CostPercent) -> Amount {
   claim result.units == nearest(gross.units * percent.units, 10_000)
 
   gross.mul_div(percent.units, Percent(100).units, :half_up) else never

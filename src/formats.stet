@@ -75,7 +75,8 @@ fn refuse_thousands_marks(node: json.Node) {
     :list(items) => for item in items { refuse_thousands_marks(item) }
     :object(members) => for member in members {
       // A name may be any text, and a percentage is never in the thousands.
-      is_exempt = member.name is "id" | "name" | "weighing" | "percent" | "commission_percent"
+      is_exempt =
+        member.name is "id" | "name" | "weighing" | "percent" or member.name.ends_with("_percent")
       if not is_exempt { refuse_thousands_marks(member.value) }
     }
     else => {}

@@ -324,3 +324,25 @@ test "no share is assumed beside a written one, in any list of payments" (
     if list is some(given) { expect given.is_read_as(contract.lots[at].payments else []) }
   }
 }
+
+// The error for the demo's contract with one more field.
+fn error_with(field: Str) -> Text { contract_error(`"levies"`, field + `, "levies"`) }
+
+const vat_field =
+  `"vat": { "cattle_percent": 10.5, "commission_percent": 21, "freight_percent": 27 }`
+
+test "VAT needs all three rates, each a percentage" {
+  (from, to, message) = each(
+    (`"cattle_percent": 10.5, `, "", `"vat.cattle_percent": is needed`),
+    (`"commission_percent": 21, `, "", `"vat.commission_percent": is needed`),
+    (`, "freight_percent": 27`, "", `"vat.freight_percent": is needed`),
+    ("10.5", "100.01", `"vat.cattle_percent": must be from 0 to 100`),
+    ("21", "-1", `"vat.commission_percent": must be from 0 to 100`),
+    ("27", "27.005", `"vat.freight_percent": must have at most 2 digits after the point`),
+  )
+  expect error_with(vat_field.replace(from, to)) == message
+}
+
+test "a rate of VAT has no thousands to mark" {
+  expect error_with(vat_field.replace(each("10.5", "21", "27"), "10.500")) == "accepted"
+}

@@ -10,10 +10,13 @@ import ./soundness {
   accepted_head, agreed_gross, agreed_weight, counted_head, is_sound_lot, lot_costs, lot_fits,
   lot_has_problem, price_at, price_fits,
 }
+import ./taxes { VatAmounts }
 import ./tickets {
   Ticket, WeighedTicket, is_agreed_shrink, is_covered, is_shrunk_once, shrink_for, weigh,
 }
-import ./units { Class, Head, Kg, Money, Name, Price, TooLarge, Weight, fits, nearest, total }
+import ./units {
+  Class, Head, Kg, Money, Name, Price, TooLarge, Weight, fits, narrowed, nearest, total,
+}
 
 pub data SettledLot {
   id: Name,
@@ -27,7 +30,8 @@ pub data SettledLot {
   price_per_kg: Price,  // after the slide
   gross: Money,
   costs: Costs,
-  net: Money,  // negative if the costs are more than the gross value
+  vat: VatAmounts? = none,  // none if the contract has no VAT
+  net: Money,               // negative if the breeder has to pay
   payments: List<Payment>,
 }
 
@@ -57,7 +61,8 @@ pub fn settle_lot(lot: Lot, tickets: [Ticket], contract: Contract) -> SettledLot
   price_per_kg = slid_price(lot, sold_head, pay_kg)
   gross = value_of(pay_kg, price_per_kg)
   costs = costs_of(gross, sold_head, contract.commission_percent, lot.freight, contract.levies)
-  net = gross - costs.total
+  vat = contract.vat.map(rates => rates.on(gross, costs.commission, lot.freight))
+  net = narrowed<Money>(i128(gross.units) - costs.total.units + (vat?.net() else 0))
   SettledLot {
     id: lot.id,
     class: lot.class,
@@ -70,6 +75,7 @@ pub fn settle_lot(lot: Lot, tickets: [Ticket], contract: Contract) -> SettledLot
     price_per_kg,
     gross,
     costs,
+    vat,
     net,
     payments: schedule(net, contract.sale_date, lot.payments else contract.payments),
   }

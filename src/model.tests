@@ -8,6 +8,7 @@ import ./sale { Settlement, settle }
 import ./samples { day }
 import ./slide { Slide }
 import ./statement { statement }
+import ./taxes { Vat, VatAmounts }
 import ./tickets { Shrink, ShrinkRule, Ticket }
 import ./units { Class, Money, Percent, Price, Weight }
 
@@ -43,12 +44,14 @@ data Pen {
 // The shrink under one weighing, with a place for each class's own.
 data Allowance { usual: ShrinkUnits, by_class: [ShrinkUnits?; 8] }
 data Tax { percent: CostUnits, per_head: u16, per_lot: u16 }
+data VatRates { cattle: CostUnits, commission: CostUnits, freight: CostUnits }
 
 data Deal {
   sale_day: DayOfDecade,
   allowances: [Allowance; 3],
   commission: CostUnits,
   taxes: List<Tax>,
+  vat: VatRates?,
   plan: Plan,
 }
 
@@ -119,6 +122,11 @@ fn contract_of(deal: Deal, pens: [Pen]) -> Contract {
     shrink: shrink_rules_of(deal),
     commission_percent: Percent.units(deal.commission),
     levies,
+    vat: deal.vat.map(rates => Vat {
+      cattle_percent: Percent.units(rates.cattle),
+      commission_percent: Percent.units(rates.commission),
+      freight_percent: Percent.units(rates.freight),
+    }),
     payments: terms_of(deal.plan),
     lots,
   }
@@ -161,6 +169,7 @@ data Expected {
   gross: Int,
   commission: Int,
   levies: List<Int>,
+  vat: (Int, Int, Int)?,  // on the cattle, the commission and the freight
   net: Int,
   dues: List<Due>,
 }
@@ -200,9 +209,17 @@ fn expected_of(deal: Deal, pen: Pen) -> Expected {
   commission = rounded(gross * deal.commission, 10_000)
   levies =
     deal.taxes.map(tax => rounded(gross * tax.percent, 10_000) + sold * tax.per_head + tax.per_lot)
-  net = gross - commission - pen.freight - levies.sum()
+  vat = deal.vat.map(
+    rates => (
+      rounded(gross * rates.cattle, 10_000),
+      rounded(commission * rates.commission, 10_000),
+      rounded(Int(pen.freight) * rates.freight, 10_000),
+    )
+  )
+  (on_cattle, on_commission, on_freight) = vat else (0, 0, 0)
+  net = gross - commission - pen.freight - levies.sum() + on_cattle - on_commission - on_freight
   dues = by_day(split(net, pen.plan else deal.plan))
-  Expected { sold, rejected, weight, price, gross, commission, levies, net, dues }
+  Expected { sold, rejected, weight, price, gross, commission, levies, vat, net, dues }
 }
 
 // Cuts each share down to a cent, and then hands out the rest a cent at a time, each to the share
@@ -241,6 +258,10 @@ fn dues_of(payments: [Payment], deal: Deal) -> List<Due> {
   })
 }
 
+fn cents_of(vat: VatAmounts) -> (Int, Int, Int) {
+  (vat.cattle.units, vat.commission.units, vat.freight.units)
+}
+
 test "a settlement matches the model's, to the cent" (deal: Deal, first: Pen, others: List<Pen>) {
   pens = [first] + others
   settlement = settled(deal, pens)
@@ -253,12 +274,17 @@ test "a settlement matches the model's, to the cent" (deal: Deal, first: Pen, ot
     gross: lot.gross.units,
     commission: lot.costs.commission.units,
     levies: lot.costs.levies.map(levy => levy.amount.units),
+    vat: lot.vat.map(vat => cents_of(vat)),
     net: lot.net.units,
     dues: dues_of(lot.payments, deal),
   }) == expected
 
   expect dues_of(settlement.payments, deal) == by_day(expected.flat_map(lot => lot.dues))
   expect settlement.payments.sum(payment => payment.amount.units) == expected.sum(lot => lot.net)
+
+  vats = expected.filter_map(lot => lot.vat)
+  expect settlement.totals.vat.map(vat => cents_of(vat))
+    == deal.vat.map(_ => (vats.sum(vat => vat.0), vats.sum(vat => vat.1), vats.sum(vat => vat.2)))
 }
 
 // The breeder adds up the statement's own lines, as they're printed.

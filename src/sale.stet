@@ -9,6 +9,7 @@ import ./soundness {
   accepted_head, agreed_gross, agreed_totals_fit, agreed_weight, are_for_lots, has_problem,
   is_sound, is_sound_lot, is_stray, lot_costs, lot_fits, sale_fits, says_nothing_twice, tickets_for,
 }
+import ./taxes { VatAmounts }
 import ./tickets { ShrinkRule, Ticket }
 import ./units { Money, TooLarge, Weight, fits, total }
 
@@ -27,6 +28,7 @@ pub data Totals {
   pay_kg: Weight,
   gross: Money,
   costs: Money,
+  vat: VatAmounts? = none,  // none if the contract has no VAT
   net: Money,
 }
 
@@ -92,7 +94,7 @@ pub fn settle(contract: Contract, tickets: [Ticket]) -> Settlement fails Problem
     Settlement {
       sale_date: contract.sale_date,
       lots,
-      totals: totals_of(lots),
+      totals: totals_of(lots, contract),
       payments: payments_of(lots),
     }
   } catch TooLarge(_) {
@@ -187,7 +189,7 @@ fn settle_lots(contract: Contract, tickets: [Ticket]) -> List<SettledLot> {
   })
 }
 
-fn totals_of(lots: [SettledLot]) -> Totals {
+fn totals_of(lots: [SettledLot], contract: Contract) -> Totals {
   proved require every lot in lots { lot.is_bounded() }
 
   claim succeeds == totals_fit(lots)
@@ -207,7 +209,16 @@ fn totals_of(lots: [SettledLot]) -> Totals {
     pay_kg: total<SettledLot, Weight>(lots, lot => lot.pay_kg),
     gross: total(lots, lot => lot.gross),
     costs: total(lots, lot => lot.costs.total),
+    vat: contract.vat.map(_ => total_vat(lots.filter_map(lot => lot.vat))),
     net: total(lots, lot => lot.net),
+  }
+}
+
+fn total_vat(amounts: [VatAmounts]) -> VatAmounts {
+  VatAmounts {
+    cattle: total<VatAmounts, Money>(amounts, vat => vat.cattle),
+    commission: total<VatAmounts, Money>(amounts, vat => vat.commission),
+    freight: total<VatAmounts, Money>(amounts, vat => vat.freight),
   }
 }
 

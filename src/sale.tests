@@ -1,5 +1,6 @@
 import ./payments { Installment }
-import ./samples { calf_ticket, calves, contract_for, day, shown }
+import ./samples { calf_ticket, calves, contract_for, day, shown, usual_vat }
+import ./taxes { Vat }
 
 fn cows() -> Lot {
   Lot {
@@ -165,4 +166,50 @@ test "a payment may be on the last day of the year 9999, and no later" {
   expect settle(Contract { ..contract, sale_date: day("9999-12-02") }, [
     cow_ticket(),
   ]) fails Problem.too_large
+}
+
+// A cow that's worth 50 quadrillion, which is over half of the largest amount.
+fn dear_cow(id: Str) -> Lot {
+  Lot { id, class: :cow, head: 1, price_per_kg: 50_000_000_000_000 }
+}
+
+// Each lot with an animal on the scale has a tonne to be paid for, and no costs but its freight.
+fn settle_dear(lots: [Lot], vat: Vat?) -> Settlement {
+  contract = Contract {
+    ..contract_for(lots),
+    shrink: [ShrinkRule { weighing: "dry", percent: 0 }],
+    commission_percent: 0,
+    levies: [],
+    vat,
+    payments: [Installment { days: 30 }],
+  }
+
+  weighed = lots.filter(lot => lot.rejected_unweighed == 0)
+  settle(contract, weighed.map(lot => Ticket {
+    id: lot.id,
+    lot: lot.id,
+    class: :cow,
+    weighing: "dry",
+    head: 1,
+    kg: 1000,
+  }))
+}
+
+test "VAT that takes the net proceeds past the largest amount is refused, in either direction" {
+  vat = Vat { ..usual_vat(), cattle_percent: 100, freight_percent: 100 }
+  hauled = Lot { ..dear_cow("A"), rejected_unweighed: 1, freight: 50_000_000_000_000_000 }
+  expect settle_dear([each(dear_cow("A"), hauled)], vat) fails Problem.too_large
+}
+
+test "but not if it's only a sum on the way that doesn't fit" {
+  vat = Vat { ..usual_vat(), cattle_percent: 100, freight_percent: 0 }
+  freight: Money = 10_000_000_000_000_000
+  half = Lot { ..dear_cow("A"), price_per_kg: 25_000_000_000_000 }
+  lots: List<Lot> = if each(true, false) {
+    [Lot { ..dear_cow("A"), freight }]
+  } else {
+    [half, Lot { ..half, id: "B" }, Lot { ..dear_cow("C"), rejected_unweighed: 1, freight }]
+  }
+
+  expect shown(settle_dear(lots, vat).payments) == ["2027-02-06 90000000000000000.00"]
 }

@@ -4,6 +4,7 @@ import ./contract { Contract, Lot }
 import ./costs { Levy }
 import ./payments { Installment, Payment }
 import ./slide { Slide }
+import ./taxes { Vat }
 import ./tickets { ShrinkRule, Ticket }
 import ./units { Head, Kg }
 
@@ -45,4 +46,8 @@ pub fn contract_for(lots: [Lot]) -> Contract {
     payments: [Installment { days: 30 }, Installment { days: 60 }],
     lots,
   }
+}
+
+pub fn usual_vat() -> Vat {
+  Vat { cattle_percent: 10.5, commission_percent: 21, freight_percent: 21 }
 }

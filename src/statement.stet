@@ -2,7 +2,8 @@
 import printf
 import unicode
 import ./lots { SettledLot }
-import ./sale { Settlement }
+import ./sale { Settlement, Totals }
+import ./taxes { VatAmounts }
 
 pub fn statement(settlement: Settlement) -> Text {
   var sections: List<Text> = ["Cattle sale of {settlement.sale_date}\n"]
@@ -14,12 +15,7 @@ pub fn statement(settlement: Settlement) -> Text {
 
   totals = settlement.totals
   sections.push("Whole sale: {head_count(totals.sold_head, totals.rejected_head)}\n")
-  sections.push(figure_table([
-    ["Pay weight, kg", figure(totals.pay_kg)],
-    ["Gross value", figure(totals.gross)],
-    ["Costs", figure(-totals.costs)],
-    ["Net proceeds", figure(totals.net)],
-  ]))
+  sections.push(totals_table(totals))
   sections.push("Payments by date\n")
   sections.push(figure_table(settlement.payments.map(payment => [
     "{payment.date}",
@@ -71,9 +67,32 @@ fn proceeds_table(lot: SettledLot) -> Text {
   rows.push(["Commission", figure(-lot.costs.commission)])
   rows.push(["Freight", figure(-lot.costs.freight)])
   for levy in lot.costs.levies { rows.push([levy.name, figure(-levy.amount)]) }
+  rows.append(tax_rows(lot.vat))
   rows.push(["Net proceeds", figure(lot.net)])
   for payment in lot.payments { rows.push(["  due {payment.date}", figure(payment.amount)]) }
   figure_table(rows)
+}
+
+fn totals_table(totals: Totals) -> Text {
+  var rows: List<List<Text>> = [
+    ["Pay weight, kg", figure(totals.pay_kg)],
+    ["Gross value", figure(totals.gross)],
+    ["Costs", figure(-totals.costs)],
+  ]
+  rows.append(tax_rows(totals.vat))
+  rows.push(["Net proceeds", figure(totals.net)])
+  figure_table(rows)
+}
+
+fn tax_rows(vat: VatAmounts?) -> List<List<Text>> {
+  var rows = List<List<Text>>()
+  if vat is some(amounts) {
+    rows.push(["VAT on cattle", figure(amounts.cattle)])
+    rows.push(["VAT on commission", figure(-amounts.commission)])
+    rows.push(["VAT on freight", figure(-amounts.freight)])
+  }
+
+  rows
 }
 
 fn figure_table(rows: [List<Text>]) -> Text { unicode.format_table(rows, [:left, :right]) }

@@ -1,7 +1,7 @@
 import ./contract { Contract, Lot }
 import ./costs { Levy }
 import ./sale { settle }
-import ./samples { calf_ticket, calves, contract_for }
+import ./samples { calf_ticket, calves, contract_for, usual_vat }
 import ./tickets { Ticket }
 
 fn turned_away(id: Str) -> Text {
@@ -41,4 +41,23 @@ test "a light lot shows its premium, and the rejects on and off the scale" {
       "Price per kg           4,042.5000\n",
     ].join("")
   )
+}
+
+test "VAT comes just before the net proceeds, for the lot and for the sale" {
+  contract = Contract { ..contract_for([calves()]), vat: usual_vat() }
+  text = statement(settle(contract, [calf_ticket("1", 10, 2100)]))
+  expect text.contains("""
+    Permit                 -10,000.00
+    VAT on cattle          821,979.90
+    VAT on commission      -49,318.79
+    VAT on freight         -21,000.00
+    Net proceeds         8,235,189.71
+    """)
+  expect text.contains("""
+    Costs               -344,851.40
+    VAT on cattle        821,979.90
+    VAT on commission    -49,318.79
+    VAT on freight       -21,000.00
+    Net proceeds       8,235,189.71
+    """)
 }
