@@ -2,8 +2,8 @@
 import ./contract { Contract, Lot }
 import ./costs { Costs, are_agreed_costs, costs_of }
 import ./payments {
-  Payment, credits, debits, falls_on_due_dates, has_agreed_shares, has_sign_of, is_in_date_order,
-  paid, schedule,
+  Payment, check_due_dates, credits, debits, falls_on_due_dates, has_agreed_shares, has_sign_of,
+  is_in_date_order, paid, schedule,
 }
 import ./problems { Problem }
 import ./soundness {
@@ -15,7 +15,7 @@ import ./tickets {
   Ticket, WeighedTicket, is_agreed_shrink, is_covered, is_shrunk_once, shrink_for, weigh,
 }
 import ./units {
-  Class, Head, Kg, Money, Name, Price, TooLarge, Weight, fits, narrowed, nearest, total,
+  Amount, Class, Head, Kg, Money, Name, Price, TooLarge, Weight, fits, narrowed, nearest, total,
 }
 
 pub data SettledLot {
@@ -35,22 +35,26 @@ pub data SettledLot {
   payments: List<Payment>,
 }
 
+// The figures of a lot that don't depend on any other lot.
+pub data Valuation {
+  sold_head: Head,
+  tickets: List<WeighedTicket>,
+  pay_kg: Kg,
+  price_per_kg: Price,
+  gross: Amount,
+  costs: Costs,
+  vat: VatAmounts?,
+}
+
 // `tickets` are the lot's own.
-pub fn settle_lot(lot: Lot, tickets: [Ticket], contract: Contract) -> SettledLot {
+pub fn value_lot(lot: Lot, tickets: [Ticket], contract: Contract) -> Valuation {
   claim if succeeds {
     is_sound_lot(lot, tickets, contract) and lot_fits(lot, tickets, contract)
   }
 
   claim if fails TooLarge(_) { not lot_fits(lot, tickets, contract) }
   claim if fails Problem(problem) { lot_has_problem(lot, tickets, contract, problem) }
-  claim if succeeds { result.describes(lot) }
-  claim if succeeds { result.is_bounded() }
-  claim if succeeds { result.has_agreed_figures(lot, tickets, contract) }
-  claim if succeeds { result.counts_each_animal_once(lot, tickets) }
-  claim if succeeds { result.pays_for_accepted_weight(tickets, contract) }
-  claim if succeeds { result.has_agreed_price(lot) }
-  claim if succeeds { result.pays_out_net(lot, contract) }
-  claim if succeeds { result.pays_on_agreed_terms(lot, contract) }
+  claim if succeeds { result.is_agreed(lot, tickets, contract) }
 
   // A lot that's rejected whole earns nothing.
   claim if succeeds and result.sold_head == 0 { result.gross == 0 }
@@ -62,13 +66,27 @@ pub fn settle_lot(lot: Lot, tickets: [Ticket], contract: Contract) -> SettledLot
   gross = value_of(pay_kg, price_per_kg)
   costs = costs_of(gross, sold_head, contract.commission_percent, lot.freight, contract.levies)
   vat = contract.vat.map(rates => rates.on(gross, costs.commission, lot.freight))
+
+  // This is checked here so that one lot's problem is reported before the next one's.
+  check_due_dates(contract.sale_date, lot.payments else contract.payments)
+  Valuation { sold_head, tickets: weighed, pay_kg, price_per_kg, gross, costs, vat }
+}
+
+pub fn settle_lot(lot: Lot, take value: Valuation, contract: Contract) -> SettledLot {
+  claim if succeeds {
+    every own: [Ticket] {
+      if value.is_agreed(lot, own, contract) { result.is_settled(lot, own, contract) }
+    }
+  }
+
+  Valuation { sold_head, tickets, pay_kg, price_per_kg, gross, costs, vat } = take value
   net = narrowed<Money>(i128(gross.units) - costs.total.units + (vat?.net() else 0))
   SettledLot {
     id: lot.id,
     class: lot.class,
     sold_head,
     rejected_head: lot.head - sold_head,
-    tickets: weighed,
+    tickets,
     pay_kg,
     average_kg: average_of(pay_kg, sold_head),
     agreed_price_per_kg: lot.price_per_kg,
@@ -174,6 +192,33 @@ fn value_of(pay_kg: Kg, price_per_kg: Price) -> Money {
   Money.units(
     pay_kg.units.mul_div(price_per_kg.units, Price(1).units, :half_up) else fail TooLarge {}
   )
+}
+
+// Each figure is the one that the contract and the lot's own tickets give.
+pub spec fn Valuation.is_agreed(self, lot: Lot, own: [Ticket], contract: Contract) -> Bool {
+  is_sound_lot(lot, own, contract)
+    and @sold_head == accepted_head(own)
+    and lot.head - @sold_head == lot.rejected_unweighed + own.sum(ticket => ticket.rejected_head)
+    and are_weighed_as_agreed(@tickets, own, contract)
+    and @pay_kg.units == @tickets.sum(weighed => weighed.pay_kg.units)
+    and @pay_kg.units == agreed_weight(own, contract)
+    and @price_per_kg.units == price_at(lot, @sold_head, @pay_kg.units)
+    and @gross.units == agreed_gross(lot, own, contract)
+    and @costs.total.units == lot_costs(lot, own, contract)
+    and are_agreed_costs(
+      @costs, @gross, @sold_head, contract.commission_percent, lot.freight, contract.levies,
+    )
+}
+
+pub spec fn SettledLot.is_settled(self, lot: Lot, own: [Ticket], contract: Contract) -> Bool {
+  @describes(lot)
+    and @is_bounded()
+    and @has_agreed_figures(lot, own, contract)
+    and @counts_each_animal_once(lot, own)
+    and @pays_for_accepted_weight(own, contract)
+    and @has_agreed_price(lot)
+    and @pays_out_net(lot, contract)
+    and @pays_on_agreed_terms(lot, contract)
 }
 
 // The lot has the contract's name and class, holds no other class, and shows its true average.

@@ -2,7 +2,8 @@ import ./payments { Installment }
 import ./samples { calf_ticket, calves, contract_for, shown }
 
 fn settled(lot: Lot, tickets: [Ticket]) -> SettledLot {
-  settle_lot(lot, tickets, contract_for([lot]))
+  contract = contract_for([lot])
+  settle_lot(lot, value_lot(lot, tickets, contract), contract)
 }
 
 test "a lot is settled from scale weight to payments" {

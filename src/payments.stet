@@ -53,12 +53,19 @@ fn installments_of(net: Money, sale_date: Date, terms: Terms) -> List<Payment> {
       terms[i].is_due_on(payments[i].date, sale_date) and payments[i].amount == amounts[i]
     }
 
-    date = sale_date.plus_days(installment.days) else fail TooLarge {}
-    payments.push(Payment { date, amount: amounts[at] })
+    payments.push(Payment { date: due_date(sale_date, installment.days), amount: amounts[at] })
   }
 
   payments
 }
+
+pub fn check_due_dates(sale_date: Date, terms: Terms) {
+  claim succeeds == ends_by_year_9999(sale_date, terms)
+
+  for installment in terms { _ = due_date(sale_date, installment.days) }
+}
+
+fn due_date(sale_date: Date, days: Days) -> Date { sale_date.plus_days(days) else fail TooLarge {} }
 
 fn shares_of(net: Money, terms: Terms) -> List<Money> {
   claim result.size == terms.size and result.sum(share => share.units) == net.units

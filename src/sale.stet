@@ -2,7 +2,7 @@
 import json { Json }
 import time { Date }
 import ./contract { Contract, Lot }
-import ./lots { SettledLot, settle_lot }
+import ./lots { SettledLot, Valuation, settle_lot, value_lot }
 import ./payments { Payment, by_date, credits, debits, has_date, is_in_date_order, paid, paid_on }
 import ./problems { Problem }
 import ./soundness {
@@ -166,6 +166,15 @@ fn first_repeat<K: Key + Copy>(keys: [K]) -> K? {
 
 fn settle_lots(contract: Contract, tickets: [Ticket]) -> List<SettledLot> {
   claim if succeeds { are_settled(result, contract, tickets) }
+
+  var settled = List<SettledLot>()
+  values = value_lots(contract, tickets)
+  for at, value in take values { settled.push(settle_lot(contract.lots[at], value, contract)) }
+  settled
+}
+
+fn value_lots(contract: Contract, tickets: [Ticket]) -> List<Valuation> {
+  claim if succeeds { are_valued(result, contract, tickets) }
   claim if succeeds {
     every lot in contract.lots { is_sound_lot(lot, tickets_for(lot, tickets), contract) }
   }
@@ -185,7 +194,7 @@ fn settle_lots(contract: Contract, tickets: [Ticket]) -> List<SettledLot> {
 
     // Without this step, the claims about a failure need the prover's longer search.
     prove own == tickets_for(lot, tickets)
-    settle_lot(lot, own, contract)
+    value_lot(lot, own, contract)
   })
 }
 
@@ -279,19 +288,14 @@ fn all_payments(lots: [SettledLot]) -> List<Payment> {
 // Each lot of the contract is settled by all the rules, from the tickets that name it.
 spec fn are_settled(settled: [SettledLot], contract: Contract, tickets: [Ticket]) -> Bool {
   settled.size == contract.lots.size and every i, lot in contract.lots {
-    is_settled(settled[i], lot, tickets_for(lot, tickets), contract)
+    settled[i].is_settled(lot, tickets_for(lot, tickets), contract)
   }
 }
 
-spec fn is_settled(settled: SettledLot, lot: Lot, own: [Ticket], contract: Contract) -> Bool {
-  settled.describes(lot)
-    and settled.is_bounded()
-    and settled.has_agreed_figures(lot, own, contract)
-    and settled.counts_each_animal_once(lot, own)
-    and settled.pays_for_accepted_weight(own, contract)
-    and settled.has_agreed_price(lot)
-    and settled.pays_out_net(lot, contract)
-    and settled.pays_on_agreed_terms(lot, contract)
+spec fn are_valued(values: [Valuation], contract: Contract, tickets: [Ticket]) -> Bool {
+  values.size == contract.lots.size and every i, lot in contract.lots {
+    values[i].is_agreed(lot, tickets_for(lot, tickets), contract)
+  }
 }
 
 spec fn Totals.add_up(self, lots: [SettledLot]) -> Bool {

@@ -168,6 +168,11 @@ test "a payment may be on the last day of the year 9999, and no later" {
   ]) fails Problem.too_large
 }
 
+test "a lot that's paid too late is reported before a later lot's wrong head count" {
+  contract = Contract { ..contract_for([cows(), calves()]), sale_date: day("9999-12-02") }
+  expect settle(contract, [cow_ticket()]) fails Problem.too_large
+}
+
 // A cow that's worth 50 quadrillion, which is over half of the largest amount.
 fn dear_cow(id: Str) -> Lot {
   Lot { id, class: :cow, head: 1, price_per_kg: 50_000_000_000_000 }
