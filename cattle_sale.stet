@@ -25,6 +25,7 @@ pub type ShrinkRule = scale.ShrinkRule
 pub type Slide = slide.Slide
 pub type Levy = costs.Levy
 pub type Vat = taxes.Vat
+pub type Withholding = taxes.Withholding
 pub type Terms = payments.Terms
 pub type Installment = payments.Installment
 pub type Ticket = scale.Ticket
@@ -37,6 +38,7 @@ pub type WeighedTicket = scale.WeighedTicket
 pub type Costs = costs.Costs
 pub type LevyCharge = costs.LevyCharge
 pub type VatAmounts = taxes.VatAmounts
+pub type Withheld = taxes.Withheld
 pub type Payment = payments.Payment
 pub type Problem = problems.Problem
 
@@ -54,6 +56,7 @@ pub type PriceChange = slide.PriceChange
 pub type Percent = units.Percent
 pub type Shrink = scale.Shrink
 pub type CostPercent = costs.CostPercent
+pub type Base = taxes.Base
 pub type Days = payments.Days
 pub type Parts = payments.Parts
 

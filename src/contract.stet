@@ -4,7 +4,7 @@ import time { Date }
 import ./costs { CostPercent, Levy }
 import ./payments { Terms }
 import ./slide { AgreedPrice, Slide }
-import ./taxes { Vat }
+import ./taxes { Vat, Withholding }
 import ./tickets { ShrinkRule }
 import ./units { Amount, Class, Head, Name }
 
@@ -14,6 +14,7 @@ pub data Contract {
   commission_percent: CostPercent,
   levies: List<Levy> = [],
   vat: Vat? = none,
+  withholdings: List<Withholding> = [],
   payments: Terms,
   lots: List<Lot>,
 }

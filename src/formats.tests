@@ -346,3 +346,22 @@ test "VAT needs all three rates, each a percentage" {
 test "a rate of VAT has no thousands to mark" {
   expect error_with(vat_field.replace(each("10.5", "21", "27"), "10.500")) == "accepted"
 }
+
+const withholdings_field =
+  `"withholdings": [{ "name": "Tax", "percent": 2, "of": "gross", "exempt": 500 }]`
+
+test "a withholding's fields follow the rules for names, percentages and money" {
+  (from, to, message) = each(
+    ("Tax", " ", `"withholdings[0].name": can't be blank`),
+    ("2", "101", `"withholdings[0].percent": must be from 0 to 100`),
+    (`"percent": 2, `, "", `"withholdings[0].percent": is needed`),
+    (`"of": "gross", `, "", `"withholdings[0].of": is needed`),
+    ("gross", "net", `"withholdings[0].of": must be gross or vat`),
+    ("500", "-1", `"withholdings[0].exempt": can't be negative`),
+    ("500", "0.005", `"withholdings[0].exempt": must have at most 2 digits after the point`),
+    ("Tax", "1.040", "accepted"),
+    ("2", "2.000", "accepted"),
+    (`, "exempt": 500`, "", "accepted"),
+  )
+  expect error_with(withholdings_field.replace(from, to)) == message
+}

@@ -1,4 +1,5 @@
 // Settles one lot, from its tickets to its payments.
+import json { Json }
 import ./contract { Contract, Lot }
 import ./costs { Costs, are_agreed_costs, costs_of }
 import ./payments {
@@ -10,7 +11,7 @@ import ./soundness {
   accepted_head, agreed_gross, agreed_weight, counted_head, is_sound_lot, lot_costs, lot_fits,
   lot_has_problem, price_at, price_fits,
 }
-import ./taxes { VatAmounts }
+import ./taxes { Base, VatAmounts, Withheld, net_vat, vat_on }
 import ./tickets {
   Ticket, WeighedTicket, is_agreed_shrink, is_covered, is_shrunk_once, shrink_for, weigh,
 }
@@ -31,9 +32,12 @@ pub data SettledLot {
   gross: Money,
   costs: Costs,
   vat: VatAmounts? = none,  // none if the contract has no VAT
-  net: Money,               // negative if the breeder has to pay
+  withholdings: List<Withheld> = [],
+  net: Money,  // negative if the breeder has to pay
   payments: List<Payment>,
 }
+
+SettledLot is Json { omits_defaults = true }
 
 // The figures of a lot that don't depend on any other lot.
 pub data Valuation {
@@ -65,14 +69,27 @@ pub fn value_lot(lot: Lot, tickets: [Ticket], contract: Contract) -> Valuation {
   price_per_kg = slid_price(lot, sold_head, pay_kg)
   gross = value_of(pay_kg, price_per_kg)
   costs = costs_of(gross, sold_head, contract.commission_percent, lot.freight, contract.levies)
-  vat = contract.vat.map(rates => rates.on(gross, costs.commission, lot.freight))
+  vat = contract.vat.map(rates => vat_on(gross, costs.commission, lot.freight, rates))
 
   // This is checked here so that one lot's problem is reported before the next one's.
   check_due_dates(contract.sale_date, lot.payments else contract.payments)
   Valuation { sold_head, tickets: weighed, pay_kg, price_per_kg, gross, costs, vat }
 }
 
-pub fn settle_lot(lot: Lot, take value: Valuation, contract: Contract) -> SettledLot {
+pub fn Valuation.base(self, of: Base) -> Amount {
+  match of {
+    :gross => @gross
+    :vat => @vat?.cattle else 0
+  }
+}
+
+// `withholdings` are the lot's shares, in the contract's order.
+pub fn settle_lot(
+  lot: Lot,
+  take value: Valuation,
+  take withholdings: List<Withheld>,
+  contract: Contract,
+) -> SettledLot {
   claim if succeeds {
     every own: [Ticket] {
       if value.is_agreed(lot, own, contract) { result.is_settled(lot, own, contract) }
@@ -80,7 +97,8 @@ pub fn settle_lot(lot: Lot, take value: Valuation, contract: Contract) -> Settle
   }
 
   Valuation { sold_head, tickets, pay_kg, price_per_kg, gross, costs, vat } = take value
-  net = narrowed<Money>(i128(gross.units) - costs.total.units + (vat?.net() else 0))
+  withheld = withholdings.sum(share => i128(share.amount.units))
+  net = narrowed<Money>(i128(gross.units) - costs.total.units + net_vat(vat) - withheld)
   SettledLot {
     id: lot.id,
     class: lot.class,
@@ -94,6 +112,7 @@ pub fn settle_lot(lot: Lot, take value: Valuation, contract: Contract) -> Settle
     gross,
     costs,
     vat,
+    withholdings,
     net,
     payments: schedule(net, contract.sale_date, lot.payments else contract.payments),
   }

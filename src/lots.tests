@@ -3,7 +3,7 @@ import ./samples { calf_ticket, calves, contract_for, shown }
 
 fn settled(lot: Lot, tickets: [Ticket]) -> SettledLot {
   contract = contract_for([lot])
-  settle_lot(lot, value_lot(lot, tickets, contract), contract)
+  settle_lot(lot, value_lot(lot, tickets, contract), [], contract)
 }
 
 test "a lot is settled from scale weight to payments" {

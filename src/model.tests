@@ -8,7 +8,7 @@ import ./sale { Settlement, settle }
 import ./samples { day }
 import ./slide { Slide }
 import ./statement { statement }
-import ./taxes { Vat, VatAmounts }
+import ./taxes { Vat, VatAmounts, Withholding }
 import ./tickets { Shrink, ShrinkRule, Ticket }
 import ./units { Class, Money, Percent, Price, Weight }
 
@@ -46,18 +46,24 @@ data Allowance { usual: ShrinkUnits, by_class: [ShrinkUnits?; 8] }
 data Tax { percent: CostUnits, per_head: u16, per_lot: u16 }
 data VatRates { cattle: CostUnits, commission: CostUnits, freight: CostUnits }
 
+// One that's drawn to be of the VAT is of the gross value if the deal has no VAT.
+data Retention { percent: CostUnits, is_of_vat: Bool, exempt: u32 }
+
 data Deal {
   sale_day: DayOfDecade,
   allowances: [Allowance; 3],
   commission: CostUnits,
   taxes: List<Tax>,
   vat: VatRates?,
+  retentions: List<Retention>,
   plan: Plan,
 }
 
 fn Group.animals(self) -> List<Animal> { [@first] + @others }
 fn Pen.groups(self) -> List<Group> { [@first] + @others }
 fn Plan.shares(self) -> List<Share> { [@first] + @others }
+
+fn Deal.is_of_vat(self, retention: Retention) -> Bool { retention.is_of_vat and @vat is not none }
 
 fn Deal.date(self) -> Date {
   day("2027-01-07").plus_days(@sale_day) else panic("that's a date")
@@ -127,6 +133,12 @@ fn contract_of(deal: Deal, pens: [Pen]) -> Contract {
       commission_percent: Percent.units(rates.commission),
       freight_percent: Percent.units(rates.freight),
     }),
+    withholdings: List.filled_by(deal.retentions.size, at => Withholding {
+      name: "tax {at}",
+      percent: Percent.units(deal.retentions[at].percent),
+      of: if deal.is_of_vat(deal.retentions[at]) { :vat } else { :gross },
+      exempt: Money.units(deal.retentions[at].exempt),
+    }),
     payments: terms_of(deal.plan),
     lots,
   }
@@ -170,15 +182,39 @@ data Expected {
   commission: Int,
   levies: List<Int>,
   vat: (Int, Int, Int)?,  // on the cattle, the commission and the freight
+  withheld: List<Int> = [],
   net: Int,
-  dues: List<Due>,
+  dues: List<Due> = [],
 }
 
 fn rounded(amount: Int, divisor: Int) -> Int {
   amount / divisor + if 2 * (amount % divisor) >= divisor { 1 } else { 0 }
 }
 
-fn expected_of(deal: Deal, pen: Pen) -> Expected {
+fn expected_of(deal: Deal, pens: [Pen]) -> List<Expected> {
+  var lots = pens.map(pen => before_withholdings(deal, pen))
+  for retention in deal.retentions {
+    bases = lots.map(lot => if deal.is_of_vat(retention) {
+      (lot.vat else (0, 0, 0)).0
+    } else {
+      lot.gross
+    })
+
+    due = rounded(max(bases.sum() - retention.exempt, 0) * retention.percent, 10_000)
+    for at, share in shared_out(due, bases) {
+      lots[at].withheld.push(share)
+      lots[at].net -= share
+    }
+  }
+
+  for at, pen in pens {
+    lots[at].dues = by_day(split(lots[at].net, pen.plan else deal.plan))
+  }
+
+  lots
+}
+
+fn before_withholdings(deal: Deal, pen: Pen) -> Expected {
   var sold = 0, rejected: Int = pen.turned_away, weight = 0
   for group in pen.groups() {
     var accepted = 0
@@ -218,26 +254,33 @@ fn expected_of(deal: Deal, pen: Pen) -> Expected {
   )
   (on_cattle, on_commission, on_freight) = vat else (0, 0, 0)
   net = gross - commission - pen.freight - levies.sum() + on_cattle - on_commission - on_freight
-  dues = by_day(split(net, pen.plan else deal.plan))
-  Expected { sold, rejected, weight, price, gross, commission, levies, vat, net, dues }
+  Expected { sold, rejected, weight, price, gross, commission, levies, vat, net }
 }
 
 // Cuts each share down to a cent, and then hands out the rest a cent at a time, each to the share
 // that's furthest short, or the first of those.
-fn split(net: Int, plan: Plan) -> List<Due> {
-  shares = plan.shares()
-  whole = shares.sum(share => 1 + share.extra_parts)
-  exact = shares.map(share => net.abs() * (1 + share.extra_parts))
-  var cents = exact.map(amount => amount / whole)
-  while cents.sum() < net.abs() {
+fn shared_out(amount: Int, weights: [Int]) -> List<Int> {
+  if amount == 0 { return weights.map(_ => 0) }
+
+  whole = weights.sum()
+  exact = weights.map(weight => i128(amount) * weight)
+  var cents = exact.map(share => Int(share / whole))
+  while cents.sum() < amount {
+    short = List.filled_by(cents.size, at => exact[at] - i128(cents[at]) * whole)
     var neediest = 0
     for at in 1..cents.size {
-      if exact[at] - cents[at] * whole > exact[neediest] - cents[neediest] * whole { neediest = at }
+      if short[at] > short[neediest] { neediest = at }
     }
 
     cents[neediest] += 1
   }
 
+  cents
+}
+
+fn split(net: Int, plan: Plan) -> List<Due> {
+  shares = plan.shares()
+  cents = shared_out(net.abs(), shares.map(share => 1 + share.extra_parts))
   List.filled_by(shares.size, at => Due {
     days: 30 * shares[at].months,
     cents: net.sign() * cents[at],
@@ -265,7 +308,7 @@ fn cents_of(vat: VatAmounts) -> (Int, Int, Int) {
 test "a settlement matches the model's, to the cent" (deal: Deal, first: Pen, others: List<Pen>) {
   pens = [first] + others
   settlement = settled(deal, pens)
-  expected = pens.map(pen => expected_of(deal, pen))
+  expected = expected_of(deal, pens)
   expect settlement.lots.map(lot => Expected {
     sold: lot.sold_head,
     rejected: lot.rejected_head,
@@ -275,6 +318,7 @@ test "a settlement matches the model's, to the cent" (deal: Deal, first: Pen, ot
     commission: lot.costs.commission.units,
     levies: lot.costs.levies.map(levy => levy.amount.units),
     vat: lot.vat.map(vat => cents_of(vat)),
+    withheld: lot.withholdings.map(share => share.amount.units),
     net: lot.net.units,
     dues: dues_of(lot.payments, deal),
   }) == expected
@@ -285,6 +329,8 @@ test "a settlement matches the model's, to the cent" (deal: Deal, first: Pen, ot
   vats = expected.filter_map(lot => lot.vat)
   expect settlement.totals.vat.map(vat => cents_of(vat))
     == deal.vat.map(_ => (vats.sum(vat => vat.0), vats.sum(vat => vat.1), vats.sum(vat => vat.2)))
+  expect settlement.totals.withholdings.map(each => each.amount.units)
+    == List.filled_by(deal.retentions.size, at => expected.sum(lot => lot.withheld[at]))
 }
 
 // The breeder adds up the statement's own lines, as they're printed.
@@ -312,11 +358,11 @@ test "each lot's lines on the statement add up to its net proceeds" (
     }
   }
 
-  expect unpaid == 0 and nets == pens.map(pen => expected_of(deal, pen).net)
+  expect unpaid == 0 and nets == expected_of(deal, pens).map(lot => lot.net)
 }
 
 test "each date gets its share, to within a cent for each installment" (deal: Deal, pen: Pen) {
-  net = expected_of(deal, pen).net
+  net = expected_of(deal, [pen])[0].net
   shares = (pen.plan else deal.plan).shares()
   whole = shares.sum(share => 1 + share.extra_parts)
   dues = dues_of(settled(deal, [pen]).payments, deal)

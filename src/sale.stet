@@ -9,7 +9,7 @@ import ./soundness {
   accepted_head, agreed_gross, agreed_totals_fit, agreed_weight, are_for_lots, has_problem,
   is_sound, is_sound_lot, is_stray, lot_costs, lot_fits, sale_fits, says_nothing_twice, tickets_for,
 }
-import ./taxes { VatAmounts }
+import ./taxes { VatAmounts, Withheld, Withholding, withhold }
 import ./tickets { ShrinkRule, Ticket }
 import ./units { Money, TooLarge, Weight, fits, total }
 
@@ -29,8 +29,11 @@ pub data Totals {
   gross: Money,
   costs: Money,
   vat: VatAmounts? = none,  // none if the contract has no VAT
+  withholdings: List<Withheld> = [],
   net: Money,
 }
+
+Totals is Json { omits_defaults = true }
 
 pub fn settle(contract: Contract, tickets: [Ticket]) -> Settlement fails Problem {
   claim never panics
@@ -169,7 +172,16 @@ fn settle_lots(contract: Contract, tickets: [Ticket]) -> List<SettledLot> {
 
   var settled = List<SettledLot>()
   values = value_lots(contract, tickets)
-  for at, value in take values { settled.push(settle_lot(contract.lots[at], value, contract)) }
+  shares = contract.withholdings.map(tax => withhold(tax, values.map(value => value.base(tax.of))))
+  for at, value in take values {
+    withheld = List.filled_by(shares.size, tax => Withheld {
+      name: contract.withholdings[tax].name,
+      amount: shares[tax][at],
+    })
+
+    settled.push(settle_lot(contract.lots[at], value, withheld, contract))
+  }
+
   settled
 }
 
@@ -219,6 +231,7 @@ fn totals_of(lots: [SettledLot], contract: Contract) -> Totals {
     gross: total(lots, lot => lot.gross),
     costs: total(lots, lot => lot.costs.total),
     vat: contract.vat.map(_ => total_vat(lots.filter_map(lot => lot.vat))),
+    withholdings: total_withheld(lots, contract.withholdings),
     net: total(lots, lot => lot.net),
   }
 }
@@ -229,6 +242,13 @@ fn total_vat(amounts: [VatAmounts]) -> VatAmounts {
     commission: total<VatAmounts, Money>(amounts, vat => vat.commission),
     freight: total<VatAmounts, Money>(amounts, vat => vat.freight),
   }
+}
+
+fn total_withheld(lots: [SettledLot], withholdings: [Withholding]) -> List<Withheld> {
+  List.filled_by(withholdings.size, at => Withheld {
+    name: withholdings[at].name,
+    amount: total<SettledLot, Money>(lots, lot => lot.withholdings[at].amount),
+  })
 }
 
 fn payments_of(lots: [SettledLot]) -> List<Payment> {

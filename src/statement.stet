@@ -3,7 +3,7 @@ import printf
 import unicode
 import ./lots { SettledLot }
 import ./sale { Settlement, Totals }
-import ./taxes { VatAmounts }
+import ./taxes { VatAmounts, Withheld }
 
 pub fn statement(settlement: Settlement) -> Text {
   var sections: List<Text> = ["Cattle sale of {settlement.sale_date}\n"]
@@ -67,7 +67,7 @@ fn proceeds_table(lot: SettledLot) -> Text {
   rows.push(["Commission", figure(-lot.costs.commission)])
   rows.push(["Freight", figure(-lot.costs.freight)])
   for levy in lot.costs.levies { rows.push([levy.name, figure(-levy.amount)]) }
-  rows.append(tax_rows(lot.vat))
+  rows.append(tax_rows(lot.vat, lot.withholdings))
   rows.push(["Net proceeds", figure(lot.net)])
   for payment in lot.payments { rows.push(["  due {payment.date}", figure(payment.amount)]) }
   figure_table(rows)
@@ -79,12 +79,12 @@ fn totals_table(totals: Totals) -> Text {
     ["Gross value", figure(totals.gross)],
     ["Costs", figure(-totals.costs)],
   ]
-  rows.append(tax_rows(totals.vat))
+  rows.append(tax_rows(totals.vat, totals.withholdings))
   rows.push(["Net proceeds", figure(totals.net)])
   figure_table(rows)
 }
 
-fn tax_rows(vat: VatAmounts?) -> List<List<Text>> {
+fn tax_rows(vat: VatAmounts?, withholdings: [Withheld]) -> List<List<Text>> {
   var rows = List<List<Text>>()
   if vat is some(amounts) {
     rows.push(["VAT on cattle", figure(amounts.cattle)])
@@ -92,6 +92,7 @@ fn tax_rows(vat: VatAmounts?) -> List<List<Text>> {
     rows.push(["VAT on freight", figure(-amounts.freight)])
   }
 
+  for withheld in withholdings { rows.push([withheld.name, figure(-withheld.amount)]) }
   rows
 }
 

@@ -2,6 +2,7 @@ import ./contract { Contract, Lot }
 import ./costs { Levy }
 import ./sale { settle }
 import ./samples { calf_ticket, calves, contract_for, usual_vat }
+import ./taxes { Withholding }
 import ./tickets { Ticket }
 
 fn turned_away(id: Str) -> Text {
@@ -23,6 +24,16 @@ test "nor can a ticket's or a levy's" {
   lines = ["1", "1\nNet proceeds 1"].map(name => {
     contract = Contract { ..contract_for([calves()]), levies: [Levy { name }] }
     statement(settle(contract, [calf_ticket(name, 10, 1900)])).lines().size
+  })
+
+  expect lines[0] == lines[1]
+}
+
+test "nor can a withholding's" {
+  lines = ["1", "1\nNet proceeds 1"].map(name => {
+    withholding = Withholding { name, percent: 2, of: :gross }
+    contract = Contract { ..contract_for([calves()]), withholdings: [withholding] }
+    statement(settle(contract, [calf_ticket("1", 10, 1900)])).lines().size
   })
 
   expect lines[0] == lines[1]

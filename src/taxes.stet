@@ -1,6 +1,6 @@
 // The taxes that change what reaches the breeder's bank, beyond a lot's costs.
 import ./costs { CostPercent, percent_of }
-import ./units { Amount }
+import ./units { Amount, Money, Name, total }
 
 // The rates of VAT. Prices and costs are before it, and levies bear none.
 pub data Vat {
@@ -12,13 +12,34 @@ pub data Vat {
 // The breeder is paid the VAT on the cattle, and is charged the other two.
 pub data VatAmounts { cattle: Amount, commission: Amount, freight: Amount }
 
-pub fn Vat.on(self, gross: Amount, commission: Amount, freight: Amount) -> VatAmounts {
+pub fn vat_on(gross: Amount, commission: Amount, freight: Amount, rates: Vat) -> VatAmounts {
   VatAmounts {
-    cattle: percent_of(gross, @cattle_percent),
-    commission: percent_of(commission, @commission_percent),
-    freight: percent_of(freight, @freight_percent),
+    cattle: percent_of(gross, rates.cattle_percent),
+    commission: percent_of(commission, rates.commission_percent),
+    freight: percent_of(freight, rates.freight_percent),
   }
 }
 
 // In cents, what the VAT adds to the proceeds.
-pub fn VatAmounts.net(self) -> i128 { i128(@cattle.units) - @commission.units - @freight.units }
+pub fn net_vat(vat: VatAmounts?) -> i128 {
+  amounts = vat else return 0
+  i128(amounts.cattle.units) - amounts.commission.units - amounts.freight.units
+}
+
+// A tax that the buyer keeps back. It's worked out once, for the whole sale.
+pub data Withholding { name: Name, percent: CostPercent, of: Base, exempt: Amount = 0 }
+
+// The gross value, or the VAT on the cattle.
+pub type Base = gross | vat
+
+// A withholding of the sale, or one lot's share of it.
+pub data Withheld { name: Name, amount: Amount }
+
+// Returns each lot's share, given each lot's base.
+pub fn withhold(tax: Withholding, bases: [Amount]) -> List<Money> {
+  base = total<Amount, Money>(bases, each => each)
+  if base <= tax.exempt { return List.filled(bases.size, Money(0)) }
+
+  due: Money = percent_of(base - tax.exempt, tax.percent)
+  due.split_by_weights(bases.map(each => each.units)) else never
+}
