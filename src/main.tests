@@ -5,6 +5,8 @@ const contract: Str = embed "../demo/contract.json"
 const tickets: Str = embed "../demo/tickets.csv"
 const demo_statement: Str = embed "../demo/statement.txt"
 const demo_json: Str = embed "../demo/settlement.json"
+const taxed_contract: Str = embed "../demo/taxed_contract.json"
+const taxed_statement: Str = embed "../demo/taxed_statement.txt"
 
 fn with_demo(scene: fn()) {
   scenarios.run(
@@ -213,5 +215,61 @@ test "prices of three places are settled when they have only one meaning" with s
     expect result.stdout.ends_with(
       "2027-01-14  3,686,307.17\n2027-02-06  1,851,944.69\n2027-03-08      8,791.11\n"
     )
+  })
+}
+
+test "the demo is settled with VAT and income tax" with scenarios {
+  with_demo(() => {
+    write_file("contract", taxed_contract)
+    expect run_command("contract tickets") == CommandResult { stdout: taxed_statement }
+  })
+}
+
+// The taxed demo's contract, with a second withholding.
+fn also_withholding(tax: Str) -> Text { taxed_contract.replace("224000 }", "224000 }, {tax}") }
+
+const vat_withheld = `{ "name": "VAT withheld", "percent": 50, "of": "vat" }`
+
+test "a withholding that has another's name or a levy's is refused" with scenarios {
+  with_demo(() => {
+    (name, message) = each(
+      ("Income tax", `the contract has the withholding "Income tax" twice`),
+      ("Stamp tax", `the contract has "Stamp tax" as both a levy and a withholding`),
+    )
+    tax = `{ "name": "NAME", "percent": 1.05, "of": "gross" }`.replace("NAME", name)
+    write_file("contract", also_withholding(tax))
+    expect run_command("contract tickets")
+      == CommandResult { exit_code: 1, stderr: "settle: {message}\n" }
+  })
+}
+
+test "so is a withholding of VAT that the contract doesn't have" with scenarios {
+  with_demo(() => {
+    lines = also_withholding(vat_withheld).lines().map(line => Text(line))
+    write_file("contract", lines.filter(line => not line.contains("cattle_percent")).join("\n"))
+    expect run_command("contract tickets") == CommandResult {
+      exit_code: 1,
+      stderr: `settle: the withholding "VAT withheld" is of the VAT, but the contract has no vat`
+        + "\n",
+    }
+  })
+}
+
+test "an exempt amount that could have a thousands mark is refused" with scenarios {
+  with_demo(() => {
+    write_file("contract", taxed_contract.replace("224000", "224.000"))
+    expect run_command("contract tickets") == CommandResult {
+      exit_code: 2,
+      stderr: `settle: contract: "withholdings[0].exempt": `
+        + "could have a thousands mark. Leave that out, or drop the last 0 of the decimals\n",
+    }
+  })
+}
+
+test "an empty list of withholdings changes no output" with scenarios {
+  with_demo(() => {
+    write_file("contract", contract.replace(`"levies"`, `"withholdings": [], "levies"`))
+    expect run_command("contract tickets") == CommandResult { stdout: demo_statement }
+    expect run_command("--json contract tickets") == CommandResult { stdout: demo_json }
   })
 }

@@ -416,6 +416,10 @@ test "any figures at all are settled or refused, and never panic" (
   }
 
   for at in 0..agreed.levies.size { agreed.levies[at].name = "{at}" }
+  for at in 0..agreed.withholdings.size {
+    agreed.withholdings[at].name = "tax {at}"
+    if agreed.vat is none { agreed.withholdings[at].of = :gross }
+  }
 
   // Nearly all drawn terms end after the year 9999, which would refuse the sale whatever its
   // figures.

@@ -6,6 +6,9 @@ pub type Problem =
   | no_lots
   | repeated_lot(lot: Text)
   | repeated_levy(levy: Text)
+  | repeated_withholding(withholding: Text)
+  | withholding_named_as_levy(withholding: Text)
+  | withholding_without_vat(withholding: Text)
   | repeated_shrink_rule(weighing: Text)
   | stray_shrink_rule(weighing: Text, class: Class)
   | repeated_ticket(ticket: Text)
@@ -22,6 +25,11 @@ Problem is Shown {
       :no_lots => "the contract has no lots"
       :repeated_lot(lot) => "the contract has lot {lot} twice"
       :repeated_levy(levy) => "the contract has the levy \"{levy}\" twice"
+      :repeated_withholding(name) => "the contract has the withholding \"{name}\" twice"
+      :withholding_named_as_levy(name) =>
+        "the contract has \"{name}\" as both a levy and a withholding"
+      :withholding_without_vat(name) =>
+        "the withholding \"{name}\" is of the VAT, but the contract has no vat"
       :repeated_shrink_rule(weighing) =>
         "the contract has two shrink rules for the same animals weighed \"{weighing}\""
       :stray_shrink_rule(weighing, class) =>

@@ -7,7 +7,8 @@ import ./payments { Payment, by_date, credits, debits, has_date, is_in_date_orde
 import ./problems { Problem }
 import ./soundness {
   accepted_head, agreed_gross, agreed_totals_fit, agreed_weight, are_for_lots, has_problem,
-  is_sound, is_sound_lot, is_stray, lot_costs, lot_fits, sale_fits, says_nothing_twice, tickets_for,
+  has_sound_withholdings, is_sound, is_sound_lot, is_stray, lot_costs, lot_fits, sale_fits,
+  says_nothing_twice, tickets_for,
 }
 import ./taxes { VatAmounts, Withheld, Withholding, withhold }
 import ./tickets { ShrinkRule, Ticket }
@@ -89,6 +90,7 @@ pub fn settle(contract: Contract, tickets: [Ticket]) -> Settlement fails Problem
   }
 
   check_contract(contract)
+  check_withholdings(contract)
   check_tickets(tickets, contract.lots)
   check_weighings(contract.shrink, tickets)
   {
@@ -116,6 +118,20 @@ fn check_contract(contract: Contract) {
 
   if first_repeat(contract.shrink.map(rule => (rule.weighing, rule.class))) is some((weighing, _)) {
     fail Problem.repeated_shrink_rule(weighing)
+  }
+}
+
+fn check_withholdings(contract: Contract) {
+  claim succeeds == has_sound_withholdings(contract)
+
+  if first_repeat(contract.withholdings.map(tax => tax.name)) is some(name) {
+    fail Problem.repeated_withholding(name)
+  }
+
+  levy_names = Set.of(contract.levies.map(levy => levy.name))
+  for tax in contract.withholdings {
+    if levy_names.has(tax.name) { fail Problem.withholding_named_as_levy(tax.name) }
+    if tax.of is :vat and contract.vat is none { fail Problem.withholding_without_vat(tax.name) }
   }
 }
 

@@ -8,10 +8,12 @@ import ./problems { Problem }
 import ./tickets { ShrinkRule, Ticket, agreed_pay_weight, is_covered }
 import ./units { fits, nearest }
 
-// Nothing is said twice, each ticket is for a lot, no shrink rule is stray, and each lot is sound.
+// Nothing is said twice, each ticket is for a lot, no shrink rule is stray, and the withholdings
+// and each lot are sound.
 pub spec fn is_sound(contract: Contract, tickets: [Ticket]) -> Bool {
   says_nothing_twice(contract)
     and contract.lots.size > 0
+    and has_sound_withholdings(contract)
     and are_for_lots(tickets, contract.lots)
     and (every rule in contract.shrink { not is_stray(rule, contract.shrink, tickets) })
     and every lot in contract.lots { is_sound_lot(lot, tickets_for(lot, tickets), contract) }
@@ -31,6 +33,18 @@ pub spec fn says_nothing_twice(contract: Contract) -> Bool {
       every j in 0..i {
         rules[i].weighing != rules[j].weighing or rules[i].class != rules[j].class
       }
+    }
+}
+
+// Each withholding has a name of its own, and is of the VAT only if there's VAT.
+pub spec fn has_sound_withholdings(contract: Contract) -> Bool {
+  taxes = contract.withholdings
+  (every i in 0..taxes.size {
+    every j in 0..i { taxes[i].name != taxes[j].name }
+  })
+    and every tax in taxes {
+      (every levy in contract.levies { levy.name != tax.name })
+        and (tax.of is :gross or contract.vat is not none)
     }
 }
 
@@ -96,6 +110,7 @@ pub spec fn price_fits(lot: Lot, head: Int, pay: Int) -> Bool {
 pub spec fn has_problem(contract: Contract, tickets: [Ticket], problem: Problem) -> Bool {
   lots = contract.lots
   levies = contract.levies
+  taxes = contract.withholdings
   rules = contract.shrink
   match problem {
     :no_lots => lots.size == 0
@@ -105,6 +120,13 @@ pub spec fn has_problem(contract: Contract, tickets: [Ticket], problem: Problem)
     :repeated_levy(name) => any i in 0..levies.size {
       any j in 0..i { levies[i].name == name and levies[j].name == name }
     }
+    :repeated_withholding(name) => any i in 0..taxes.size {
+      any j in 0..i { taxes[i].name == name and taxes[j].name == name }
+    }
+    :withholding_named_as_levy(name) => (any tax in taxes { tax.name == name })
+      and any levy in levies { levy.name == name }
+    :withholding_without_vat(name) => contract.vat is none
+      and any tax in taxes { tax.name == name and tax.of is :vat }
     :repeated_shrink_rule(weighing) => any i in 0..rules.size {
       any j in 0..i {
         rules[i].weighing == weighing
