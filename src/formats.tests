@@ -343,6 +343,15 @@ test "VAT needs all three rates, each a percentage" {
   expect error_with(vat_field.replace(from, to)) == message
 }
 
+test "the VAT's days follow the rules for days" {
+  (days, message) = each(
+    ("0", "accepted"),
+    ("-1", `"vat.days": can't be negative`),
+    ("1.000", `"vat.days": must be a whole number, without a point`),
+  )
+  expect error_with(vat_field.replace("27", `27, "days": ` + days)) == message
+}
+
 test "a rate of VAT has no thousands to mark" {
   expect error_with(vat_field.replace(each("10.5", "21", "27"), "10.500")) == "accepted"
 }

@@ -4,14 +4,14 @@ import ./contract { Contract, Lot }
 import ./costs { Costs, are_agreed_costs, costs_of }
 import ./payments {
   Payment, check_due_dates, credits, debits, falls_on_due_dates, has_agreed_shares, has_sign_of,
-  is_in_date_order, paid, schedule,
+  is_in_date_order, paid, schedule, schedule_with_balance,
 }
 import ./problems { Problem }
 import ./soundness {
   accepted_head, agreed_gross, agreed_weight, counted_head, is_sound_lot, lot_costs, lot_fits,
   lot_has_problem, price_at, price_fits,
 }
-import ./taxes { Base, VatAmounts, Withheld, net_vat, vat_on }
+import ./taxes { Base, VatAmounts, Withheld, net_vat, vat_on, withheld_of }
 import ./tickets {
   Ticket, WeighedTicket, is_agreed_shrink, is_covered, is_shrunk_once, shrink_for, weigh,
 }
@@ -97,8 +97,18 @@ pub fn settle_lot(
   }
 
   Valuation { sold_head, tickets, pay_kg, price_per_kg, gross, costs, vat } = take value
-  withheld = withholdings.sum(share => i128(share.amount.units))
-  net = narrowed<Money>(i128(gross.units) - costs.total.units + net_vat(vat) - withheld)
+  taxes = contract.withholdings
+  balance = net_vat(vat) - withheld_of(:vat, withholdings, taxes)
+  rest = i128(gross.units) - costs.total.units - withheld_of(:gross, withholdings, taxes)
+  net = narrowed<Money>(rest + balance)
+
+  terms = lot.payments else contract.payments
+  payments = if contract.vat?.days is some(days) {
+    schedule_with_balance(narrowed(rest), narrowed(balance), days, contract.sale_date, terms)
+  } else {
+    schedule(net, contract.sale_date, terms)
+  }
+
   SettledLot {
     id: lot.id,
     class: lot.class,
@@ -114,7 +124,7 @@ pub fn settle_lot(
     vat,
     withholdings,
     net,
-    payments: schedule(net, contract.sale_date, lot.payments else contract.payments),
+    payments,
   }
 }
 

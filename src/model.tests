@@ -44,7 +44,7 @@ data Pen {
 // The shrink under one weighing, with a place for each class's own.
 data Allowance { usual: ShrinkUnits, by_class: [ShrinkUnits?; 8] }
 data Tax { percent: CostUnits, per_head: u16, per_lot: u16 }
-data VatRates { cattle: CostUnits, commission: CostUnits, freight: CostUnits }
+data VatRates { cattle: CostUnits, commission: CostUnits, freight: CostUnits, half_months: Few? }
 
 // One that's drawn to be of the VAT is of the gross value if the deal has no VAT.
 data Retention { percent: CostUnits, is_of_vat: Bool, exempt: u32 }
@@ -64,6 +64,9 @@ fn Pen.groups(self) -> List<Group> { [@first] + @others }
 fn Plan.shares(self) -> List<Share> { [@first] + @others }
 
 fn Deal.is_of_vat(self, retention: Retention) -> Bool { retention.is_of_vat and @vat is not none }
+
+// It may fall on an installment's day, or between two.
+fn Deal.vat_days(self) -> Int? { 15 * try (try @vat).half_months }
 
 fn Deal.date(self) -> Date {
   day("2027-01-07").plus_days(@sale_day) else panic("that's a date")
@@ -132,6 +135,7 @@ fn contract_of(deal: Deal, pens: [Pen]) -> Contract {
       cattle_percent: Percent.units(rates.cattle),
       commission_percent: Percent.units(rates.commission),
       freight_percent: Percent.units(rates.freight),
+      days: deal.vat_days(),
     }),
     withholdings: List.filled_by(deal.retentions.size, at => Withholding {
       name: "tax {at}",
@@ -208,10 +212,24 @@ fn expected_of(deal: Deal, pens: [Pen]) -> List<Expected> {
   }
 
   for at, pen in pens {
-    lots[at].dues = by_day(split(lots[at].net, pen.plan else deal.plan))
+    apart = paid_apart(deal, lots[at])
+    rest = lots[at].net - apart.sum(due => due.cents)
+    lots[at].dues = by_day(split(rest, pen.plan else deal.plan) + apart)
   }
 
   lots
+}
+
+// The lot's VAT balance, if it has a day of its own.
+fn paid_apart(deal: Deal, lot: Expected) -> List<Due> {
+  days = deal.vat_days() else return []
+  (on_cattle, on_commission, on_freight) = lot.vat else panic("the deal has VAT")
+  var cents = on_cattle - on_commission - on_freight
+  for at, retention in deal.retentions {
+    if retention.is_of_vat { cents -= lot.withheld[at] }
+  }
+
+  [Due { days, cents }]
 }
 
 fn before_withholdings(deal: Deal, pen: Pen) -> Expected {
@@ -362,16 +380,24 @@ test "each lot's lines on the statement add up to its net proceeds" (
 }
 
 test "each date gets its share, to within a cent for each installment" (deal: Deal, pen: Pen) {
-  net = expected_of(deal, [pen])[0].net
+  lot = expected_of(deal, [pen])[0]
+  apart = paid_apart(deal, lot)
+  rest = lot.net - apart.sum(due => due.cents)
   shares = (pen.plan else deal.plan).shares()
   whole = shares.sum(share => 1 + share.extra_parts)
   dues = dues_of(settled(deal, [pen]).payments, deal)
-  expect dues.map(due => due.days) == Set.of(shares.map(share => 30 * share.months)).keys().sorted()
+  days = shares.map(share => 30 * share.months) + apart.map(due => due.days)
+  expect dues.map(due => due.days) == Set.of(days).keys().sorted()
 
   for due in dues {
     that_day = shares.filter(share => 30 * share.months == due.days)
-    exact = net * that_day.sum(share => 1 + share.extra_parts)
-    expect (due.cents * whole - exact).abs() < whole * that_day.size
+    exact = rest * that_day.sum(share => 1 + share.extra_parts)
+    cents = due.cents - apart.filter(each => each.days == due.days).sum(each => each.cents)
+    expect if that_day.is_empty() {
+      cents == 0
+    } else {
+      (cents * whole - exact).abs() < whole * that_day.size
+    }
   }
 }
 
@@ -431,6 +457,7 @@ test "any figures at all are settled or refused, and never panic" (
     })
 
     agreed.lots[0].payments = none
+    if edit agreed.vat is some(vat) { vat.days = vat.days.map(days => days % 1000) }
   }
 
   is_right = {

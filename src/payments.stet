@@ -34,6 +34,19 @@ pub fn schedule(net: Money, sale_date: Date, terms: Terms) -> List<Payment> {
   payments
 }
 
+// Schedules `rest` by the terms, and `balance` whole on a day of its own.
+pub fn schedule_with_balance(
+  rest: Money,
+  balance: Money,
+  balance_days: Days,
+  sale_date: Date,
+  terms: Terms,
+) -> List<Payment> {
+  var payments = schedule(rest, sale_date, terms)
+  payments.push(Payment { date: due_date(sale_date, balance_days), amount: balance })
+  by_date(payments)
+}
+
 // Returns one payment for each installment, in the order of the terms.
 fn installments_of(net: Money, sale_date: Date, terms: Terms) -> List<Payment> {
   claim succeeds == ends_by_year_9999(sale_date, terms)

@@ -24,6 +24,14 @@ test "terms may be in any order, and may repeat a day" {
     == ["2027-12-31 300.00", "2028-02-29 700.00"]
 }
 
+test "a balance is paid whole, even if it's 0, and is merged with what's due that day" {
+  sale_date = day("2027-01-07")
+  expect shown(schedule_with_balance(90, 0, 0, sale_date, thirds()))
+    == ["2027-01-07 0.00", "2027-02-06 30.00", "2027-03-08 30.00", "2027-04-07 30.00"]
+  expect shown(schedule_with_balance(-100, 50, 60, sale_date, thirds()))
+    == ["2027-02-06 -33.34", "2027-03-08 16.67", "2027-04-07 -33.33"]
+}
+
 test "a date past the year 9999 is refused" {
   expect schedule(100, day("9999-12-01"), thirds()) fails TooLarge {}
   expect schedule(100, day("2027-01-07"), [Installment { days: Int.max_value() }]) fails TooLarge {}

@@ -1,6 +1,6 @@
 import ./payments { Installment }
 import ./samples { calf_ticket, calves, contract_for, day, shown, usual_vat }
-import ./taxes { Vat }
+import ./taxes { Vat, Withholding }
 
 fn cows() -> Lot {
   Lot {
@@ -179,13 +179,14 @@ fn dear_cow(id: Str) -> Lot {
 }
 
 // Each lot with an animal on the scale has a tonne to be paid for, and no costs but its freight.
-fn settle_dear(lots: [Lot], vat: Vat?) -> Settlement {
+fn settle_dear(lots: [Lot], vat: Vat?, withholdings: [Withholding] = []) -> Settlement {
   contract = Contract {
     ..contract_for(lots),
     shrink: [ShrinkRule { weighing: "dry", percent: 0 }],
     commission_percent: 0,
     levies: [],
     vat,
+    withholdings,
     payments: [Installment { days: 30 }],
   }
 
@@ -217,4 +218,34 @@ test "but not if it's only a sum on the way that doesn't fit" {
   }
 
   expect shown(settle_dear(lots, vat).payments) == ["2027-02-06 90000000000000000.00"]
+}
+
+test "the VAT may be paid on the last day of the year 9999, and no later" {
+  contract = Contract { ..contract_for([cows()]), sale_date: day("9999-12-01") }
+  on_time = Contract { ..contract, vat: Vat { ..usual_vat(), days: 30 } }
+  expect settle(on_time, [cow_ticket()]).payments.last()?.date == day("9999-12-31")
+
+  late = Contract { ..contract, vat: Vat { ..usual_vat(), days: each(31, Int.max_value()) } }
+  expect settle(late, [cow_ticket()]) fails Problem.too_large
+}
+
+test "a VAT balance has to fit only if it's paid apart" {
+  vat = Vat { ..usual_vat(), cattle_percent: 100 }
+  taxes = ["A", "B", "C"].map(name => Withholding { name, percent: 100, of: :vat })
+  expect shown(settle_dear([dear_cow("A")], vat, taxes).payments)
+    == ["2027-02-06 -50000000000000000.00"]
+  expect settle_dear([dear_cow("A")], Vat { ..vat, days: 0 }, taxes) fails Problem.too_large
+}
+
+test "a day's payment that doesn't fit is refused, though the sale's net proceeds do" {
+  vat = Vat { ..usual_vat(), cattle_percent: 100, freight_percent: 0 }
+  half = Lot { ..dear_cow("A"), price_per_kg: 25_000_000_000_000 }
+  hauled = Lot {
+    ..dear_cow("C"),
+    rejected_unweighed: 1,
+    freight: 10_000_000_000_000_000,
+    payments: [Installment { days: 60 }],
+  }
+
+  expect settle_dear([half, Lot { ..half, id: "B" }, hauled], vat) fails Problem.too_large
 }

@@ -1,5 +1,6 @@
 // The taxes that change what reaches the breeder's bank, beyond a lot's costs.
 import ./costs { CostPercent, percent_of }
+import ./payments { Days }
 import ./units { Amount, Money, Name, total }
 
 // The rates of VAT. Prices and costs are before it, and levies bear none.
@@ -7,6 +8,7 @@ pub data Vat {
   cattle_percent: CostPercent,
   commission_percent: CostPercent,
   freight_percent: CostPercent,
+  days: Days? = none,  // when each lot's VAT balance is paid, if not on the lot's terms
 }
 
 // The breeder is paid the VAT on the cattle, and is charged the other two.
@@ -42,4 +44,16 @@ pub fn withhold(tax: Withholding, bases: [Amount]) -> List<Money> {
 
   due: Money = percent_of(base - tax.exempt, tax.percent)
   due.split_by_weights(bases.map(each => each.units)) else never
+}
+
+// In cents, a lot's shares of the withholdings that have this base.
+pub fn withheld_of(base: Base, shares: [Withheld], taxes: [Withholding]) -> i128 {
+  proved require shares.size == taxes.size
+
+  var cents: i128 = 0
+  for at, tax in taxes {
+    if tax.of == base { cents += shares[at].amount.units }
+  }
+
+  cents
 }
