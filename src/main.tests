@@ -273,3 +273,42 @@ test "an empty list of withholdings changes no output" with scenarios {
     expect run_command("--json contract tickets") == CommandResult { stdout: demo_json }
   })
 }
+
+// Each sale there has a contract, its tickets and the output that the owner worked out for it.
+const golden = embed "golden/"
+
+fn golden_file(name: Str) -> Text {
+  (_, bytes) = golden.first_where(file => file.0 == name) else panic("that's in golden/")
+  bytes.utf8() else panic("that's text")
+}
+
+test "the owner's taxed sales are settled to the cent" with scenarios {
+  with_demo(() => {
+    (sale, flags) = each(
+      ("vat_days", ""),
+      ("odd_cents", ""),
+      ("mixed_signs", ""),
+      ("all_vat_withheld", "--json "),
+    )
+    write_file("contract", golden_file("{sale}.contract"))
+    write_file("tickets", golden_file("{sale}.tickets"))
+    expect run_command("{flags}contract tickets")
+      == CommandResult { stdout: golden_file("{sale}.output") }
+  })
+}
+
+test "the JSON has VAT or withholdings only if the contract has them" with scenarios {
+  with_demo(() => {
+    (field, shown, left_out) = each(
+      (
+        `{ "cattle_percent": 0, "commission_percent": 0, "freight_percent": 0 }`,
+        "vat",
+        "withholdings",
+      ),
+      (`[{ "name": "Tax", "percent": 0, "of": "gross" }]`, "withholdings", "vat"),
+    )
+    write_file("contract", contract.replace(`"levies"`, "\"{shown}\": {field}, \"levies\""))
+    output = run_command("--json contract tickets").stdout
+    expect output.count("\"{shown}\":") == 3 and not output.contains(left_out)
+  })
+}
