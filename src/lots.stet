@@ -1,17 +1,22 @@
 // Settles one lot, from its tickets to its payments.
 import json { Json }
+import time { Date }
 import ./contract { Contract, Lot }
 import ./costs { Costs, are_agreed_costs, costs_of }
 import ./payments {
   Payment, check_due_dates, credits, debits, falls_on_due_dates, has_agreed_shares, has_sign_of,
-  is_in_date_order, paid, schedule, schedule_with_balance,
+  is_in_date_order, paid, paid_on, pays_balance_apart, ends_by_year_9999, schedule,
+  schedule_with_balance,
 }
 import ./problems { Problem }
 import ./soundness {
   accepted_head, agreed_gross, agreed_weight, counted_head, is_sound_lot, lot_costs, lot_fits,
-  lot_has_problem, price_at, price_fits,
+  lot_has_problem, can_be_paid, due_on, price_at, price_fits,
 }
-import ./taxes { Base, VatAmounts, Withheld, net_vat, vat_on, withheld_of }
+import ./taxes {
+  Base, VatAmounts, Withheld, is_agreed_vat, net_vat, shares_add_up, shares_with, vat_charged,
+  vat_on, vat_paid, withheld_of,
+}
 import ./tickets {
   Ticket, WeighedTicket, is_agreed_shrink, is_covered, is_shrunk_once, shrink_for, weigh,
 }
@@ -90,14 +95,32 @@ pub fn settle_lot(
   take withholdings: List<Withheld>,
   contract: Contract,
 ) -> SettledLot {
+  proved require value.sold_head <= lot.head and withholdings.size == contract.withholdings.size
+  proved require ends_by_year_9999(contract.sale_date, lot.payments else contract.payments)
+
+  spec exact_rest = (old value).rest(old withholdings, contract)
+  spec exact_balance = vat_balance(old value.vat, old withholdings, contract)
+
+  claim succeeds == can_be_paid(exact_rest, exact_balance, contract)
+  claim if succeeds {
+    result.withholdings == old withholdings and result.net.units == exact_rest + exact_balance
+  }
+
+  claim if succeeds {
+    every date: Date {
+      paid_on(date, result.payments) == due_on(date, exact_rest, exact_balance, lot, contract)
+    }
+  }
+
   claim if succeeds {
     every own: [Ticket] {
-      if value.is_agreed(lot, own, contract) { result.is_settled(lot, own, contract) }
+      if (old value).is_agreed(lot, own, contract) { result.is_settled(lot, own, contract) }
     }
   }
 
   Valuation { sold_head, tickets, pay_kg, price_per_kg, gross, costs, vat } = take value
   taxes = contract.withholdings
+  proof shares_add_up(withholdings, taxes)
   balance = net_vat(vat) - withheld_of(:vat, withholdings, taxes)
   rest = i128(gross.units) - costs.total.units - withheld_of(:gross, withholdings, taxes)
   net = narrowed<Money>(rest + balance)
@@ -234,9 +257,19 @@ pub spec fn Valuation.is_agreed(self, lot: Lot, own: [Ticket], contract: Contrac
     and @price_per_kg.units == price_at(lot, @sold_head, @pay_kg.units)
     and @gross.units == agreed_gross(lot, own, contract)
     and @costs.total.units == lot_costs(lot, own, contract)
+    and 0 <= @costs.commission.units <= @costs.total.units - lot.freight.units
     and are_agreed_costs(
       @costs, @gross, @sold_head, contract.commission_percent, lot.freight, contract.levies,
     )
+    and is_agreed_vat(@vat, @gross.units, @costs.commission.units, lot.freight.units, contract.vat)
+}
+
+pub spec fn Valuation.rest(self, withholdings: [Withheld], contract: Contract) -> Int {
+  @gross.units - @costs.total.units - shares_with(:gross, withholdings, contract.withholdings)
+}
+
+pub spec fn vat_balance(vat: VatAmounts?, withholdings: [Withheld], contract: Contract) -> Int {
+  vat_paid(vat) - vat_charged(vat) - shares_with(:vat, withholdings, contract.withholdings)
 }
 
 pub spec fn SettledLot.is_settled(self, lot: Lot, own: [Ticket], contract: Contract) -> Bool {
@@ -276,13 +309,20 @@ pub spec fn SettledLot.has_agreed_figures(
     and @costs.total.units == lot_costs(lot, tickets, contract)
 }
 
-// The breeder is never paid more than the lot's gross value, or charged more than its costs.
+// The breeder is never paid more than the lot's gross value and its VAT, or charged more than its
+// costs, their VAT and its withholdings. No VAT is more than what it's on.
 pub spec fn SettledLot.is_bounded(self) -> Bool {
-  @gross >= 0
-    and @costs.total >= 0
-    and -@costs.total.units <= @net.units <= @gross.units
-    and credits(@payments) <= @gross.units
-    and debits(@payments) >= -@costs.total.units
+  0 <= vat_paid(@vat) <= @gross.units
+    and 0 <= vat_charged(@vat) <= @costs.total.units
+    and -@deductions() <= @net.units <= @earnings()
+    and credits(@payments) <= @earnings()
+    and debits(@payments) >= -@deductions()
+}
+
+pub spec fn SettledLot.earnings(self) -> Int { @gross.units + vat_paid(@vat) }
+
+pub spec fn SettledLot.deductions(self) -> Int {
+  @costs.total.units + vat_charged(@vat) + @withholdings.sum(share => share.amount.units)
 }
 
 pub spec fn SettledLot.counts_each_animal_once(self, lot: Lot, tickets: [Ticket]) -> Bool {
@@ -331,14 +371,29 @@ pub spec fn SettledLot.pays_out_net(self, lot: Lot, contract: Contract) -> Bool 
   are_agreed_costs(
     @costs, @gross, @sold_head, contract.commission_percent, lot.freight, contract.levies,
   )
-    and @net.units == @gross.units - @costs.total.units
+    and is_agreed_vat(@vat, @gross.units, @costs.commission.units, lot.freight.units, contract.vat)
+    and @withholdings.size == contract.withholdings.size
+    and @net.units == @earnings() - @deductions()
     and paid(@payments) == @net.units
     and is_in_date_order(@payments)
 }
 
-// A lot is paid on its own terms if it has any, and otherwise on the contract's.
+// A lot is paid on its own terms if it has any, and otherwise on the contract's. If the VAT has
+// days, its balance is paid apart from those.
 pub spec fn SettledLot.pays_on_agreed_terms(self, lot: Lot, contract: Contract) -> Bool {
   terms = lot.payments else contract.payments
+  if contract.vat?.days is some(days) {
+    balance = vat_balance(@vat, @withholdings, contract)
+    return pays_balance_apart(
+      @payments,
+      @net.units - balance,
+      balance,
+      days,
+      contract.sale_date,
+      terms,
+    )
+  }
+
   falls_on_due_dates(@payments, contract.sale_date, terms)
     and has_agreed_shares(@payments, @net.units, contract.sale_date, terms)
     and has_sign_of(@payments, @net.units)

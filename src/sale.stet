@@ -2,15 +2,21 @@
 import json { Json }
 import time { Date }
 import ./contract { Contract, Lot }
-import ./lots { SettledLot, Valuation, settle_lot, value_lot }
-import ./payments { Payment, by_date, credits, debits, has_date, is_in_date_order, paid, paid_on }
+import ./lots { SettledLot, Valuation, settle_lot, value_lot, vat_balance }
+import ./payments {
+  Payment, by_date, credits, day_is_bounded, debits, has_date, is_in_date_order, paid, paid_on,
+}
 import ./problems { Problem }
 import ./soundness {
-  accepted_head, agreed_gross, agreed_totals_fit, agreed_weight, are_for_lots, has_problem,
-  has_sound_withholdings, is_sound, is_sound_lot, is_stray, lot_costs, lot_fits, sale_fits,
-  says_nothing_twice, tickets_for,
+  accepted_head, agreed_gross, agreed_totals_fit, agreed_weight, are_for_lots, bases_of,
+  has_problem, has_sound_withholdings, is_sound, is_sound_lot, is_stray, is_untaxed, lot_balance,
+  lot_base, lot_costs, lot_due, lot_fits, lot_proceeds_fit, lot_rest, lot_withheld, sale_fits,
+  sale_proceeds_fit, says_nothing_twice, tickets_for, values_fit,
 }
-import ./taxes { VatAmounts, Withheld, Withholding, withhold }
+import ./taxes {
+  Base, VatAmounts, Withheld, Withholding, agreed_share, agreed_withholding, amount_at,
+  are_shares_of, shares_with, vat_paid, withhold,
+}
 import ./tickets { ShrinkRule, Ticket }
 import ./units { Money, TooLarge, Weight, fits, total }
 
@@ -43,9 +49,23 @@ pub fn settle(contract: Contract, tickets: [Ticket]) -> Settlement fails Problem
   claim succeeds == (is_sound(contract, tickets) and sale_fits(contract, tickets))
   claim if fails problem { has_problem(contract, tickets, problem) }
 
+  // Without taxes, net proceeds and payments always fit if the figures before them do.
+  claim if is_untaxed(contract) {
+    succeeds == (is_sound(contract, tickets) and values_fit(contract, tickets))
+  }
+
   claim if succeeds { result.sale_date == contract.sale_date }
   claim if succeeds { are_settled(result.lots, contract, tickets) }
-  claim if succeeds { result.totals.add_up(result.lots) }
+  claim if succeeds { result.totals.add_up(result.lots, contract) }
+
+  // Each withholding is taken once for the sale, and is shared fairly among the lots.
+  claim if succeeds { are_withheld(result.lots, contract, tickets) }
+  claim if succeeds {
+    every i, tax in contract.withholdings {
+      base = if tax.of is :gross { result.totals.gross.units } else { vat_paid(result.totals.vat) }
+      amount_at(i, result.totals.withholdings) == agreed_withholding(tax, base)
+    }
+  }
 
   // No shrink rule is passed over for a weighing that only classes' own rules know of.
   claim if succeeds {
@@ -96,6 +116,10 @@ pub fn settle(contract: Contract, tickets: [Ticket]) -> Settlement fails Problem
   {
     lots = settle_lots(contract, tickets)
     proof totals_are_agreed(lots, contract, tickets)
+    proof proceeds_are_agreed(lots, contract, tickets)
+    proof withholdings_add_up(lots, contract, tickets)
+    proof taxes_fit(lots, contract, tickets)
+    proof untaxed_proceeds_fit(lots, contract, tickets)
     Settlement {
       sale_date: contract.sale_date,
       lots,
@@ -109,6 +133,9 @@ pub fn settle(contract: Contract, tickets: [Ticket]) -> Settlement fails Problem
 
 fn check_contract(contract: Contract) {
   claim succeeds == (contract.lots.size > 0 and says_nothing_twice(contract))
+  claim if fails problem {
+    every tickets: [Ticket] { has_problem(contract, tickets, problem) }
+  }
 
   if contract.lots.is_empty() { fail Problem.no_lots }
   if first_repeat(contract.lots.map(lot => lot.id)) is some(id) { fail Problem.repeated_lot(id) }
@@ -123,6 +150,9 @@ fn check_contract(contract: Contract) {
 
 fn check_withholdings(contract: Contract) {
   claim succeeds == has_sound_withholdings(contract)
+  claim if fails problem {
+    every tickets: [Ticket] { has_problem(contract, tickets, problem) }
+  }
 
   if first_repeat(contract.withholdings.map(tax => tax.name)) is some(name) {
     fail Problem.repeated_withholding(name)
@@ -185,20 +215,93 @@ fn first_repeat<K: Key + Copy>(keys: [K]) -> K? {
 
 fn settle_lots(contract: Contract, tickets: [Ticket]) -> List<SettledLot> {
   claim if succeeds { are_settled(result, contract, tickets) }
+  claim if succeeds { are_withheld(result, contract, tickets) }
+  claim if succeeds {
+    every at, lot in result { has_agreed_proceeds(lot, at, contract, tickets) }
+  }
 
-  var settled = List<SettledLot>()
+  claim if succeeds {
+    every lot in contract.lots { is_sound_lot(lot, tickets_for(lot, tickets), contract) }
+  }
+
+  claim if succeeds {
+    every lot in contract.lots { lot_fits(lot, tickets_for(lot, tickets), contract) }
+  }
+
+  claim if fails Problem(problem) {
+    has_problem(contract, tickets, problem) and problem is not :too_large
+  }
+
+  claim if fails TooLarge(_) { not sale_fits(contract, tickets) }
+  claim if fails TooLarge(_) and is_untaxed(contract) { not values_fit(contract, tickets) }
+
   values = value_lots(contract, tickets)
-  shares = contract.withholdings.map(tax => withhold(tax, values.map(value => value.base(tax.of))))
+  shares = share_withholdings(values, contract, proof_only(tickets))
+  var settled = List<SettledLot>()
   for at, value in take values {
+    invariant settled.size == at
+    invariant every i in 0..at {
+      settled[i].is_settled(contract.lots[i], tickets_for(contract.lots[i], tickets), contract)
+    }
+
+    invariant every i in 0..at { has_agreed_proceeds(settled[i], i, contract, tickets) }
+    invariant every i in 0..at { has_shares(settled[i].withholdings, i, contract, tickets) }
+
     withheld = List.filled_by(shares.size, tax => Withheld {
       name: contract.withholdings[tax].name,
       amount: shares[tax][at],
     })
 
+    prove has_shares(withheld, at, contract, tickets)
+    proof lot_proceeds_are_agreed(value, withheld, at, contract, tickets)
     settled.push(settle_lot(contract.lots[at], value, withheld, contract))
   }
 
+  prove every i, _ in contract.withholdings {
+    settled.map(lot => amount_at(i, lot.withholdings)) == shares[i].map(share => share.units)
+  }
+
   settled
+}
+
+// Returns each withholding's shares, in the order of the lots.
+fn share_withholdings(
+  values: [Valuation],
+  contract: Contract,
+  tickets: ProofOnly<List<Ticket>>,
+) -> List<List<Money>> {
+  proved require are_valued(values, contract, tickets)
+
+  claim if fails {
+    contract.withholdings.size > 0 and not agreed_totals_fit(contract, tickets)
+  }
+
+  claim if succeeds {
+    result.size == contract.withholdings.size and every i, tax in contract.withholdings {
+      result[i].size == values.size and every at, share in result[i] {
+        share >= 0 and share.units == agreed_share(tax, at, bases_of(tax.of, contract, tickets))
+      }
+    }
+  }
+
+  claim if succeeds {
+    every i, tax in contract.withholdings {
+      are_shares_of(tax, result[i].map(share => share.units), bases_of(tax.of, contract, tickets))
+    }
+  }
+
+  contract.withholdings.map(tax => {
+    bases = values.map(value => value.base(tax.of))
+    prove bases.map(base => base.units) == bases_of(tax.of, contract, tickets)
+    proof bases_fit(tax.of, contract, tickets)
+    shares = withhold(tax, bases)
+    prove shares.size == values.size
+    prove every at, share in shares {
+      share >= 0 and share.units == agreed_share(tax, at, bases_of(tax.of, contract, tickets))
+    }
+
+    shares
+  })
 }
 
 fn value_lots(contract: Contract, tickets: [Ticket]) -> List<Valuation> {
@@ -211,7 +314,10 @@ fn value_lots(contract: Contract, tickets: [Ticket]) -> List<Valuation> {
     every lot in contract.lots { lot_fits(lot, tickets_for(lot, tickets), contract) }
   }
 
-  claim if fails Problem(problem) { has_problem(contract, tickets, problem) }
+  claim if fails Problem(problem) {
+    has_problem(contract, tickets, problem) and problem is not :too_large
+  }
+
   claim if fails TooLarge(_) {
     any lot in contract.lots { not lot_fits(lot, tickets_for(lot, tickets), contract) }
   }
@@ -227,10 +333,16 @@ fn value_lots(contract: Contract, tickets: [Ticket]) -> List<Valuation> {
 }
 
 fn totals_of(lots: [SettledLot], contract: Contract) -> Totals {
-  proved require every lot in lots { lot.is_bounded() }
+  proved require every lot in lots { lot.withholdings.size == contract.withholdings.size }
 
-  claim succeeds == totals_fit(lots)
-  claim if succeeds { result.add_up(lots) }
+  claim if succeeds { totals_fit(lots) and fits(lots.sum(lot => lot.net.units)) }
+  claim if fails {
+    not (totals_fit(lots)
+      and tax_totals_fit(lots, contract)
+      and fits(lots.sum(lot => lot.net.units)))
+  }
+
+  claim if succeeds { result.add_up(lots, contract) }
 
   var sold_head = 0, rejected_head = 0
   for lot in lots {
@@ -238,39 +350,48 @@ fn totals_of(lots: [SettledLot], contract: Contract) -> Totals {
     rejected_head = rejected_head.checked_add(lot.rejected_head) else fail TooLarge {}
   }
 
-  proof sum_le(lots, lot => max(lot.net.units, 0), lot => lot.gross.units)
-  proof sum_le(lots, lot => -lot.costs.total.units, lot => min(lot.net.units, 0))
   Totals {
     sold_head,
     rejected_head,
     pay_kg: total<SettledLot, Weight>(lots, lot => lot.pay_kg),
     gross: total(lots, lot => lot.gross),
     costs: total(lots, lot => lot.costs.total),
-    vat: contract.vat.map(_ => total_vat(lots.filter_map(lot => lot.vat))),
+    vat: contract.vat.map(_ => total_vat(lots)),
     withholdings: total_withheld(lots, contract.withholdings),
     net: total(lots, lot => lot.net),
   }
 }
 
-fn total_vat(amounts: [VatAmounts]) -> VatAmounts {
+fn total_vat(lots: [SettledLot]) -> VatAmounts {
+  claim succeeds == vat_totals_fit(lots)
+  claim if succeeds { is_vat_of(result, lots) }
+
   VatAmounts {
-    cattle: total<VatAmounts, Money>(amounts, vat => vat.cattle),
-    commission: total<VatAmounts, Money>(amounts, vat => vat.commission),
-    freight: total<VatAmounts, Money>(amounts, vat => vat.freight),
+    cattle: total<SettledLot, Money>(lots, lot => lot.vat?.cattle else 0),
+    commission: total<SettledLot, Money>(lots, lot => lot.vat?.commission else 0),
+    freight: total<SettledLot, Money>(lots, lot => lot.vat?.freight else 0),
   }
 }
 
 fn total_withheld(lots: [SettledLot], withholdings: [Withholding]) -> List<Withheld> {
-  List.filled_by(withholdings.size, at => Withheld {
-    name: withholdings[at].name,
-    amount: total<SettledLot, Money>(lots, lot => lot.withholdings[at].amount),
+  proved require every lot in lots { lot.withholdings.size == withholdings.size }
+
+  claim succeeds
+    == every i in 0..withholdings.size { fits(lots.sum(lot => amount_at(i, lot.withholdings))) }
+  claim if succeeds { are_withheld_from(result, lots, withholdings) }
+
+  List.filled_by(withholdings.size, at => {
+    prove lots.sum(lot => lot.withholdings[at].amount.units)
+      == lots.sum(lot => amount_at(at, lot.withholdings))
+    Withheld {
+      name: withholdings[at].name,
+      amount: total<SettledLot, Money>(lots, lot => lot.withholdings[at].amount),
+    }
   })
 }
 
 fn payments_of(lots: [SettledLot]) -> List<Payment> {
-  proved require every lot in lots { lot.is_bounded() }
-
-  claim if totals_fit(lots) { succeeds }
+  claim succeeds == days_fit(lots)
   claim if succeeds {
     paid(result) == lots.sum(lot => paid(lot.payments)) and is_in_date_order(result)
   }
@@ -287,16 +408,11 @@ fn payments_of(lots: [SettledLot]) -> List<Payment> {
     }
   }
 
-  // A day's total is between the sale's costs and its gross value, so it fits if they do.
-  proof sum_le(lots, lot => credits(lot.payments), lot => lot.gross.units)
-  proof sum_le(lots, lot => -lot.costs.total.units, lot => debits(lot.payments))
   by_date(all_payments(lots))
 }
 
 fn all_payments(lots: [SettledLot]) -> List<Payment> {
   claim paid(result) == lots.sum(lot => paid(lot.payments))
-  claim credits(result) == lots.sum(lot => credits(lot.payments))
-  claim debits(result) == lots.sum(lot => debits(lot.payments))
   claim every date: Date {
     paid_on(date, result) == lots.sum(lot => paid_on(date, lot.payments))
   }
@@ -334,13 +450,80 @@ spec fn are_valued(values: [Valuation], contract: Contract, tickets: [Ticket]) -
   }
 }
 
-spec fn Totals.add_up(self, lots: [SettledLot]) -> Bool {
+// Each lot bears a share of each withholding, by its name and in the contract's order.
+spec fn are_withheld(lots: [SettledLot], contract: Contract, tickets: [Ticket]) -> Bool {
+  (every at, lot in lots { has_shares(lot.withholdings, at, contract, tickets) })
+    and every i, tax in contract.withholdings {
+      are_shares_of(
+        tax,
+        lots.map(lot => amount_at(i, lot.withholdings)),
+        bases_of(tax.of, contract, tickets),
+      )
+    }
+}
+
+spec fn has_shares(withheld: [Withheld], at: Int, contract: Contract, tickets: [Ticket]) -> Bool {
+  withheld.size == contract.withholdings.size and every i, tax in contract.withholdings {
+    withheld[i].name == tax.name
+      and withheld[i].amount.units == agreed_share(tax, at, bases_of(tax.of, contract, tickets))
+  }
+}
+
+spec fn has_agreed_proceeds(
+  lot: SettledLot,
+  at: Int,
+  contract: Contract,
+  tickets: [Ticket],
+) -> Bool {
+  lot_proceeds_fit(at, contract, tickets)
+    and lot.net.units == lot_rest(at, contract, tickets) + lot_balance(at, contract, tickets)
+    and every date: Date {
+      paid_on(date, lot.payments) == lot_due(date, at, contract, tickets)
+    }
+}
+
+spec fn Totals.add_up(self, lots: [SettledLot], contract: Contract) -> Bool {
   @sold_head == lots.sum(lot => lot.sold_head)
     and @rejected_head == lots.sum(lot => lot.rejected_head)
     and @pay_kg.units == lots.sum(lot => lot.pay_kg.units)
     and @gross.units == lots.sum(lot => lot.gross.units)
     and @costs.units == lots.sum(lot => lot.costs.total.units)
+    and (if @vat is some(vat) {
+      contract.vat is not none and is_vat_of(vat, lots)
+    } else {
+      contract.vat is none
+    })
+    and are_withheld_from(@withholdings, lots, contract.withholdings)
     and @net.units == lots.sum(lot => lot.net.units)
+}
+
+spec fn is_vat_of(vat: VatAmounts, lots: [SettledLot]) -> Bool {
+  vat.cattle.units == lots.sum(lot => lot.vat?.cattle.units else 0)
+    and vat.commission.units == lots.sum(lot => lot.vat?.commission.units else 0)
+    and vat.freight.units == lots.sum(lot => lot.vat?.freight.units else 0)
+}
+
+spec fn are_withheld_from(totals: [Withheld], lots: [SettledLot], taxes: [Withholding]) -> Bool {
+  totals.size == taxes.size and every i, tax in taxes {
+    totals[i].name == tax.name
+      and totals[i].amount.units == lots.sum(lot => amount_at(i, lot.withholdings))
+  }
+}
+
+spec fn vat_totals_fit(lots: [SettledLot]) -> Bool {
+  fits(lots.sum(lot => lot.vat?.cattle.units else 0))
+    and fits(lots.sum(lot => lot.vat?.commission.units else 0))
+    and fits(lots.sum(lot => lot.vat?.freight.units else 0))
+}
+
+spec fn tax_totals_fit(lots: [SettledLot], contract: Contract) -> Bool {
+  vat_totals_fit(lots) and every i in 0..contract.withholdings.size {
+    fits(lots.sum(lot => amount_at(i, lot.withholdings)))
+  }
+}
+
+spec fn days_fit(lots: [SettledLot]) -> Bool {
+  every date: Date { fits(lots.sum(lot => paid_on(date, lot.payments))) }
 }
 
 spec fn totals_fit(lots: [SettledLot]) -> Bool {
@@ -366,4 +549,134 @@ proof fn totals_are_agreed(lots: [SettledLot], contract: Contract, tickets: [Tic
     == contract.lots.sum(lot => agreed_gross(lot, tickets_for(lot, tickets), contract))
   prove lots.sum(lot => lot.costs.total.units)
     == contract.lots.sum(lot => lot_costs(lot, tickets_for(lot, tickets), contract))
+}
+
+proof fn lot_proceeds_are_agreed(
+  value: Valuation,
+  withheld: [Withheld],
+  at: Int,
+  contract: Contract,
+  tickets: [Ticket],
+) {
+  require 0 <= at < contract.lots.size, has_shares(withheld, at, contract, tickets)
+  require value.is_agreed(contract.lots[at], tickets_for(contract.lots[at], tickets), contract)
+
+  claim value.rest(withheld, contract) == lot_rest(at, contract, tickets)
+  claim vat_balance(value.vat, withheld, contract) == lot_balance(at, contract, tickets)
+
+  prove shares_with(:gross, withheld, contract.withholdings)
+    == lot_withheld(:gross, at, contract, tickets)
+  prove shares_with(:vat, withheld, contract.withholdings)
+    == lot_withheld(:vat, at, contract, tickets)
+}
+
+proof fn proceeds_are_agreed(lots: [SettledLot], contract: Contract, tickets: [Ticket]) {
+  require lots.size == contract.lots.size
+  require every at, lot in lots { has_agreed_proceeds(lot, at, contract, tickets) }
+
+  claim (fits(lots.sum(lot => lot.net.units)) and days_fit(lots))
+    == sale_proceeds_fit(contract, tickets)
+
+  places = range_list(0, contract.lots.size)
+  prove lots.sum(lot => lot.net.units)
+    == places.sum(at => lot_rest(at, contract, tickets) + lot_balance(at, contract, tickets))
+  prove every date: Date {
+    lots.sum(lot => paid_on(date, lot.payments))
+      == places.sum(at => lot_due(date, at, contract, tickets))
+  }
+}
+
+proof fn withholdings_add_up(lots: [SettledLot], contract: Contract, tickets: [Ticket]) {
+  require are_settled(lots, contract, tickets), are_withheld(lots, contract, tickets)
+
+  claim every i, tax in contract.withholdings {
+    base = if tax.of is :gross {
+      lots.sum(lot => lot.gross.units)
+    } else {
+      lots.sum(lot => lot.vat?.cattle.units else 0)
+    }
+
+    lots.sum(lot => amount_at(i, lot.withholdings)) == agreed_withholding(tax, base)
+  }
+
+  prove bases_of(:gross, contract, tickets) == lots.map(lot => lot.gross.units)
+  prove bases_of(:vat, contract, tickets) == lots.map(lot => lot.vat?.cattle.units else 0)
+}
+
+// No base is more than the gross value.
+proof fn bases_fit(base: Base, contract: Contract, tickets: [Ticket]) {
+  require every lot in contract.lots { agreed_gross(lot, tickets_for(lot, tickets), contract) >= 0 }
+
+  claim if agreed_totals_fit(contract, tickets) { fits(bases_of(base, contract, tickets).sum()) }
+
+  prove every lot in contract.lots {
+    0
+      <= lot_base(base, lot, tickets_for(lot, tickets), contract)
+      <= agreed_gross(lot, tickets_for(lot, tickets), contract)
+  }
+
+  sum_le(
+    contract.lots,
+    lot => lot_base(base, lot, tickets_for(lot, tickets), contract),
+    lot => agreed_gross(lot, tickets_for(lot, tickets), contract),
+  )
+}
+
+// No tax is more than what it's charged on.
+proof fn taxes_fit(lots: [SettledLot], contract: Contract, tickets: [Ticket]) {
+  require are_settled(lots, contract, tickets), are_withheld(lots, contract, tickets)
+
+  claim if totals_fit(lots) { tax_totals_fit(lots, contract) }
+
+  prove every lot in lots { 0 <= (lot.vat?.cattle.units else 0) <= lot.gross.units }
+  prove every lot in lots {
+    0 <= (lot.vat?.commission.units else 0) <= lot.costs.total.units
+  }
+
+  prove every lot in lots {
+    0 <= (lot.vat?.freight.units else 0) <= lot.costs.total.units
+  }
+
+  sum_le(lots, lot => lot.vat?.cattle.units else 0, lot => lot.gross.units)
+  sum_le(lots, lot => lot.vat?.commission.units else 0, lot => lot.costs.total.units)
+  sum_le(lots, lot => lot.vat?.freight.units else 0, lot => lot.costs.total.units)
+  prove every i in 0..contract.withholdings.size {
+    0 <= lots.sum(lot => amount_at(i, lot.withholdings)) <= lots.sum(lot => lot.gross.units)
+  } by {
+    prove every lot in lots { 0 <= amount_at(i, lot.withholdings) <= lot.gross.units }
+    sum_le(lots, lot => amount_at(i, lot.withholdings), lot => lot.gross.units)
+  }
+}
+
+// The net proceeds and a day's total are between the sale's costs and its gross value.
+proof fn untaxed_proceeds_fit(lots: [SettledLot], contract: Contract, tickets: [Ticket]) {
+  require are_settled(lots, contract, tickets)
+
+  claim if is_untaxed(contract) and totals_fit(lots) {
+    fits(lots.sum(lot => lot.net.units)) and days_fit(lots)
+  }
+
+  if not is_untaxed(contract) { return }
+  prove every lot in lots {
+    lot.is_bounded()
+      and lot.earnings() == lot.gross.units
+      and lot.deductions() == lot.costs.total.units
+  }
+
+  sum_le(lots, lot => lot.net.units, lot => lot.gross.units)
+  sum_le(lots, lot => -lot.costs.total.units, lot => lot.net.units)
+  prove every date: Date {
+    -lots.sum(lot => lot.costs.total.units)
+      <= lots.sum(lot => paid_on(date, lot.payments))
+      <= lots.sum(lot => lot.gross.units)
+  } by {
+    prove every lot in lots {
+      -lot.costs.total.units <= paid_on(date, lot.payments) <= lot.gross.units
+    } by {
+      day_is_bounded(lot.payments)
+    }
+
+    sum_le(lots, lot => paid_on(date, lot.payments), lot => lot.gross.units)
+    sum_le(lots, lot => -lot.costs.total.units, lot => paid_on(date, lot.payments))
+  }
 }

@@ -1,10 +1,12 @@
 // Says which sales have to be settled, and what each reason for refusing one means. These terms are
 // only for claims. They start from the contract and the tickets, and call none of the code that
 // they judge.
+import time { Date }
 import ./contract { Contract, Lot }
 import ./costs { agreed_costs }
-import ./payments { ends_by_year_9999 }
+import ./payments { due_by_terms, due_whole, ends_by_year_9999, is_by_year_9999 }
 import ./problems { Problem }
+import ./taxes { Base, agreed_share }
 import ./tickets { ShrinkRule, Ticket, agreed_pay_weight, is_covered }
 import ./units { fits, nearest }
 
@@ -73,8 +75,14 @@ pub spec fn is_sound_lot(lot: Lot, own: [Ticket], contract: Contract) -> Bool {
     and agreed_price(lot, own, contract) > 0
 }
 
-// Each lot's figures fit, and so do the sale's totals.
 pub spec fn sale_fits(contract: Contract, tickets: [Ticket]) -> Bool {
+  values_fit(contract, tickets)
+    and (every at in 0..contract.lots.size { lot_proceeds_fit(at, contract, tickets) })
+    and sale_proceeds_fit(contract, tickets)
+}
+
+// Each lot's figures before taxes fit, and so do their totals.
+pub spec fn values_fit(contract: Contract, tickets: [Ticket]) -> Bool {
   (every lot in contract.lots { lot_fits(lot, tickets_for(lot, tickets), contract) })
     and agreed_totals_fit(contract, tickets)
 }
@@ -95,6 +103,31 @@ pub spec fn lot_fits(lot: Lot, own: [Ticket], contract: Contract) -> Bool {
     and fits(agreed_gross(lot, own, contract))
     and fits(lot_costs(lot, own, contract))
     and ends_by_year_9999(contract.sale_date, lot.payments else contract.payments)
+}
+
+pub spec fn lot_proceeds_fit(at: Int, contract: Contract, tickets: [Ticket]) -> Bool {
+  can_be_paid(lot_rest(at, contract, tickets), lot_balance(at, contract, tickets), contract)
+}
+
+// A lot's net proceeds fit. If its VAT balance is paid apart, so do that, its date and the rest.
+pub spec fn can_be_paid(rest: Int, balance: Int, contract: Contract) -> Bool {
+  fits(rest + balance)
+    and if contract.vat?.days is some(days) {
+      fits(rest) and fits(balance) and is_by_year_9999(contract.sale_date, days)
+    } else {
+      true
+    }
+}
+
+// The sale's net proceeds fit, and so does its payment on each date.
+pub spec fn sale_proceeds_fit(contract: Contract, tickets: [Ticket]) -> Bool {
+  places = range_list(0, contract.lots.size)
+  fits(places.sum(at => lot_rest(at, contract, tickets) + lot_balance(at, contract, tickets)))
+    and every date: Date { fits(places.sum(at => lot_due(date, at, contract, tickets))) }
+}
+
+pub spec fn is_untaxed(contract: Contract) -> Bool {
+  contract.vat is none and contract.withholdings.size == 0
 }
 
 pub spec fn price_fits(lot: Lot, head: Int, pay: Int) -> Bool {
@@ -211,4 +244,60 @@ pub spec fn lot_costs(lot: Lot, own: [Ticket], contract: Contract) -> Int {
     lot.freight,
     contract.levies,
   )
+}
+
+pub spec fn lot_base(base: Base, lot: Lot, own: [Ticket], contract: Contract) -> Int {
+  gross = agreed_gross(lot, own, contract)
+  if base is :gross { return gross }
+  if contract.vat is some(vat) { nearest(gross * vat.cattle_percent.units, 10_000) } else { 0 }
+}
+
+pub spec fn lot_net_vat(lot: Lot, own: [Ticket], contract: Contract) -> Int {
+  vat = contract.vat else return 0
+  commission = nearest(agreed_gross(lot, own, contract) * contract.commission_percent.units, 10_000)
+  lot_base(:vat, lot, own, contract)
+    - nearest(commission * vat.commission_percent.units, 10_000)
+    - nearest(lot.freight.units * vat.freight_percent.units, 10_000)
+}
+
+// These figures depend on the whole sale. `at` is a lot's place in the contract.
+pub spec fn bases_of(base: Base, contract: Contract, tickets: [Ticket]) -> [Int] {
+  contract.lots.map(lot => lot_base(base, lot, tickets_for(lot, tickets), contract))
+}
+
+pub spec fn lot_withheld(base: Base, at: Int, contract: Contract, tickets: [Ticket]) -> Int {
+  contract.withholdings.sum(tax => if tax.of == base {
+    agreed_share(tax, at, bases_of(tax.of, contract, tickets))
+  } else {
+    0
+  })
+}
+
+pub spec fn lot_balance(at: Int, contract: Contract, tickets: [Ticket]) -> Int {
+  lot = contract.lots.get(at) else return 0
+  lot_net_vat(lot, tickets_for(lot, tickets), contract) - lot_withheld(:vat, at, contract, tickets)
+}
+
+// The net proceeds, apart from the VAT balance.
+pub spec fn lot_rest(at: Int, contract: Contract, tickets: [Ticket]) -> Int {
+  lot = contract.lots.get(at) else return 0
+  own = tickets_for(lot, tickets)
+  agreed_gross(lot, own, contract)
+    - lot_costs(lot, own, contract)
+    - lot_withheld(:gross, at, contract, tickets)
+}
+
+pub spec fn lot_due(date: Date, at: Int, contract: Contract, tickets: [Ticket]) -> Int {
+  lot = contract.lots.get(at) else return 0
+  due_on(date, lot_rest(at, contract, tickets), lot_balance(at, contract, tickets), lot, contract)
+}
+
+pub spec fn due_on(date: Date, rest: Int, balance: Int, lot: Lot, contract: Contract) -> Int {
+  terms = lot.payments else contract.payments
+  if contract.vat?.days is some(days) {
+    due_by_terms(date, rest, contract.sale_date, terms)
+      + due_whole(date, balance, contract.sale_date, days)
+  } else {
+    due_by_terms(date, rest + balance, contract.sale_date, terms)
+  }
 }

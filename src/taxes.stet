@@ -1,7 +1,7 @@
 // The taxes that change what reaches the breeder's bank, beyond a lot's costs.
 import ./costs { CostPercent, percent_of }
 import ./payments { Days }
-import ./units { Amount, Money, Name, total }
+import ./units { Amount, Money, Name, fits, nearest, share_at, total }
 
 // The rates of VAT. Prices and costs are before it, and levies bear none.
 pub data Vat {
@@ -15,6 +15,8 @@ pub data Vat {
 pub data VatAmounts { cattle: Amount, commission: Amount, freight: Amount }
 
 pub fn vat_on(gross: Amount, commission: Amount, freight: Amount, rates: Vat) -> VatAmounts {
+  claim is_agreed_vat(result, gross.units, commission.units, freight.units, rates)
+
   VatAmounts {
     cattle: percent_of(gross, rates.cattle_percent),
     commission: percent_of(commission, rates.commission_percent),
@@ -39,6 +41,17 @@ pub data Withheld { name: Name, amount: Amount }
 
 // Returns each lot's share, given each lot's base.
 pub fn withhold(tax: Withholding, bases: [Amount]) -> List<Money> {
+  claim succeeds == fits(bases.sum(base => base.units))
+  claim if succeeds {
+    are_shares_of(tax, result.map(share => share.units), bases.map(base => base.units))
+  }
+
+  claim if succeeds {
+    every at, share in result {
+      share.units == agreed_share(tax, at, bases.map(base => base.units))
+    }
+  }
+
   base = total<Amount, Money>(bases, each => each)
   if base <= tax.exempt { return List.filled(bases.size, Money(0)) }
 
@@ -50,10 +63,76 @@ pub fn withhold(tax: Withholding, bases: [Amount]) -> List<Money> {
 pub fn withheld_of(base: Base, shares: [Withheld], taxes: [Withholding]) -> i128 {
   proved require shares.size == taxes.size
 
+  claim result == shares_with(base, shares, taxes)
+
   var cents: i128 = 0
   for at, tax in taxes {
+    invariant cents
+      == range_list(0, at).sum(i => if taxes[i].of == base { amount_at(i, shares) } else { 0 })
+    invariant 0 <= cents <= at * Int.max_value()
+
     if tax.of == base { cents += shares[at].amount.units }
   }
 
   cents
+}
+
+// There's VAT just if the contract has it, and each amount is at its own rate, rounded once.
+pub spec fn is_agreed_vat(
+  vat: VatAmounts?,
+  gross: Int,
+  commission: Int,
+  freight: Int,
+  rates: Vat?,
+) -> Bool {
+  agreed = rates else return vat is none
+  vat is some(amounts)
+    and amounts.cattle.units == nearest(gross * agreed.cattle_percent.units, 10_000)
+    and amounts.commission.units == nearest(commission * agreed.commission_percent.units, 10_000)
+    and amounts.freight.units == nearest(freight * agreed.freight_percent.units, 10_000)
+}
+
+// In cents, the VAT that the breeder is paid, and the VAT that's charged.
+pub spec fn vat_paid(vat: VatAmounts?) -> Int {
+  if vat is some(amounts) { amounts.cattle.units } else { 0 }
+}
+
+pub spec fn vat_charged(vat: VatAmounts?) -> Int {
+  if vat is some(amounts) { amounts.commission.units + amounts.freight.units } else { 0 }
+}
+
+// The whole sale's withholding, given the sale's base.
+pub spec fn agreed_withholding(tax: Withholding, base: Int) -> Int {
+  nearest(max(base - tax.exempt.units, 0) * tax.percent.units, 10_000)
+}
+
+pub spec fn agreed_share(tax: Withholding, at: Int, bases: [Int]) -> Int {
+  share_at(at, agreed_withholding(tax, bases.sum()), bases)
+}
+
+// The shares add up to the sale's withholding. Each is less than a cent from its true share, and is
+// never a credit or more than the lot's own base.
+pub spec fn are_shares_of(tax: Withholding, shares: [Int], bases: [Int]) -> Bool {
+  whole = bases.sum()
+  due = agreed_withholding(tax, whole)
+  shares.size == bases.size and shares.sum() == due and every at, share in shares {
+    0 <= share <= bases[at] and (whole == 0 or -whole < share * whole - due * bases[at] < whole)
+  }
+}
+
+pub spec fn shares_with(base: Base, shares: [Withheld], taxes: [Withholding]) -> Int {
+  range_list(0, taxes.size).sum(i => if taxes[i].of == base { amount_at(i, shares) } else { 0 })
+}
+
+pub spec fn amount_at(at: Int, withheld: [Withheld]) -> Int {
+  if 0 <= at < withheld.size { withheld[at].amount.units } else { 0 }
+}
+
+// Each withholding has one base or the other.
+pub proof fn shares_add_up(shares: [Withheld], taxes: [Withholding]) {
+  require shares.size == taxes.size
+
+  claim shares_with(:gross, shares, taxes) + shares_with(:vat, shares, taxes)
+    == shares.sum(share => share.amount.units)
+  claim shares_with(:gross, shares, taxes) >= 0 and shares_with(:vat, shares, taxes) >= 0
 }

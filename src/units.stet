@@ -55,3 +55,19 @@ pub spec fn nearest(amount: Int, divisor: Int) -> Int {
 
   if divisor > 0 { (2 * amount + divisor) / (2 * divisor) } else { 0 }
 }
+
+// One share of `cents`, when it's split in proportion to `weights`. It leaves the odd cents to
+// Stet's library, as the code does, so it's only for saying just which figures have to fit.
+pub spec fn share_at(at: Int, cents: Int, weights: [Int]) -> Int {
+  if not fits(cents) or weights.size > 1 << 48 { return 0 }
+  shares = Money.units(cents).split_by_weights(as_weights(weights)) else return 0
+  if 0 <= at < shares.size { shares[at].units } else { 0 }
+}
+
+// A proof's numbers have no limit, and the library's do.
+spec fn as_weights(weights: [Int]) -> [Int] {
+  claim every weight in result { fits(weight) }
+  claim if every weight in weights { fits(weight) } { result == weights }
+
+  weights.map(weight => if fits(weight) { weight } else { 0 })
+}
