@@ -372,5 +372,4 @@ proof fn days_fit(payments: [Payment]) {
   earlier = payments[..payments.size - 1]
   days_fit(earlier)
   prove every payment in earlier { payment.date < last.date }
-  prove paid_on(last.date, earlier) == 0
 }

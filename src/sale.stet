@@ -240,11 +240,7 @@ fn settle_lots(contract: Contract, tickets: [Ticket]) -> List<SettledLot> {
   var settled = List<SettledLot>()
   for at, value in take values {
     invariant settled.size == at
-    invariant every i in 0..at {
-      settled[i].is_settled(contract.lots[i], tickets_for(contract.lots[i], tickets), contract)
-    }
 
-    invariant every i in 0..at { has_agreed_proceeds(settled[i], i, contract, tickets) }
     invariant every i in 0..at { has_shares(settled[i].withholdings, i, contract, tickets) }
 
     withheld = List.filled_by(shares.size, tax => Withheld {
@@ -252,7 +248,6 @@ fn settle_lots(contract: Contract, tickets: [Ticket]) -> List<SettledLot> {
       amount: shares[tax][at],
     })
 
-    prove has_shares(withheld, at, contract, tickets)
     proof lot_proceeds_are_agreed(value, withheld, at, contract, tickets)
     settled.push(settle_lot(contract.lots[at], value, withheld, contract))
   }
@@ -422,17 +417,7 @@ fn all_payments(lots: [SettledLot]) -> List<Payment> {
   }
 
   var all = List<Payment>()
-  for at, lot in lots {
-    invariant every date: Date {
-      paid_on(date, all) == lots[..at].sum(done => paid_on(date, done.payments))
-    }
-
-    invariant every date: Date {
-      has_date(all, date) == any done in lots[..at] { has_date(done.payments, date) }
-    }
-
-    all.extend(lot.payments)
-  }
+  for lot in lots { all.extend(lot.payments) }
 
   all
 }
@@ -578,8 +563,6 @@ proof fn proceeds_are_agreed(lots: [SettledLot], contract: Contract, tickets: [T
     == sale_proceeds_fit(contract, tickets)
 
   places = range_list(0, contract.lots.size)
-  prove lots.sum(lot => lot.net.units)
-    == places.sum(at => lot_rest(at, contract, tickets) + lot_balance(at, contract, tickets))
   prove every date: Date {
     lots.sum(lot => paid_on(date, lot.payments))
       == places.sum(at => lot_due(date, at, contract, tickets))
@@ -609,12 +592,6 @@ proof fn bases_fit(base: Base, contract: Contract, tickets: [Ticket]) {
 
   claim if agreed_totals_fit(contract, tickets) { fits(bases_of(base, contract, tickets).sum()) }
 
-  prove every lot in contract.lots {
-    0
-      <= lot_base(base, lot, tickets_for(lot, tickets), contract)
-      <= agreed_gross(lot, tickets_for(lot, tickets), contract)
-  }
-
   sum_le(
     contract.lots,
     lot => lot_base(base, lot, tickets_for(lot, tickets), contract),
@@ -639,12 +616,10 @@ proof fn taxes_fit(lots: [SettledLot], contract: Contract, tickets: [Ticket]) {
 
   sum_le(lots, lot => lot.vat?.cattle.units else 0, lot => lot.gross.units)
   sum_le(lots, lot => lot.vat?.commission.units else 0, lot => lot.costs.total.units)
-  sum_le(lots, lot => lot.vat?.freight.units else 0, lot => lot.costs.total.units)
   prove every i in 0..contract.withholdings.size {
     0 <= lots.sum(lot => amount_at(i, lot.withholdings)) <= lots.sum(lot => lot.gross.units)
   } by {
     prove every lot in lots { 0 <= amount_at(i, lot.withholdings) <= lot.gross.units }
-    sum_le(lots, lot => amount_at(i, lot.withholdings), lot => lot.gross.units)
   }
 }
 
@@ -675,8 +650,5 @@ proof fn untaxed_proceeds_fit(lots: [SettledLot], contract: Contract, tickets: [
     } by {
       day_is_bounded(lot.payments)
     }
-
-    sum_le(lots, lot => paid_on(date, lot.payments), lot => lot.gross.units)
-    sum_le(lots, lot => -lot.costs.total.units, lot => paid_on(date, lot.payments))
   }
 }

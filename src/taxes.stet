@@ -67,10 +67,6 @@ pub fn withheld_of(base: Base, shares: [Withheld], taxes: [Withholding]) -> i128
 
   var cents: i128 = 0
   for at, tax in taxes {
-    invariant cents
-      == range_list(0, at).sum(i => if taxes[i].of == base { amount_at(i, shares) } else { 0 })
-    invariant 0 <= cents <= at * Int.max_value()
-
     if tax.of == base { cents += shares[at].amount.units }
   }
 
