@@ -1,4 +1,6 @@
 // The library's entry point: `settle` turns a contract and its scale tickets into a settlement.
+part lemmas/sale
+
 import json { Json }
 import time { Date }
 import ./contract { Contract, Lot }
@@ -240,7 +242,6 @@ fn settle_lots(contract: Contract, tickets: [Ticket]) -> List<SettledLot> {
   var settled = List<SettledLot>()
   for at, value in take values {
     invariant settled.size == at
-
     invariant every i in 0..at { has_shares(settled[i].withholdings, i, contract, tickets) }
 
     withheld = List.filled_by(shares.size, tax => Withheld {
@@ -517,138 +518,4 @@ spec fn totals_fit(lots: [SettledLot]) -> Bool {
     and fits(lots.sum(lot => lot.pay_kg.units))
     and fits(lots.sum(lot => lot.gross.units))
     and fits(lots.sum(lot => lot.costs.total.units))
-}
-
-proof fn totals_are_agreed(lots: [SettledLot], contract: Contract, tickets: [Ticket]) {
-  require are_settled(lots, contract, tickets)
-
-  claim totals_fit(lots) == agreed_totals_fit(contract, tickets)
-
-  prove lots.sum(lot => lot.sold_head)
-    == contract.lots.sum(lot => accepted_head(tickets_for(lot, tickets)))
-  prove lots.sum(lot => lot.rejected_head)
-    == contract.lots.sum(lot => lot.head - accepted_head(tickets_for(lot, tickets)))
-  prove lots.sum(lot => lot.pay_kg.units)
-    == contract.lots.sum(lot => agreed_weight(tickets_for(lot, tickets), contract))
-  prove lots.sum(lot => lot.gross.units)
-    == contract.lots.sum(lot => agreed_gross(lot, tickets_for(lot, tickets), contract))
-  prove lots.sum(lot => lot.costs.total.units)
-    == contract.lots.sum(lot => lot_costs(lot, tickets_for(lot, tickets), contract))
-}
-
-proof fn lot_proceeds_are_agreed(
-  value: Valuation,
-  withheld: [Withheld],
-  at: Int,
-  contract: Contract,
-  tickets: [Ticket],
-) {
-  require 0 <= at < contract.lots.size, has_shares(withheld, at, contract, tickets)
-  require value.is_agreed(contract.lots[at], tickets_for(contract.lots[at], tickets), contract)
-
-  claim value.rest(withheld, contract) == lot_rest(at, contract, tickets)
-  claim vat_balance(value.vat, withheld, contract) == lot_balance(at, contract, tickets)
-
-  prove shares_with(:gross, withheld, contract.withholdings)
-    == lot_withheld(:gross, at, contract, tickets)
-  prove shares_with(:vat, withheld, contract.withholdings)
-    == lot_withheld(:vat, at, contract, tickets)
-}
-
-proof fn proceeds_are_agreed(lots: [SettledLot], contract: Contract, tickets: [Ticket]) {
-  require lots.size == contract.lots.size
-  require every at, lot in lots { has_agreed_proceeds(lot, at, contract, tickets) }
-
-  claim (fits(lots.sum(lot => lot.net.units)) and days_fit(lots))
-    == sale_proceeds_fit(contract, tickets)
-
-  places = range_list(0, contract.lots.size)
-  prove every date: Date {
-    lots.sum(lot => paid_on(date, lot.payments))
-      == places.sum(at => lot_due(date, at, contract, tickets))
-  }
-}
-
-proof fn withholdings_add_up(lots: [SettledLot], contract: Contract, tickets: [Ticket]) {
-  require are_settled(lots, contract, tickets), are_withheld(lots, contract, tickets)
-
-  claim every i, tax in contract.withholdings {
-    base = if tax.of is :gross {
-      lots.sum(lot => lot.gross.units)
-    } else {
-      lots.sum(lot => lot.vat?.cattle.units else 0)
-    }
-
-    lots.sum(lot => amount_at(i, lot.withholdings)) == agreed_withholding(tax, base)
-  }
-
-  prove bases_of(:gross, contract, tickets) == lots.map(lot => lot.gross.units)
-  prove bases_of(:vat, contract, tickets) == lots.map(lot => lot.vat?.cattle.units else 0)
-}
-
-// No base is more than the gross value.
-proof fn bases_fit(base: Base, contract: Contract, tickets: [Ticket]) {
-  require every lot in contract.lots { agreed_gross(lot, tickets_for(lot, tickets), contract) >= 0 }
-
-  claim if agreed_totals_fit(contract, tickets) { fits(bases_of(base, contract, tickets).sum()) }
-
-  sum_le(
-    contract.lots,
-    lot => lot_base(base, lot, tickets_for(lot, tickets), contract),
-    lot => agreed_gross(lot, tickets_for(lot, tickets), contract),
-  )
-}
-
-// No tax is more than what it's charged on.
-proof fn taxes_fit(lots: [SettledLot], contract: Contract, tickets: [Ticket]) {
-  require are_settled(lots, contract, tickets), are_withheld(lots, contract, tickets)
-
-  claim if totals_fit(lots) { tax_totals_fit(lots, contract) }
-
-  prove every lot in lots { 0 <= (lot.vat?.cattle.units else 0) <= lot.gross.units }
-  prove every lot in lots {
-    0 <= (lot.vat?.commission.units else 0) <= lot.costs.total.units
-  }
-
-  prove every lot in lots {
-    0 <= (lot.vat?.freight.units else 0) <= lot.costs.total.units
-  }
-
-  sum_le(lots, lot => lot.vat?.cattle.units else 0, lot => lot.gross.units)
-  sum_le(lots, lot => lot.vat?.commission.units else 0, lot => lot.costs.total.units)
-  prove every i in 0..contract.withholdings.size {
-    0 <= lots.sum(lot => amount_at(i, lot.withholdings)) <= lots.sum(lot => lot.gross.units)
-  } by {
-    prove every lot in lots { 0 <= amount_at(i, lot.withholdings) <= lot.gross.units }
-  }
-}
-
-// The net proceeds and a day's total are between the sale's costs and its gross value.
-proof fn untaxed_proceeds_fit(lots: [SettledLot], contract: Contract, tickets: [Ticket]) {
-  require are_settled(lots, contract, tickets)
-
-  claim if is_untaxed(contract) and totals_fit(lots) {
-    fits(lots.sum(lot => lot.net.units)) and days_fit(lots)
-  }
-
-  if not is_untaxed(contract) { return }
-  prove every lot in lots {
-    lot.is_bounded()
-      and lot.earnings() == lot.gross.units
-      and lot.deductions() == lot.costs.total.units
-  }
-
-  sum_le(lots, lot => lot.net.units, lot => lot.gross.units)
-  sum_le(lots, lot => -lot.costs.total.units, lot => lot.net.units)
-  prove every date: Date {
-    -lots.sum(lot => lot.costs.total.units)
-      <= lots.sum(lot => paid_on(date, lot.payments))
-      <= lots.sum(lot => lot.gross.units)
-  } by {
-    prove every lot in lots {
-      -lot.costs.total.units <= paid_on(date, lot.payments) <= lot.gross.units
-    } by {
-      day_is_bounded(lot.payments)
-    }
-  }
 }
