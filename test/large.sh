@@ -31,6 +31,23 @@ diff expected payments
 
 "$PROGRAM" --json contract.json tickets.csv | grep -c '"net": 2211599999800.00' > /dev/null
 
+# The income tax is 2,279,999.7759995 for each lot, so the first 11,999 get an odd cent.
+awk 'NR == 2 {
+  print " \"vat\": {\"cattle_percent\": 10.5, \"commission_percent\": 21, \"freight_percent\": 21, \"days\": 45},"
+  print " \"withholdings\": [{\"name\": \"Income tax\", \"percent\": 2, \"of\": \"gross\", \"exempt\": 224000.50},"
+  print "  {\"name\": \"VAT withheld\", \"percent\": 50, \"of\": \"vat\"}],"
+} { print }' contract.json > taxed.json
+"$PROGRAM" taxed.json tickets.csv > statement
+grep '^Income tax' statement | uniq -c | awk '{ print $1, $NF }' > shares
+cat > expected <<END
+11999 -2,279,999.78
+8001 -2,279,999.77
+1 -45,599,995,519.99
+END
+diff expected shares
+grep -qx 'Net proceeds *2,271,336,004,280.01' statement
+grep -qx '2027-02-21 *105,336,000,000.00' statement
+
 # A reader that stops partway through loses the rest of the statement.
 { "$PROGRAM" contract.json tickets.csv 2> errors || echo $? > code; } | head -n 1 > /dev/null
 [ "$(cat code)" = 3 ]
