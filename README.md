@@ -6,7 +6,8 @@ breeder's proceeds, by lot and by payment date. For each lot it:
 1. takes rejected animals off each ticket, and then shrink, which leaves the pay weight
 2. slides the price if the average pay weight is outside the tolerance
 3. takes commission, freight and levies off the gross value
-4. splits the net proceeds into dated payments.
+4. adds and charges any VAT, and takes off the lot's share of any withholdings
+5. splits the net proceeds into dated payments.
 
 NOTES.md has the decisions that were made where the brief is silent.
 
@@ -20,6 +21,8 @@ The first run prints [demo/statement.txt](demo/statement.txt), and the second
 [demo/settlement.json](demo/settlement.json). The exit code is 1 if the sale is refused, as when the
 tickets don't match a lot's head count, 2 if the command line or a file can't be read, and 3 if
 the settlement couldn't be written. Both files have to be UTF-8.
+[demo/taxed_contract.json](demo/taxed_contract.json) is the same sale with VAT and income tax, and
+gives [demo/taxed_statement.txt](demo/taxed_statement.txt).
 
 **The contract** is JSON, as in [demo/contract.json](demo/contract.json). Fields in brackets may be
 left out.
@@ -30,6 +33,8 @@ left out.
 | `shrink` | Rules of `weighing` (your name for the conditions), [`class`] and `percent`. A rule for a class comes before one for all |
 | `commission_percent` | A percentage of the gross value |
 | [`levies`] | Each has a `name`, and adds up [`percent`] of gross, [`per_head`] sold and [`per_lot`] |
+| [`vat`] | `cattle_percent`, `commission_percent`, `freight_percent`, and [`days`] after the sale that the VAT balance is paid |
+| [`withholdings`] | Each has a `name`, and takes a `percent` `of` `"gross"` or `"vat"` (the VAT on the cattle), above an [`exempt`] amount |
 | `payments` | Each has `days` and [`parts`]. Shares are in proportion to the parts, which needn't add up to 100. In each list, give `parts` for every payment, or for none to have equal shares. A mixed list is refused, even if no lot is paid by it |
 | `lots` | Each has an `id`, `class`, `head` delivered, `price_per_kg`, [`slide`], [`freight`] for the whole lot, [`rejected_unweighed`] head that never reached the scale, and its own [`payments`] |
 | A lot's `slide` | `target_kg` and `tolerance_kg` for one animal after shrink, `discount_per_kg_over` and `premium_per_kg_under` (what the price moves for each kilogram beyond the tolerance), and [`max_change`] to the price |
@@ -44,6 +49,23 @@ A sale is refused if a class's shrink rule has a weighing that's on no ticket, o
 no rule for all classes, since it may be misspelled. Any other rule may go unused, so one contract
 can list every weighing. A slip that happens to spell another weighing of the sale can't be told, so
 check each ticket's shrink on the statement.
+
+**VAT.** Prices and costs are before VAT. Each lot is paid VAT on its gross value, and is charged
+VAT on its commission and its freight. Levies bear none. Without `days`, all of a lot's net proceeds
+are paid on its terms. With `days`, its VAT balance is paid whole on that day, even if it's 0, and
+only the rest is split by its terms. The balance is the VAT on the cattle, less the VAT on
+commission and freight, less withholdings of `vat`. One of the two may be a charge while the other
+is a credit.
+
+**A withholding** is worked out once for the whole sale, on what the sale's base exceeds `exempt`
+by, and is then shared among the lots in proportion to their own bases. None lowers another's base.
+`exempt` is allowed once for each sale, and other sales aren't known. So if another sale has used
+some of an allowance, give only what's left of it. A sale is refused if a withholding has the name
+of another or of a levy, or is of `vat` when the contract has no `vat`.
+
+The statement and the JSON show VAT only if the contract has it, and withholdings only if it has
+some. In the JSON they're `vat` and `withholdings`, in each lot and in `totals`, and are never
+negative.
 
 **The tickets** are CSV, as in [demo/tickets.csv](demo/tickets.csv), with every column filled in.
 `head` and `kg` are of the whole group on the scale, and `rejected_head` and `rejected_kg` are the
@@ -76,6 +98,9 @@ fn main() {
 }
 ```
 
+For taxes, give the `Contract` a `Vat` and a list of `Withholding`s. Each `SettledLot` and the
+`Totals` then have `vat`, which is otherwise none, and `withholdings`, which is otherwise empty.
+
 A record's own rules, such as that a ticket rejects no more than it weighed, are checked when it's
 made. The readers report a breach as an error, but code that builds such a record panics. Only
 `read_contract` refuses a list that gives some of its `parts`. In code, one that's left out is 1.
@@ -86,9 +111,10 @@ For every contract and list of tickets:
 
 - `settle` returns a settlement exactly when the sale is sound and its figures fit, and never panics.
   A sale is sound if it has a lot, says nothing twice, has the right head count for each lot, leaves
-  each a price, has a lot of the same class and a shrink rule for each ticket, and has each shrink
-  rule's weighing on a ticket or in a rule for all classes. NOTES.md says which figures have to fit,
-  and src/soundness.stet defines both terms.
+  each a price, has a lot of the same class and a shrink rule for each ticket, has each shrink
+  rule's weighing on a ticket or in a rule for all classes, and has no withholding that has a levy's
+  name or is of VAT that isn't there. NOTES.md says which figures have to fit, and
+  src/soundness.stet defines both terms.
 - The `Problem` that it refuses a sale with is true, and so are the names and figures in it.
 
 For every settlement that it returns:
@@ -103,10 +129,17 @@ For every settlement that it returns:
 - The price is the agreed one unless the average weight after shrink is outside the tolerance, and
   then it moves by the contract's slide, up to any cap. It's always above zero. Being heavy never
   raises it, and being light never lowers it.
-- Net proceeds are the gross value less commission, freight and levies, at the contract's rates.
+- Net proceeds are the gross value less commission, freight and levies, plus VAT on the cattle, less
+  VAT on commission and freight, less withholdings. Each cost and each VAT is at the contract's
+  rate, and the sale's VAT is the sum of the lots'.
+- Each withholding is taken once for the sale, at its percent of what the sale's base exceeds
+  `exempt` by. The lots' shares add up to it exactly. Each is less than a cent from its true share,
+  and is never a credit or more than the lot's own base.
 - A lot is paid on its own terms, or else the contract's, on the days that they give and no others.
   Each installment is its exact share, rounded down or up to a cent. No payment of a lot that earned
-  is a charge, and no payment of a lot that lost is a credit.
+  is a charge, and no payment of a lot that lost is a credit. If the VAT has `days`, the lot also
+  has a payment on that day, which includes its whole VAT balance, and those rules hold of the rest
+  of its net proceeds.
 - The payments add up to net proceeds exactly, for each lot and for the sale. The sale has a payment
   on just the dates that a lot has one, and it's the sum of the lots' payments on that date.
 
@@ -120,21 +153,23 @@ For the command:
 ### Where the proofs stop
 They start from a `Contract` and `Ticket`s that have already been read, so they don't say that those
 match the files. They rely on what Stet's own library claims of decimals, dates and JSON. They don't
-say which installments get the odd cents, or which problem is reported when a sale has several. Only
-`settle` is proved not to panic, and not the readers or the writers.
+say which installments or lots get the odd cents, or which problem is reported when a sale has
+several. Only `settle` is proved not to panic, and not the readers or the writers.
 
 ### Checked at run time
 A record's own rules, such as that a percentage is at most 100, are checked whenever one is made.
 
 ### Only tested
 - Who gets the odd cents. Generated sales are compared to the cent with a separate model, with
-  their dates, classes, shrink, slides, costs and terms all drawn.
+  their dates, classes, shrink, slides, costs, VAT, withholdings and terms all drawn.
 - Reading the two files, including the refusal of thousands marks and of a list that gives only some
   of its `parts`, and the words of each error and refusal.
-- The statement. The demo's is compared whole, and on generated sales each lot's printed lines have
-  to add up to its net proceeds.
+- The statement. The demos' and those in src/golden/ are compared whole, and on generated sales each
+  lot's printed lines have to add up to its net proceeds.
 - The JSON's names and layout, and exit codes 1, 2 and 3.
-- That another project can add the library. test/library.sh runs the example above in one.
-- Size. test/large.sh settles 200,000 tickets, which takes about half a second and up to 230 MB.
+- That another project can add the library. test/library.sh runs the example above in one, and
+  again with taxes.
+- Size. test/large.sh settles 200,000 tickets, with and without taxes. A run takes about half a
+  second and up to 230 MB.
 
 No test fixes which problem is reported when a sale has several.
