@@ -170,6 +170,6 @@ A record's own rules, such as that a percentage is at most 100, are checked when
 - That another project can add the library. test/library.sh runs the example above in one, and
   again with taxes.
 - Size. test/large.sh settles 200,000 tickets, with and without taxes. A run takes about half a
-  second and up to 230 MB.
+  second and up to 250 MB.
 
 No test fixes which problem is reported when a sale has several.
