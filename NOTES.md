@@ -1,11 +1,14 @@
 # Notes
 
 ## Open questions
-None.
+- Should a rejected animal get the bonus? The ticket for `bonus_per_head` says "for each animal in
+  the lot", and a lot's `head` includes its rejects. But SPEC.md and rule 2 say that a rejected
+  animal earns nothing, so the bonus is paid only for animals sold: 20 steers at 12500, with 2
+  rejected, make 225,000.00. If buyers do pay it on rejects, rule 2 has to change.
 
 ## Rules that must always hold
 1. Every animal is counted once, as sold or as rejected.
-2. A rejected animal earns nothing.
+2. A rejected animal earns nothing, not even a bonus.
 3. Shrink is the contract's allowance for how the group was weighed, and is taken once.
 4. The price slides only when the average weight after shrink is outside the agreed tolerance.
 5. I'm never paid a price of zero or less, and being heavy never raises the price.
@@ -23,6 +26,8 @@ None.
 12. A figure written with a thousands mark is never settled as a thousandth of itself.
 13. Each withholding is taken once for the sale, and its lots' shares add up to it exactly, each
     within a cent of its true share.
+14. A bonus is in its lot's gross value exactly once, and never changes the price per kg.
+15. A lot with no bonus has its value by weight as its gross value, and shows no bonus.
 
 ## Other rules
 - The slide is measured from the edge of the tolerance, and not from the target, so the price
@@ -44,12 +49,13 @@ None.
 - An average that's exactly on the edge of the tolerance is inside it. The test uses the exact
   average of the lot's sold animals, and not the rounded one on the statement.
 - Each figure is rounded once, with a half going away from zero: a ticket's shrink to 0.01 kg, the
-  slide to four places, and to the cent a lot's gross value, commission, each levy and each VAT, and
-  each withholding of the sale.
+  slide to four places, and to the cent a lot's value by weight, commission, each levy and each VAT,
+  and each withholding of the sale.
 - Cents that don't divide go to the installments that rounding cost the most, and in a tie to the
   one that's listed first. A withholding's go to the lots in the same way.
 - Payments count calendar days, and don't move for weekends or holidays. Those on one date are merged.
-- A lot that sells nothing still pays its freight and the levies that are by the lot.
+- A lot that sells nothing still pays its freight and the levies that are by the lot. If it has a
+  `bonus_per_head` above 0, it shows a bonus of 0.00.
 - One problem refuses the whole sale, and only the first is reported. Besides a wrong head count,
   these are problems: a contract with no lots; a repeated ticket, lot, levy, withholding or shrink
   rule; a withholding that has a levy's name, or is of `vat` when there's no VAT; a class's shrink
