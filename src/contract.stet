@@ -29,6 +29,7 @@ pub data Lot {
   rejected_unweighed: Head = 0,  // turned away before the scale, and so on no ticket
   price_per_kg: AgreedPrice,
   slide: Slide? = none,
+  bonus_per_head: Amount = 0,  // for each animal sold
   freight: Amount = 0,
   payments: Terms? = none,  // in place of the contract's
 }

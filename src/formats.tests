@@ -374,3 +374,14 @@ test "a withholding's fields follow the rules for names, percentages and money" 
   )
   expect error_with(withholdings_field.replace(from, to)) == message
 }
+
+test "a bonus per head follows the rules for money" {
+  (bonus, message) = each(
+    ("-1", "can't be negative"),
+    ("0.005", "must have at most 2 digits after the point"),
+    ("12.505", "must have at most 2 digits after the point"),
+    ("12.500", "could have a thousands mark. Leave that out, or drop the last 0 of the decimals"),
+  )
+  expect contract_error("850000", `850000, "bonus_per_head": ` + bonus)
+    == `"lots[0].bonus_per_head": ` + message
+}

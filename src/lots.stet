@@ -21,7 +21,8 @@ import ./tickets {
   Ticket, WeighedTicket, is_agreed_shrink, is_covered, is_shrunk_once, shrink_for, weigh,
 }
 import ./units {
-  Amount, Class, Head, Kg, Money, Name, Price, TooLarge, Weight, fits, narrowed, nearest, total,
+  Amount, Class, Head, Kg, Money, Name, Price, TooLarge, Weight, fits, narrowed, nearest, plus,
+  times, total,
 }
 
 pub data SettledLot {
@@ -33,8 +34,9 @@ pub data SettledLot {
   pay_kg: Kg,
   average_kg: Weight?,  // rounded, and none if nothing was sold
   agreed_price_per_kg: Price,
-  price_per_kg: Price,  // after the slide
-  gross: Money,
+  price_per_kg: Price,   // after the slide
+  bonus: Money? = none,  // for the whole lot, and none unless its bonus_per_head is above 0
+  gross: Money,          // the value by weight plus the bonus
   costs: Costs,
   vat: VatAmounts? = none,  // none if the contract has no VAT
   withholdings: List<Withheld> = [],
@@ -50,6 +52,7 @@ pub data Valuation {
   tickets: List<WeighedTicket>,
   pay_kg: Kg,
   price_per_kg: Price,
+  bonus: Money?,
   gross: Amount,
   costs: Costs,
   vat: VatAmounts?,
@@ -72,13 +75,14 @@ pub fn value_lot(lot: Lot, tickets: [Ticket], contract: Contract) -> Valuation {
   weighed = weigh_all(lot, tickets, contract)
   pay_kg = total<WeighedTicket, Weight>(weighed, each => each.pay_kg)
   price_per_kg = slid_price(lot, sold_head, pay_kg)
-  gross = value_of(pay_kg, price_per_kg)
+  bonus = bonus_of(lot, sold_head)
+  gross = plus<Money>(value_of(pay_kg, price_per_kg), bonus else 0)
   costs = costs_of(gross, sold_head, contract.commission_percent, lot.freight, contract.levies)
   vat = contract.vat.map(rates => vat_on(gross, costs.commission, lot.freight, rates))
 
   // This is checked here so that one lot's problem is reported before the next one's.
   check_due_dates(contract.sale_date, lot.payments else contract.payments)
-  Valuation { sold_head, tickets: weighed, pay_kg, price_per_kg, gross, costs, vat }
+  Valuation { sold_head, tickets: weighed, pay_kg, price_per_kg, bonus, gross, costs, vat }
 }
 
 pub fn Valuation.base(self, of: Base) -> Amount {
@@ -118,7 +122,7 @@ pub fn settle_lot(
     }
   }
 
-  Valuation { sold_head, tickets, pay_kg, price_per_kg, gross, costs, vat } = take value
+  Valuation { sold_head, tickets, pay_kg, price_per_kg, bonus, gross, costs, vat } = take value
   taxes = contract.withholdings
   proof shares_add_up(withholdings, taxes)
   balance = net_vat(vat) - withheld_of(:vat, withholdings, taxes)
@@ -142,6 +146,7 @@ pub fn settle_lot(
     average_kg: average_of(pay_kg, sold_head),
     agreed_price_per_kg: lot.price_per_kg,
     price_per_kg,
+    bonus,
     gross,
     costs,
     vat,
@@ -244,6 +249,11 @@ fn value_of(pay_kg: Kg, price_per_kg: Price) -> Money {
   Money.units(
     pay_kg.units.mul_div(price_per_kg.units, Price(1).units, :half_up) else fail TooLarge {}
   )
+}
+
+// A rejected animal earns nothing, so the bonus goes by the animals sold and not by the lot's head.
+fn bonus_of(lot: Lot, sold_head: Head) -> Money? {
+  if lot.bonus_per_head > 0 { times<Money>(lot.bonus_per_head, sold_head) } else { none }
 }
 
 // Each figure is the one that the contract and the lot's own tickets give.

@@ -88,3 +88,34 @@ test "a premium that takes the price past the largest figure is refused" {
   expect settled(Lot { ..dear, slide: none }, [calf_ticket("1", 10, 1)]).price_per_kg
     == dear.price_per_kg
 }
+
+fn weaned_calves() -> Lot { Lot { ..calves(), bonus_per_head: 12_500 } }
+
+test "a bonus is added to the gross value, bears commission, and leaves the price alone" {
+  lot = settled(weaned_calves(), [calf_ticket("1", 10, 2100)])
+  expect lot.price_per_kg == 3924
+  expect lot.bonus == 125_000 and lot.gross == 7_953_380
+  expect lot.costs.commission == 238_601.40
+  expect shown(lot.payments) == ["2027-02-06 3802389.30", "2027-03-08 3802389.30"]
+}
+
+test "a rejected animal gets no bonus, on the scale or before it" {
+  with_runt = Ticket { ..calf_ticket("1", 11, 2180), rejected_head: 1, rejected_kg: 80 }
+  lot = settled(Lot { ..weaned_calves(), head: 13, rejected_unweighed: 2 }, [with_runt])
+  expect lot.bonus == 125_000 and lot.gross == 7_953_380
+}
+
+test "a lot that's rejected whole has a bonus of 0, however large the bonus per head" {
+  bonus_per_head = Money.units(each(1, Int.max_value()))
+  lot = settled(Lot { ..calves(), bonus_per_head, rejected_unweighed: 10 }, [])
+  expect lot.bonus == 0 and lot.gross == 0
+}
+
+test "a bonus may take the gross value to the largest amount, and no further" {
+  tickets = [calf_ticket("1", 1, 200)]
+  most = Money.units(Int.max_value())
+  lot = Lot { ..calves(), head: 1, bonus_per_head: most - 760_000 }
+  expect settled(lot, tickets).gross == most
+  expect settled(Lot { ..lot, bonus_per_head: most - 759_999.99 }, tickets) fails TooLarge {}
+  expect settled(Lot { ..lot, head: 2 }, [calf_ticket("1", 2, 400)]) fails TooLarge {}
+}

@@ -37,6 +37,7 @@ data Pen {
   turned_away: Few,
   price: PriceUnits,
   band: Band?,
+  bonus: u32?,  // for one animal
   freight: u32,
   plan: Plan?,
 }
@@ -112,6 +113,7 @@ fn contract_of(deal: Deal, pens: [Pen]) -> Contract {
       rejected_unweighed: pen.turned_away,
       price_per_kg: Price.units(pen.price),
       slide: pen.band.map(band => slide_of(band)),
+      bonus_per_head: Money.units(pen.bonus else 0),
       freight: Money.units(pen.freight),
       payments: pen.plan.map(plan => terms_of(plan)),
     })
@@ -182,6 +184,7 @@ data Expected {
   rejected: Int,
   weight: Int,
   price: Int,
+  bonus: Int?,
   gross: Int,
   commission: Int,
   levies: List<Int>,
@@ -233,7 +236,7 @@ fn paid_apart(deal: Deal, lot: Expected) -> List<Due> {
 }
 
 fn before_withholdings(deal: Deal, pen: Pen) -> Expected {
-  var sold = 0, rejected: Int = pen.turned_away, weight = 0
+  var sold = 0, rejected: Int = pen.turned_away, weight = 0, bonuses = 0
   for group in pen.groups() {
     var accepted = 0
     for animal in group.animals() {
@@ -242,6 +245,7 @@ fn before_withholdings(deal: Deal, pen: Pen) -> Expected {
       } else {
         sold += 1
         accepted += animal.weight
+        bonuses += pen.bonus else 0
       }
     }
 
@@ -259,7 +263,8 @@ fn before_withholdings(deal: Deal, pen: Pen) -> Expected {
     if under > 0 { price += min(cap, rounded(band.premium * under, 100 * sold)) }
   }
 
-  gross = rounded(weight * price, 10_000)
+  bonus = if (pen.bonus else 0) > 0 { some(bonuses) } else { none }
+  gross = rounded(weight * price, 10_000) + bonuses
   commission = rounded(gross * deal.commission, 10_000)
   levies =
     deal.taxes.map(tax => rounded(gross * tax.percent, 10_000) + sold * tax.per_head + tax.per_lot)
@@ -272,7 +277,7 @@ fn before_withholdings(deal: Deal, pen: Pen) -> Expected {
   )
   (on_cattle, on_commission, on_freight) = vat else (0, 0, 0)
   net = gross - commission - pen.freight - levies.sum() + on_cattle - on_commission - on_freight
-  Expected { sold, rejected, weight, price, gross, commission, levies, vat, net }
+  Expected { sold, rejected, weight, price, bonus, gross, commission, levies, vat, net }
 }
 
 // Cuts each share down to a cent, and then hands out the rest a cent at a time, each to the share
@@ -332,6 +337,7 @@ test "a settlement matches the model's, to the cent" (deal: Deal, first: Pen, ot
     rejected: lot.rejected_head,
     weight: lot.pay_kg.units,
     price: lot.price_per_kg.units,
+    bonus: lot.bonus?.units,
     gross: lot.gross.units,
     commission: lot.costs.commission.units,
     levies: lot.costs.levies.map(levy => levy.amount.units),
