@@ -385,6 +385,19 @@ test "each lot's lines on the statement add up to its net proceeds" (
   expect unpaid == 0 and nets == expected_of(deal, pens).map(lot => lot.net)
 }
 
+test "a lot with a bonus shows the two parts of its gross value" (deal: Deal, pen: Pen) {
+  lot = expected_of(deal, [pen])[0]
+  after_price = statement(settled(deal, [pen])).cut_text("Price per kg").1 else panic("it has one")
+  lines = after_price.cut_text("Gross value").0.lines()[1..]
+  expect lines.map(line => line.words().list().join(" ").replace(",", ""))
+    == if lot.bonus is some(bonus) {
+      by_weight = rounded(lot.weight * lot.price, 10_000)
+      ["Value by weight {Money.units(by_weight)}", "Bonus {Money.units(bonus)}"]
+    } else {
+      List<Text>()
+    }
+}
+
 test "each date gets its share, to within a cent for each installment" (deal: Deal, pen: Pen) {
   lot = expected_of(deal, [pen])[0]
   apart = paid_apart(deal, lot)

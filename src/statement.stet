@@ -63,6 +63,11 @@ fn proceeds_table(lot: SettledLot) -> Text {
   }
 
   rows.push(["Price per kg", figure(lot.price_per_kg)])
+  if lot.bonus is some(bonus) {
+    rows.push(["Value by weight", figure(lot.gross - bonus)])
+    rows.push(["Bonus", figure(bonus)])
+  }
+
   rows.push(["Gross value", figure(lot.gross)])
   rows.push(["Commission", figure(-lot.costs.commission)])
   rows.push(["Freight", figure(-lot.costs.freight)])

@@ -72,3 +72,13 @@ test "VAT comes just before the net proceeds, for the lot and for the sale" {
     Net proceeds       8,235,189.71
     """)
 }
+
+test "a bonus is shown between the price and the gross value, even if nothing was sold" {
+  lot = Lot { ..calves(), bonus_per_head: 12_500, rejected_unweighed: 10 }
+  expect statement(settle(contract_for([lot]), [])).contains("""
+    Price per kg       4,000.0000
+    Value by weight          0.00
+    Bonus                    0.00
+    Gross value              0.00
+    """)
+}
