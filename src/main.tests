@@ -312,3 +312,59 @@ test "the JSON has VAT or withholdings only if the contract has them" with scena
     expect output.count("\"{shown}\":") == 3 and not output.contains(left_out)
   })
 }
+
+test "the owner's sales with a bonus are settled to the cent" with scenarios {
+  with_demo(() => {
+    (sale, flags) = each(
+      ("bonus", ""),
+      ("bonus_taxed", ""),
+      ("bonus_own_terms", ""),
+      ("bonus_of_a_cent", "--json "),
+    )
+    write_file("contract", golden_file("{sale}.contract"))
+    write_file("tickets", golden_file("{sale}.tickets"))
+    expect run_command("{flags}contract tickets")
+      == CommandResult { stdout: golden_file("{sale}.output") }
+  })
+}
+
+test "a negative, ambiguous or too large bonus is refused" with scenarios {
+  with_demo(() => {
+    field = `contract: "lots[0].bonus_per_head"`
+    (bonus, exit_code, message) = each(
+      ("-1", 2, "{field}: can't be negative"),
+      (
+        "12.500",
+        2,
+        "{field}: could have a thousands mark. Leave that out, or drop the last 0 of the decimals",
+      ),
+      (
+        "5000000000000000",
+        1,
+        "a figure is too large to work out exactly, or a payment is after the year 9999",
+      ),
+    )
+    write_file("contract", golden_file("bonus.contract").replace("12500", bonus))
+    write_file("tickets", golden_file("bonus.tickets"))
+    expect run_command("contract tickets")
+      == CommandResult { exit_code, stderr: "settle: {message}\n" }
+  })
+}
+
+test "a bonus of 0 changes no output" with scenarios {
+  with_demo(() => {
+    write_file("contract", contract.replace(`"freight"`, `"bonus_per_head": 0, "freight"`))
+    expect run_command("contract tickets") == CommandResult { stdout: demo_statement }
+    expect run_command("--json contract tickets") == CommandResult { stdout: demo_json }
+  })
+}
+
+test "a lot that sold nothing has its bonus of 0 in the JSON" with scenarios {
+  with_demo(() => {
+    turned_away = `"rejected_unweighed": 25, "bonus_per_head": 12500`
+    write_file("contract", contract.replace(`"rejected_unweighed": 1`, turned_away))
+    write_file("tickets", tickets.cut_text("1043").0)
+    lot = json.parse(run_command("--json contract tickets").stdout).at("lots").item(1).json()
+    expect lot.contains(`"price_per_kg":2150.5000,"bonus":0.00,"gross":0.00,`)
+  })
+}
