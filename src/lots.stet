@@ -10,8 +10,8 @@ import ./payments {
 }
 import ./problems { Problem }
 import ./soundness {
-  accepted_head, agreed_gross, agreed_weight, counted_head, is_sound_lot, lot_costs, lot_fits,
-  lot_has_problem, can_be_paid, due_on, price_at, price_fits,
+  accepted_head, agreed_gross, agreed_price, agreed_weight, counted_head, is_sound_lot, lot_costs,
+  lot_fits, lot_has_problem, can_be_paid, due_on, price_at, price_fits,
 }
 import ./taxes {
   Base, VatAmounts, Withheld, is_agreed_vat, net_vat, shares_add_up, shares_with, vat_charged,
@@ -70,6 +70,14 @@ pub fn value_lot(lot: Lot, tickets: [Ticket], contract: Contract) -> Valuation {
 
   // A lot that's rejected whole earns nothing.
   claim if succeeds and result.sold_head == 0 { result.gross == 0 }
+
+  // A bonus never moves the price, and never lowers the gross value.
+  spec without_bonus = Lot { ..lot, bonus_per_head: 0 }
+
+  claim if succeeds {
+    result.price_per_kg.units == agreed_price(without_bonus, tickets, contract)
+      and result.gross.units >= agreed_gross(without_bonus, tickets, contract)
+  }
 
   sold_head = count_sold(lot, tickets)
   weighed = weigh_all(lot, tickets, contract)
@@ -253,6 +261,11 @@ fn value_of(pay_kg: Kg, price_per_kg: Price) -> Money {
 
 // A rejected animal earns nothing, so the bonus goes by the animals sold and not by the lot's head.
 fn bonus_of(lot: Lot, sold_head: Head) -> Money? {
+  claim succeeds == fits(lot.bonus_per_head.units * sold_head)
+  claim if succeeds {
+    is_agreed_bonus(result, lot, sold_head) and (result else 0) >= 0
+  }
+
   if lot.bonus_per_head > 0 { times<Money>(lot.bonus_per_head, sold_head) } else { none }
 }
 
@@ -265,6 +278,7 @@ pub spec fn Valuation.is_agreed(self, lot: Lot, own: [Ticket], contract: Contrac
     and @pay_kg.units == @tickets.sum(weighed => weighed.pay_kg.units)
     and @pay_kg.units == agreed_weight(own, contract)
     and @price_per_kg.units == price_at(lot, @sold_head, @pay_kg.units)
+    and is_agreed_bonus(@bonus, lot, @sold_head)
     and @gross.units == agreed_gross(lot, own, contract)
     and @costs.total.units == lot_costs(lot, own, contract)
     and 0 <= @costs.commission.units <= @costs.total.units - lot.freight.units
@@ -287,7 +301,7 @@ pub spec fn SettledLot.is_settled(self, lot: Lot, own: [Ticket], contract: Contr
     and @is_bounded()
     and @has_agreed_figures(lot, own, contract)
     and @counts_each_animal_once(lot, own)
-    and @pays_for_accepted_weight(own, contract)
+    and @pays_for_sold_animals(lot, own, contract)
     and @has_agreed_price(lot)
     and @pays_out_net(lot, contract)
     and @pays_on_agreed_terms(lot, contract)
@@ -341,15 +355,28 @@ pub spec fn SettledLot.counts_each_animal_once(self, lot: Lot, tickets: [Ticket]
     and @rejected_head == lot.rejected_unweighed + tickets.sum(ticket => ticket.rejected_head)
 }
 
-// The gross value is the price of the accepted animals' weight after shrink, and of nothing else.
-pub spec fn SettledLot.pays_for_accepted_weight(
+// The gross value is the price of the accepted animals' weight after shrink, plus their bonus once,
+// and nothing else.
+pub spec fn SettledLot.pays_for_sold_animals(
   self,
+  lot: Lot,
   tickets: [Ticket],
   contract: Contract,
 ) -> Bool {
   are_weighed_as_agreed(@tickets, tickets, contract)
     and @pay_kg.units == @tickets.sum(weighed => weighed.pay_kg.units)
-    and @gross.units == nearest(@pay_kg.units * @price_per_kg.units, 10_000)
+    and is_agreed_bonus(@bonus, lot, @sold_head)
+    and @gross.units
+      == nearest(@pay_kg.units * @price_per_kg.units, 10_000) + (@bonus?.units else 0)
+}
+
+// A lot has a bonus just when the contract gives it one above 0, and that's for each animal sold.
+spec fn is_agreed_bonus(bonus: Money?, lot: Lot, sold_head: Int) -> Bool {
+  if bonus is some(amount) {
+    lot.bonus_per_head > 0 and amount.units == lot.bonus_per_head.units * sold_head
+  } else {
+    lot.bonus_per_head == 0
+  }
 }
 
 spec fn are_weighed_as_agreed(

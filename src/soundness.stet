@@ -234,6 +234,7 @@ pub spec fn price_at(lot: Lot, head: Int, pay: Int) -> Int {
 
 pub spec fn agreed_gross(lot: Lot, own: [Ticket], contract: Contract) -> Int {
   nearest(agreed_weight(own, contract) * agreed_price(lot, own, contract), 10_000)
+    + lot.bonus_per_head.units * accepted_head(own)
 }
 
 pub spec fn lot_costs(lot: Lot, own: [Ticket], contract: Contract) -> Int {
