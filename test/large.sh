@@ -48,6 +48,12 @@ diff expected shares
 grep -qx 'Net proceeds *2,271,336,004,280.01' statement
 grep -qx '2027-02-21 *105,336,000,000.00' statement
 
+# Each lot's 100 animals sold get a bonus, and its 10 rejects don't. That nets 1,212,500 more.
+sed 's/"freight"/"bonus_per_head": 12500, &/' contract.json > bonus.json
+"$PROGRAM" bonus.json tickets.csv > statement
+[ "$(grep -cx 'Bonus *1,250,000.00' statement)" = 20000 ]
+grep -qx 'Net proceeds *2,235,849,999,800.00' statement
+
 # A reader that stops partway through loses the rest of the statement.
 { "$PROGRAM" contract.json tickets.csv 2> errors || echo $? > code; } | head -n 1 > /dev/null
 [ "$(cat code)" = 3 ]

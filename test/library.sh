@@ -9,6 +9,13 @@ stet add "$library" pampas/cattle_sale
 sed -n '/^```stet$/,/^```$/p' "$library/README.md" | grep -v '^```' > src/main.stet
 [ "$(stet run src/main.stet)" = '2027-02-06 25569200.00' ]
 
+# The same sale with a bonus.
+sed -e 's/freight:/bonus_per_head: 12_500, &/' -e 's/\.payments {/.lots {/' \
+  -e 's/{payment.date} {payment.amount}/{lot.bonus else 0} {lot.net}/' \
+  -e 's/for payment/for lot/' src/main.stet > bonus
+mv bonus src/main.stet
+[ "$(stet run src/main.stet)" = '250000.00 25811700.00' ]
+
 # The same sale with VAT and a withholding, through each of the types that they add.
 cat > src/main.stet <<'END'
 import time
