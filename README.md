@@ -5,9 +5,10 @@ breeder's proceeds, by lot and by payment date. For each lot it:
 
 1. takes rejected animals off each ticket, and then shrink, which leaves the pay weight
 2. slides the price if the average pay weight is outside the tolerance
-3. takes commission, freight and levies off the gross value
-4. adds and charges any VAT, and takes off the lot's share of any withholdings
-5. splits the net proceeds into dated payments.
+3. adds any bonus to the value by weight, which gives the gross value
+4. takes commission, freight and levies off the gross value
+5. adds and charges any VAT, and takes off the lot's share of any withholdings
+6. splits the net proceeds into dated payments.
 
 NOTES.md has the decisions that were made where the brief is silent.
 
@@ -36,7 +37,7 @@ left out.
 | [`vat`] | `cattle_percent`, `commission_percent`, `freight_percent`, and [`days`] after the sale that the VAT balance is paid |
 | [`withholdings`] | Each has a `name`, and takes a `percent` `of` `"gross"` or `"vat"` (the VAT on the cattle), above an [`exempt`] amount |
 | `payments` | Each has `days` and [`parts`]. Shares are in proportion to the parts, which needn't add up to 100. In each list, give `parts` for every payment, or for none to have equal shares. A mixed list is refused, even if no lot is paid by it |
-| `lots` | Each has an `id`, `class`, `head` delivered, `price_per_kg`, [`slide`], [`freight`] for the whole lot, [`rejected_unweighed`] head that never reached the scale, and its own [`payments`] |
+| `lots` | Each has an `id`, `class`, `head` delivered, `price_per_kg`, [`slide`], [`bonus_per_head`] sold, [`freight`] for the whole lot, [`rejected_unweighed`] head that never reached the scale, and its own [`payments`] |
 | A lot's `slide` | `target_kg` and `tolerance_kg` for one animal after shrink, `discount_per_kg_over` and `premium_per_kg_under` (what the price moves for each kilogram beyond the tolerance), and [`max_change`] to the price |
 
 The classes are `steer_calf`, `heifer_calf`, `young_steer`, `steer`, `heifer`, `cow`, `young_bull`
@@ -49,6 +50,13 @@ A sale is refused if a class's shrink rule has a weighing that's on no ticket, o
 no rule for all classes, since it may be misspelled. Any other rule may go unused, so one contract
 can list every weighing. A slip that happens to spell another weighing of the sale can't be told, so
 check each ticket's shrink on the statement.
+
+**A bonus.** `bonus_per_head` is money before VAT, and is paid for each animal of the lot that's
+sold. A rejected animal gets none. The lot's gross value is its value by weight (the pay weight
+times the price per kg, to the cent) plus its bonus. So commission, levies, VAT and withholdings are
+worked out with the bonus included, and it's paid on the lot's terms. Only where `bonus_per_head` is
+above 0 does the statement show "Value by weight" and "Bonus", and the JSON `bonus`, which is for
+the whole lot. The sale's totals have the bonuses in their gross value, and don't show them apart.
 
 **VAT.** Prices and costs are before VAT. Each lot is paid VAT on its gross value, and is charged
 VAT on its commission and its freight. Levies bear none. Without `days`, all of a lot's net proceeds
@@ -99,7 +107,9 @@ fn main() {
 ```
 
 For taxes, give the `Contract` a `Vat` and a list of `Withholding`s. Each `SettledLot` and the
-`Totals` then have `vat`, which is otherwise none, and `withholdings`, which is otherwise empty.
+`Totals` then have `vat`, which is otherwise none, and `withholdings`, which is otherwise empty. For a
+bonus, give a `Lot` a `bonus_per_head` above 0. Its `SettledLot` then has `bonus`, which is otherwise
+none, and which its `gross` already includes.
 
 A record's own rules, such as that a ticket rejects no more than it weighed, are checked when it's
 made. The readers report a breach as an error, but code that builds such a record panics. Only
@@ -123,7 +133,10 @@ For every settlement that it returns:
   A lot holds only tickets of its class.
 - Each lot's sold and rejected animals add up to its head in the contract, and match its tickets and
   its unweighed rejects. Every ticket belongs to exactly one lot, and no ticket number is used twice.
-- Rejected animals earn nothing: the gross value is the price of the accepted weight after shrink.
+- Rejected animals earn nothing: the gross value is the price of the accepted weight after shrink,
+  plus any bonus, once.
+- A lot has a bonus just when its `bonus_per_head` is above 0, and it's that amount for each animal
+  sold. It never changes the price per kg.
 - Each ticket's shrink is the contract's for its conditions and class, and is taken once. A lot's
   average is its pay weight for each animal sold, rounded.
 - The price is the agreed one unless the average weight after shrink is outside the tolerance, and
@@ -161,15 +174,16 @@ A record's own rules, such as that a percentage is at most 100, are checked when
 
 ### Only tested
 - Who gets the odd cents. Generated sales are compared to the cent with a separate model, with
-  their dates, classes, shrink, slides, costs, VAT, withholdings and terms all drawn.
+  their dates, classes, shrink, slides, bonuses, costs, VAT, withholdings and terms all drawn.
 - Reading the two files, including the refusal of thousands marks and of a list that gives only some
   of its `parts`, and the words of each error and refusal.
 - The statement. The demos' and those in src/golden/ are compared whole, and on generated sales each
-  lot's printed lines have to add up to its net proceeds.
+  lot's printed lines have to add up to its net proceeds, and its value by weight and bonus have to
+  be the model's.
 - The JSON's names and layout, and exit codes 1, 2 and 3.
 - That another project can add the library. test/library.sh runs the example above in one, and
-  again with taxes.
-- Size. test/large.sh settles 200,000 tickets, with and without taxes. A run takes about half a
-  second and up to 250 MB.
+  again with a bonus and with taxes.
+- Size. test/large.sh settles 200,000 tickets, plain, with taxes and with bonuses. A run takes about
+  half a second and up to 250 MB.
 
 No test fixes which problem is reported when a sale has several.
