@@ -119,55 +119,59 @@ made. The readers report a breach as an error, but code that builds such a recor
 ### Proved
 For every contract and list of tickets:
 
-- `settle` returns a settlement exactly when the sale is sound and its figures fit, and never panics.
-  A sale is sound if it has a lot, says nothing twice, has the right head count for each lot, leaves
-  each a price, has a lot of the same class and a shrink rule for each ticket, has each shrink
-  rule's weighing on a ticket or in a rule for all classes, and has no withholding that has a levy's
-  name or is of VAT that isn't there. NOTES.md says which figures have to fit, and
-  src/soundness.stet defines both terms.
-- The `Problem` that it refuses a sale with is true, and so are the names and figures in it.
+- `settle` never panics. It settles every sale that's sound and whose figures fit, and refuses every
+  other. NOTES.md says which figures and dates have to fit. A sale is sound if:
+  - it has a lot, and repeats no lot, ticket, levy, withholding or shrink rule
+  - each lot has the right head count, and a price above zero after its slide
+  - each ticket is for a lot of its own class, and has a shrink rule
+  - each shrink rule's weighing is on a ticket, or in a rule for all classes
+  - no withholding has a levy's name, or is of VAT when the contract has none.
+- The reason that it gives for a refusal is true, and so are the names and figures in it.
 
-For every settlement that it returns:
+For every settlement that it returns, with figures rounded as NOTES.md says:
 
 - It has the contract's sale date, and the contract's lots in order, with their names and classes.
-  A lot holds only tickets of its class.
 - Each lot's sold and rejected animals add up to its head in the contract, and match its tickets and
-  its unweighed rejects. Every ticket belongs to exactly one lot, and no ticket number is used twice.
-- Rejected animals earn nothing: the gross value is the price of the accepted weight after shrink,
-  plus any bonus, once.
-- A lot has a bonus just when its `bonus_per_head` is above 0, and it's that amount for each animal
-  sold. It never changes the price per kg.
+  its unweighed rejects. Every ticket is in exactly one lot, which is of the ticket's class.
 - Each ticket's shrink is the contract's for its conditions and class, and is taken once. A lot's
-  average is its pay weight for each animal sold, rounded.
+  average is its pay weight divided by the animals sold.
 - The price is the agreed one unless the average weight after shrink is outside the tolerance, and
   then it moves by the contract's slide, up to any cap. It's always above zero. Being heavy never
   raises it, and being light never lowers it.
+- Rejected animals earn nothing. A lot's gross value is the sold animals' weight after shrink times
+  the price, plus any bonus, once.
+- A lot has a bonus only if its `bonus_per_head` is above 0, and then always gets that amount for
+  each animal sold. A bonus never changes the price per kg.
 - Net proceeds are the gross value less commission, freight and levies, plus VAT on the cattle, less
   VAT on commission and freight, less withholdings. Each cost and each VAT is at the contract's
-  rate, and the sale's VAT is the sum of the lots'.
+  rate.
 - Each withholding is taken once for the sale, at its percent of what the sale's base exceeds
-  `exempt` by. The lots' shares add up to it exactly. Each is less than a cent from its true share,
-  and is never a credit or more than the lot's own base.
+  `exempt` by. The lots' shares add up to it exactly, and are in proportion to their bases, to less
+  than a cent. No share is negative, or more than the lot's own base.
 - A lot is paid on its own terms, or else the contract's, on the days that they give and no others.
-  Each installment is its exact share, rounded down or up to a cent. No payment of a lot that earned
-  is a charge, and no payment of a lot that lost is a credit. If the VAT has `days`, the lot also
-  has a payment on that day, which includes its whole VAT balance, and those rules hold of the rest
-  of its net proceeds.
-- The payments add up to net proceeds exactly, for each lot and for the sale. The sale has a payment
-  on just the dates that a lot has one, and it's the sum of the lots' payments on that date.
+  Each day pays its agreed share, to within a cent for each installment that's due on it. If the
+  amount being shared is above zero, no share is negative, and if it's below zero, none is positive.
+- VAT with `days` is the one exception to those terms. The lot's whole VAT balance is paid on that
+  day, and only the rest of its net proceeds is shared. So one payment may be a charge while another
+  is a credit.
+- The payments add up to net proceeds exactly, for each lot and for the sale.
+- The sale's totals are the sums of its lots' figures. Its payments are the lots' payments, added up
+  by date.
 
 For the command:
 
-- It settles the very contract and tickets that the readers returned, and writes that settlement's
-  statement or JSON, unchanged. Once it has read its command line, it exits with 0 only if that
-  write succeeded.
-- The JSON that it makes of a settlement reads back as the same settlement.
+- It settles the contract and tickets just as they were read, and prints the statement or JSON that
+  it made of that settlement. Whether the statement shows the right figures is only tested.
+- The JSON reads back as the same settlement.
+- Once it has accepted its command line, it exits with 0 only if the sale was settled and all the
+  output was written.
 
 ### Where the proofs stop
 They start from a `Contract` and `Ticket`s that have already been read, so they don't say that those
 match the files. They rely on what Stet's own library claims of decimals, dates and JSON. They don't
 say which installments or lots get the odd cents, or which problem is reported when a sale has
 several. Only `settle` is proved not to panic, and not the readers or the writers.
+src/soundness.stet has the exact meanings of "sound" and "fit".
 
 ### Checked at run time
 A record's own rules, such as that a percentage is at most 100, are checked whenever one is made.
