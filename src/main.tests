@@ -368,3 +368,14 @@ test "a lot that sold nothing has its bonus of 0 in the JSON" with scenarios {
     expect lot.contains(`"price_per_kg":2150.5000,"bonus":0.00,"gross":0.00,`)
   })
 }
+
+test "a weight's thousands mark isn't blamed on the rejects" with scenarios {
+  with_demo(() => {
+    write_file("tickets", tickets.replace("6620", "6.620"))
+    expect run_command("contract tickets") == CommandResult {
+      exit_code: 2,
+      stderr: "settle: tickets: kg: could have a thousands mark. "
+        + "Leave that out, or drop the last 0 of the decimals, on line 2\n",
+    }
+  })
+}
