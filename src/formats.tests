@@ -122,16 +122,32 @@ type Thousands = Int where 1000 <= it <= 999_999
 
 fn marked(number: Int, mark: Str) -> Text { "{number}".with_commas().replace(",", mark) }
 
-test "a weight with its thousands marked is refused" (drawn: Thousands) {
+// The other figures are drawn too, so that a thousandth of the weight breaks each of their rules.
+test "a weight with its thousands marked is refused for that, whatever else is on its ticket" (
+  drawn: Thousands,
+  ticket: Ticket,
+) {
   kg = if each(true, false) { drawn } else { drawn - drawn % 10 }
   separator = each(",", ";", "\t", "|")
   cell = "\"{marked(kg, each(".", ","))}\""
-  (column, figures) = each(("kg", "KG,0,0"), ("rejected_kg", "1000000,1,KG"))
-  text = "{heading}1,A,cow,penned,9,{figures}".replace(",", separator).replace("KG", cell)
-  expect tickets_error(text).starts_with("{column}: ")
+  (column, figures) = each(
+    ("kg", "KG,{ticket.rejected_head},{ticket.rejected_kg.units / 100}"),
+    ("rejected_kg", "{ticket.kg.units / 100},{ticket.rejected_head},KG"),
+  )
+  text = "{heading}1,A,cow,penned,{ticket.head},{figures}".replace(",", separator)
+  expect tickets_error(text.replace("KG", cell))
+    .starts_with("{column}: could have a thousands mark. ")
 }
 
-test "so is a figure anywhere in the contract" (drawn: Thousands) {
+test "so is a weight in the contract" (drawn: Thousands) {
+  kg = if each(true, false) { drawn } else { drawn - drawn % 10 }
+  (name, usual) = each(("target_kg", 180), ("tolerance_kg", 10))
+  figure = each(marked(kg, "."), "\"{marked(kg, ".")}\"", "\"{marked(kg, ",")}\"")
+  expect contract_error("{name}\": {usual}", "{name}\": {figure}")
+    .starts_with("\"lots[0].slide.{name}\": could have a thousands mark. ")
+}
+
+test "a figure with its thousands marked is refused anywhere in the contract" (drawn: Thousands) {
   number = if each(true, false) { drawn } else { drawn - drawn % 10 }
   field = each(
     `"days": 7`,
