@@ -67,6 +67,8 @@
   repeats a heading.
 - A true weight such as `450.500` is refused as if it had a thousands mark, and has to be written
   `450.5`. `1900.500` is read.
+- A figure that could have a thousands mark is refused for that reason, ahead of anything that
+  follows from its size or its number of places.
 - A levy with none of its three parts is charged as 0.
 - A figure that doesn't fit in 64 bits of its smallest unit, or a payment after the year 9999, is
   refused. That covers the head, pay weight, gross value, costs, net proceeds and payments of each

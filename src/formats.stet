@@ -7,11 +7,14 @@ import ./tickets { Ticket }
 
 // An unknown field is refused, since a misspelled "freight" or "slide" would change the proceeds.
 pub fn read_contract(text: Str) -> Contract {
-  contract = json.decode_strict<Contract>(text)
+  // A Contract doesn't keep how its figures were written, or which were left out. A repeated field
+  // is left for decoding to refuse, since that names it.
+  written = json.parse_with(text, json.Options { allow_duplicates: true })
 
-  // A Contract doesn't keep how its figures were written, or which were left out.
-  written = json.parse(text)
+  // This comes first, since a figure that's misread may break other rules too.
   refuse_thousands_marks(written.root())
+
+  contract = json.decode_strict<Contract>(text)
   refuse_mixed_parts(written.at("payments"))
   for lot in written.at("lots").items() { refuse_mixed_parts(lot.at("payments")) }
   contract
@@ -24,11 +27,14 @@ pub fn read_tickets(text: Str) -> List<Ticket> {
   separator = separator_of(text)
   decimal_mark: csv.DecimalMark = if separator == ';' { :comma } else { :point }
   options = csv.RecordOptions { trim_cells: true, decimal_mark }
-  tickets = csv.decode<Ticket>(text, separator, options)
 
-  // A Ticket doesn't keep how its weights were written, so they're read again as text.
-  _ = csv.decode<WrittenWeights>(text, separator, options)
-  tickets
+  // The weights are read as text first, since one that's misread may break a Ticket's rules too.
+  // Wrong headings are left for decoding the tickets to report.
+  if has_ticket_columns(text, separator) {
+    _ = csv.decode<WrittenWeights>(text, separator, options)
+  }
+
+  csv.decode<Ticket>(text, separator, options)
 }
 
 // The separator that splits the first row into a ticket's columns. If none does, the file will be
@@ -48,10 +54,11 @@ data WrittenWeights { kg: WrittenFigure, rejected_kg: WrittenFigure }
 
 WrittenWeights is csv.Csv
 
-// A weight has two places, so one that gets this far with three ends in 0.
 type WrittenFigure = Text
-  where not could_mark_thousands(it),
-    "could have a thousands mark. Leave that out, or drop the last 0 of the decimals"
+  where not (could_mark_thousands(it) and it.ends_with("0")),
+    "could have a thousands mark. Leave that out, or drop the last 0 of the decimals",
+    not could_mark_thousands(it),
+    "could have a thousands mark. Leave that out, or give at most 2 decimal places"
 
 // Whether a figure is written like 10.850, which a breeder may well mean as 10850.
 fn could_mark_thousands(figure: Str) -> Bool {
@@ -59,28 +66,45 @@ fn could_mark_thousands(figure: Str) -> Bool {
   whole.to_int() is some(1..=999) and decimals.size == 3 and decimals.parse_digits(10) is not none
 }
 
-// allow(may-not-terminate): it walks a text that was read as a Contract, which has a fixed depth.
+type Quantity = weight | money | price
+
+// The fields whose thousands mark could pass for a decimal mark. A whole number can't have either,
+// and a percentage is never in the thousands.
+table quantity_in(field: Str) -> Quantity? {
+  "target_kg" or "tolerance_kg" => :weight
+  "freight" or "bonus_per_head" or "per_head" or "per_lot" or "exempt" => :money
+  "price_per_kg" or "discount_per_kg_over" or "premium_per_kg_under" or "max_change" => :price
+  else                          => none
+}
+
+// allow(may-not-terminate): it walks a parsed text, whose depth the parser limits.
 fn refuse_thousands_marks(node: json.Node) {
   match node.value() {
-    :number(figure) | :text(figure) => if could_mark_thousands(figure) {
-      fail error_at(
-        node,
-        if figure.ends_with("0") {
-          "could have a thousands mark. Leave that out, or drop the last 0 of the decimals"
-        } else {
-          "could have a thousands mark. Leave that out, or add a 0 after the decimals"
-        },
-      )
-    }
     :list(items) => for item in items { refuse_thousands_marks(item) }
     :object(members) => for member in members {
-      // A name may be any text, and a percentage is never in the thousands.
-      is_exempt =
-        member.name is "id" | "name" | "weighing" | "percent" or member.name.ends_with("_percent")
-      if not is_exempt { refuse_thousands_marks(member.value) }
+      if quantity_in(member.name) is some(quantity) {
+        refuse_thousands_mark(member.value, quantity)
+      } else {
+        refuse_thousands_marks(member.value)
+      }
     }
     else => {}
   }
+}
+
+fn refuse_thousands_mark(node: json.Node, quantity: Quantity) {
+  (:number(figure) | :text(figure)) = node.value() else return
+  if not could_mark_thousands(figure) { return }
+
+  advice: error.Sentence = if figure.ends_with("0") {
+    "drop the last 0 of the decimals"
+  } else if quantity is :price {
+    "add a 0 after the decimals"
+  } else {
+    "give at most 2 decimal places"
+  }
+
+  fail error_at(node, "could have a thousands mark. Leave that out, or {advice}")
 }
 
 // A `parts` that's left out is read as 1, which beside a 40 would be next to nothing.
@@ -96,6 +120,6 @@ fn refuse_mixed_parts(terms: json.Node) {
 fn error_at(node: json.Node, reason: error.Sentence) -> json.Error {
   problem = node.error(reason)
 
-  // The path would be hidden as private, but its names are all the contract's own fields.
+  // The path would be hidden as private, but it has only the names of fields.
   problem.with_logged_path("{problem.path}")
 }

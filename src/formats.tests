@@ -22,7 +22,7 @@ test "tickets are read with commas, or with semicolons and a decimal comma" {
 
   spanish = "\u{feff}" + heading.replace(",", ";") + "7;A;steer_calf;off_pasture;10;1900,5;0;0\r\n"
   expect read_tickets(spanish) == expected
-  expect tickets_error(spanish.replace("1900,5", "1.900"))
+  expect tickets_error(spanish.replace("1900,5", "1900.5"))
     == "kg: has a point, but its decimal mark should be a comma, on line 2"
 }
 
@@ -49,6 +49,7 @@ test "a ticket that contradicts itself is refused" {
 test "a misspelled heading or field is refused" {
   expect tickets_error(heading.replace("rejected_head", "rejects")).contains("there's no column")
   expect contract_error("freight", "frieght").contains("frieght isn't allowed here")
+  expect tickets_error("Scale 2\n{heading}").starts_with("ticket: there's no column")
 }
 
 test "a contract's figures are checked as they're read" {
@@ -69,7 +70,7 @@ test "a row that could be read in two ways is refused" {
     ("5,1900,,", "rejected_head: is empty, but must be a whole number"),
     ("5,1900", "a row has a different number of cells than the header"),
     ("5,1,900,0,0", "a row has a different number of cells than the header"),
-    (`5,"1,900",0,0`, "kg: must be a number with at most 2 decimal places"),
+    (`5,"1900,5",0,0`, "kg: must be a number with at most 2 decimal places"),
     ("5,1900.005,0,0", "kg: must be a number with at most 2 decimal places"),
   )
   expect tickets_error("{heading}1,A,cow,penned,{row}\n") == "{message}, on line 2"
@@ -116,6 +117,20 @@ test "a thousands mark isn't taken for a decimal mark" {
   expect tickets_error("{heading}1,A,cow,penned,24,10.850,0,0\n") == "kg: {advice}, on line 2"
   expect contract_error("850000", "850.000") == `"lots[0].freight": ` + advice
   expect contract_error("2150.50", "2.150") == `"lots[1].price_per_kg": ` + advice
+}
+
+test "a weight that can't drop a last 0 is told to have two places" {
+  advice = "could have a thousands mark. Leave that out, or give at most 2 decimal places"
+  expect tickets_error("{heading}1,A,cow,penned,24,10.855,0,0\n") == "kg: {advice}, on line 2"
+  expect contract_error("180", "1.205") == `"lots[0].slide.target_kg": ` + advice
+}
+
+test "a thousands mark is the reason even where it isn't the file's decimal mark" {
+  text = each(
+    "{heading}1,A,cow,penned,5,\"1,900\",0,0\n",
+    heading.replace(",", ";") + "1;A;cow;penned;5;1.900;0;0\n",
+  )
+  expect tickets_error(text).starts_with("kg: could have a thousands mark. ")
 }
 
 type Thousands = Int where 1000 <= it <= 999_999
@@ -395,7 +410,7 @@ test "a bonus per head follows the rules for money" {
   (bonus, message) = each(
     ("-1", "can't be negative"),
     ("0.005", "must have at most 2 digits after the point"),
-    ("12.505", "must have at most 2 digits after the point"),
+    ("12.505", "could have a thousands mark. Leave that out, or give at most 2 decimal places"),
     ("12.500", "could have a thousands mark. Leave that out, or drop the last 0 of the decimals"),
   )
   expect contract_error("850000", `850000, "bonus_per_head": ` + bonus)
