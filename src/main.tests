@@ -379,3 +379,40 @@ test "a weight's thousands mark isn't blamed on the rejects" with scenarios {
     }
   })
 }
+
+const average_range = "average weight must be from 20 to 1,500 kg"
+
+test "rejects whose weight runs into an extra column are refused" with scenarios {
+  with_demo(() => {
+    noted = tickets.replace("\n", ",\n").replace("rejected_kg,", "rejected_kg,note")
+    write_file("tickets", noted.replace("10850,0,0,", "10850,3,1,240"))
+    expect run_command("contract tickets") == CommandResult {
+      exit_code: 2,
+      stderr: "settle: tickets: the rejected animals' {average_range}, on line 4\n",
+    }
+  })
+}
+
+test "so are sold animals that are a hundredth of a kilogram too heavy in all" with scenarios {
+  with_demo(() => {
+    bulls = `"lots": [{ "id": "A", "class": "bull", "head": 4, "price_per_kg": 1900 }] }`
+    write_file("contract", contract.cut_text(`"lots"`).0 + bulls)
+    write_file("tickets", tickets.cut_text("1041").0 + "1,A,bull,off_pasture,4,5100.01,1,600\n")
+    expect run_command("contract tickets") == CommandResult {
+      exit_code: 2,
+      stderr: "settle: tickets: the sold animals' {average_range}, on line 2\n",
+    }
+  })
+}
+
+test "so is a slide whose target is the whole lot's weight" with scenarios {
+  with_demo(() => {
+    uncapped = contract.replace(`"max_change": 200`, `"max_change": null`)
+    write_file("contract", uncapped.replace(`"target_kg": 180`, `"target_kg": 10800`))
+    expect run_command("contract tickets") == CommandResult {
+      exit_code: 2,
+      stderr: `settle: contract: "lots[0].slide.target_kg": `
+        + "must be from 20 to 1,500 kg, since it's for one animal\n",
+    }
+  })
+}
