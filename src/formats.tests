@@ -1,6 +1,6 @@
 import ./payments { Parts, Terms }
 import ./samples { calf_ticket }
-import ./units { Price, Weight }
+import ./units { Class, Price, Weight }
 
 const heading = "ticket,lot,class,weighing,head,kg,rejected_head,rejected_kg\n"
 const demo_contract: Str = embed "../demo/contract.json"
@@ -415,4 +415,99 @@ test "a bonus per head follows the rules for money" {
   )
   expect contract_error("850000", `850000, "bonus_per_head": ` + bonus)
     == `"lots[0].bonus_per_head": ` + message
+}
+
+// Some animals, whose weight is drawn on, beside or between the edges of the range.
+type Herd = Int where 0 <= it <= 200
+type AnimalKg = Int where 20 <= it <= 1500
+type Nudge = Int where -1 <= it <= 1
+type Build = lightest | heaviest | usual(AnimalKg) | any_weight(u32)
+data Animals { head: Herd, build: Build, nudge: Nudge }
+
+fn Animals.kg(self) -> Weight {
+  if @head == 0 { return 0 }
+  hundredths: Int = match @build {
+    :lightest => 2000 * @head
+    :heaviest => 150_000 * @head
+    :usual(each_kg) => 100 * each_kg * @head
+    :any_weight(all) => Int(all) + 2
+  }
+
+  Weight.units(hundredths + @nudge)
+}
+
+fn Animals.could_be_cattle(self) -> Bool { 2000 * @head <= @kg().units <= 150_000 * @head }
+
+test "a ticket is read just if its sold animals and its rejects each average 20 to 1,500 kg" (
+  class: Class,
+  sold: Animals,
+  rejected: Animals,
+) {
+  if sold.head + rejected.head == 0 { return }
+  ticket = Ticket {
+    ..calf_ticket("2", sold.head + rejected.head, sold.kg() + rejected.kg()),
+    class,
+    rejected_head: rejected.head,
+    rejected_kg: rejected.kg(),
+  }
+
+  text = "{heading}1,A,cow,penned,1,400,0,0\n2,A,{class.name},off_pasture,"
+    + "{ticket.head},{ticket.kg},{ticket.rejected_head},{ticket.rejected_kg}\n"
+  if sold.could_be_cattle() and rejected.could_be_cattle() {
+    expect read_tickets(text)[1] == ticket
+  } else {
+    part = if sold.could_be_cattle() { "rejected" } else { "sold" }
+    expect tickets_error(text)
+      == "the {part} animals' average weight must be from 20 to 1,500 kg, on line 3"
+  }
+}
+
+test "a target is read just if it's from 20 to 1,500 kg" (build: Build, nudge: Nudge) {
+  animal = Animals { head: 1, build, nudge }
+  expect contract_error(`"target_kg": 180`, "\"target_kg\": {animal.kg()}")
+    == if animal.could_be_cattle() {
+      "accepted"
+    } else {
+      `"lots[0].slide.target_kg": must be from 20 to 1,500 kg, since it's for one animal`
+    }
+}
+
+// Animals that weigh a tonne or more together.
+type Tonnes = Int where 1 <= it <= 99
+type Cell = Int where 0 <= it <= 999
+type GrownKg = Int where 100 <= it <= 750
+data Load { tonnes: Tonnes, more_kg: Cell, about_each_kg: GrownKg }
+
+fn Load.kg(self) -> Int { 1000 * @tonnes + @more_kg }
+fn Load.head(self) -> Int { @kg() / @about_each_kg }
+
+// An extra column, with a number in it that could pass for one of the ticket's.
+data Extra { at: Column, cell: Cell }
+
+test "a weight whose comma splits it in two is never taken, whatever extra columns there are" (
+  sold: Load,
+  rejected: Load,
+  extras: [Extra; 2],
+) {
+  (kg_mark, rejected_mark) = each((",", ""), ("", ","), (",", ","))
+  head = sold.head() + rejected.head()
+  var columns: List<(Text, Text)> = [
+    ("head", "{head}"),
+    ("kg", marked(sold.kg() + rejected.kg(), kg_mark)),
+    ("rejected_head", "{rejected.head()}"),
+    ("rejected_kg", marked(rejected.kg(), rejected_mark)),
+  ]
+
+  for n, extra in extras[..each(0..=2)] {
+    columns.insert(extra.at % (columns.size + 1), ("extra {n}", "{extra.cell}"))
+  }
+
+  // Each comma adds a cell, and there's a last column that the row leaves out for each.
+  notes = ",note".repeat(kg_mark.size) + ",remark".repeat(rejected_mark.size)
+  text = "ticket,lot,class,weighing,{columns.map(column => column.0).join(",")}{notes}\n"
+    + "1,A,cow,penned,{columns.map(column => column.1).join(",")}\n"
+
+  // If it's read at all, its head isn't the contract's, and that refuses the sale.
+  tickets = read_tickets(text) catch _ { return }
+  expect tickets[0].head != head
 }
