@@ -23,7 +23,8 @@
     passed over in silence.
 11. In a list of payments that's read from my contract, no share is assumed beside one that I wrote
     down.
-12. A figure written with a thousands mark is never settled as a thousandth of itself.
+12. A figure written with a thousands mark is never settled as a thousandth of itself, whatever
+    other columns the tickets have.
 13. Each withholding is taken once for the sale, and its lots' shares add up to it exactly, each
     within a cent of its true share.
 14. A bonus is in its lot's gross value exactly once, and never changes the price per kg.

@@ -79,6 +79,11 @@ negative.
 `head` and `kg` are of the whole group on the scale, and `rejected_head` and `rejected_kg` are the
 part of it that was rejected, or 0. A file that's separated by semicolons uses a decimal comma.
 
+**An animal weighs from 20 to 1,500 kg,** both included, whatever its class. A ticket is refused, with
+its line, if the exact average before shrink of its sold animals, or of its rejected ones, is outside
+that range. A part with no animals is skipped. A slide's `target_kg` has to be in the range too. A
+wrong weight inside the range is believed, even in a file that's cut short in its last figure.
+
 ## The library
 Add it to your project with `stet add THIS_FOLDER pampas/cattle_sale`.
 [cattle_sale.stet](cattle_sale.stet) lists all that it offers. `settle(contract, tickets)` returns a

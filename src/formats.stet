@@ -1,9 +1,11 @@
 // Reads a contract from JSON, and scale tickets from CSV.
 import csv
 import error
+import format
 import json
 import ./contract { Contract }
 import ./tickets { Ticket }
+import ./units { Weight }
 
 // An unknown field is refused, since a misspelled "freight" or "slide" would change the proceeds.
 pub fn read_contract(text: Str) -> Contract {
@@ -16,7 +18,11 @@ pub fn read_contract(text: Str) -> Contract {
 
   contract = json.decode_strict<Contract>(text)
   refuse_mixed_parts(written.at("payments"))
-  for lot in written.at("lots").items() { refuse_mixed_parts(lot.at("payments")) }
+  for lot in written.at("lots").items() {
+    refuse_mixed_parts(lot.at("payments"))
+    refuse_odd_target(lot.at("slide"))
+  }
+
   contract
 }
 
@@ -34,8 +40,25 @@ pub fn read_tickets(text: Str) -> List<Ticket> {
     _ = csv.decode<WrittenWeights>(text, separator, options)
   }
 
-  csv.decode<Ticket>(text, separator, options)
+  csv.decode<Row>(text, separator, options).map(row => row.ticket.value)
 }
+
+// Whether `head` animals of any class could weigh `kg` together. The average is exact, and isn't
+// worked out, so that no animals and no weight pass too.
+fn could_weigh(head: Int, kg: Weight) -> Bool {
+  i128(head) * Weight(20).units <= kg.units <= i128(head) * Weight(1500).units
+}
+
+// The range isn't one of a Ticket's own rules, or code that builds one outside it would panic.
+data Row { ticket: format.Flat<Ticket> }
+  where could_weigh(
+    ticket.value.head - ticket.value.rejected_head,
+    ticket.value.kg - ticket.value.rejected_kg,
+  ), "the sold animals' average weight must be from 20 to 1,500 kg",
+    could_weigh(ticket.value.rejected_head, ticket.value.rejected_kg),
+    "the rejected animals' average weight must be from 20 to 1,500 kg"
+
+Row is csv.Csv
 
 // The separator that splits the first row into a ticket's columns. If none does, the file will be
 // refused, and a guess is only for the sake of the message.
@@ -114,6 +137,15 @@ fn refuse_mixed_parts(terms: json.Node) {
   gives_parts = terms.items().map(payment => payment.at("parts").has_value())
   if gives_parts.has(true) and gives_parts.has(false) {
     fail error_at(terms, "give parts for every payment, or for none")
+  }
+}
+
+fn refuse_odd_target(slide: json.Node) {
+  if not slide.has_value() { return }
+
+  target = slide.at("target_kg")
+  if not could_weigh(1, target.decode<Weight>()) {
+    fail error_at(target, "must be from 20 to 1,500 kg, since it's for one animal")
   }
 }
 

@@ -84,9 +84,25 @@ test "columns may be in any order, and an extra one is ignored" {
     == [Ticket { ..calf_ticket("7", 10, 1900.5), rejected_head: 1, rejected_kg: 150 }]
 }
 
+// The nearest ticket whose animals are all in the range, and whose weight still fits.
+fn as_cattle(ticket: Ticket) -> Ticket {
+  most = 10_000_000_000_000
+  sold = min(ticket.head - ticket.rejected_head, most)
+  rejected = min(ticket.rejected_head, most)
+  sold_units = (ticket.kg - ticket.rejected_kg).units.clamp(2000 * sold, 150_000 * sold)
+  rejected_units = ticket.rejected_kg.units.clamp(2000 * rejected, 150_000 * rejected)
+  Ticket {
+    ..ticket,
+    head: sold + rejected,
+    kg: Weight.units(sold_units + rejected_units),
+    rejected_head: rejected,
+    rejected_kg: Weight.units(rejected_units),
+  }
+}
+
 test "any tickets are read back as they were written" (drawn: List<Ticket>, has_semicolons: Bool) {
   var tickets = List<Ticket>(), text = copy heading
-  for ticket in drawn {
+  for ticket in drawn.map(each => as_cattle(each)) {
     tickets.push(Ticket { ..ticket, id: "{tickets.size}", lot: "A", weighing: "penned" })
     text.add("{tickets.size - 1},A,{ticket.class.name},penned,{ticket.head},{ticket.kg},")
     text.add("{ticket.rejected_head},{ticket.rejected_kg}\n")
@@ -180,7 +196,8 @@ test "a figure with its thousands marked is refused anywhere in the contract" (d
   )
   name = field.cut(' ').0
   quote = each("", "\"")
-  expect contract_error(field, "{name} {number}") == "accepted"
+  unmarked = if name.contains("target_kg") { min(number, 1500) } else { number }
+  expect contract_error(field, "{name} {unmarked}") == "accepted"
   expect contract_error(field, "{name} {quote}{marked(number, ".")}{quote}").contains(name[1..])
 }
 
@@ -217,8 +234,9 @@ test "the advice on a price gives either meaning, when it's followed" (drawn: Th
 }
 
 test "a figure or a name that has only one meaning is still read" {
-  kg = each("1900.500", "0.500", "450.50", "450.5000")
-  expect read_tickets("{heading}1.040,1.040,cow,1.040,1,{kg},0,0\n")[0].kg == Weight.read(kg)
+  kg = each("1900.500", "9000.500", "450.50", "450.5000")
+  expect read_tickets("{heading}1.040,1.040,cow,1.040,10,{kg},0,0\n")[0].kg == Weight.read(kg)
+  expect tickets_error("{heading}1,A,cow,penned,1,0.500,0,0\n").contains("average")
 
   (from, to) = each(
     ("1.05", "1.050"),
@@ -462,6 +480,11 @@ test "a ticket is read just if its sold animals and its rejects each average 20 
   }
 }
 
+test "the largest head and the largest weight are out of the range, and don't overflow it" {
+  figures = each("{Int.max_value()},1000", "1,{Weight.units(Int.max_value())}")
+  expect tickets_error("{heading}1,A,cow,penned,{figures},0,0\n").contains("average")
+}
+
 test "a target is read just if it's from 20 to 1,500 kg" (build: Build, nudge: Nudge) {
   animal = Animals { head: 1, build, nudge }
   expect contract_error(`"target_kg": 180`, "\"target_kg\": {animal.kg()}")
@@ -508,6 +531,6 @@ test "a weight whose comma splits it in two is never taken, whatever extra colum
     + "1,A,cow,penned,{columns.map(column => column.1).join(",")}\n"
 
   // If it's read at all, its head isn't the contract's, and that refuses the sale.
-  tickets = read_tickets(text) catch _ { return }
-  expect tickets[0].head != head
+  tickets = read_tickets(text) catch _ { List<Ticket>() }
+  expect tickets.all(ticket => ticket.head != head)
 }
