@@ -534,3 +534,11 @@ test "a weight whose comma splits it in two is never taken, whatever extra colum
   tickets = read_tickets(text) catch _ { List<Ticket>() }
   expect tickets.all(ticket => ticket.head != head)
 }
+
+const weight_first = "ticket,lot,class,weighing,head,kg,rejected_kg,rejected_head,note\n"
+
+test "rejects of 21,001 kg aren't taken for one animal of 21 kg" {
+  expect tickets_error("{weight_first}1,A,cow,penned,100,45000,21,001,50\n")
+    == "rejected_kg: could have a thousands mark that splits it in two. "
+      + "Leave that out, or add .0 to the weight, on line 2"
+}
