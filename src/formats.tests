@@ -1,3 +1,4 @@
+import random
 import ./payments { Parts, Terms }
 import ./samples { calf_ticket }
 import ./units { Class, Price, Weight }
@@ -504,13 +505,11 @@ data Load { tonnes: Tonnes, more_kg: Cell, about_each_kg: GrownKg }
 fn Load.kg(self) -> Int { 1000 * @tonnes + @more_kg }
 fn Load.head(self) -> Int { @kg() / @about_each_kg }
 
-// An extra column, with a number in it that could pass for one of the ticket's.
-data Extra { at: Column, cell: Cell }
-
-test "a weight whose comma splits it in two is never taken, whatever extra columns there are" (
+test "a weight whose comma splits it in two is never taken, whatever the columns are" (
   sold: Load,
   rejected: Load,
-  extras: [Extra; 2],
+  extras: [Cell; 2],
+  seed: u64,
 ) {
   (kg_mark, rejected_mark) = each((",", ""), ("", ","), (",", ","))
   head = sold.head() + rejected.head()
@@ -521,9 +520,10 @@ test "a weight whose comma splits it in two is never taken, whatever extra colum
     ("rejected_kg", marked(rejected.kg(), rejected_mark)),
   ]
 
-  for n, extra in extras[..each(0..=2)] {
-    columns.insert(extra.at % (columns.size + 1), ("extra {n}", "{extra.cell}"))
-  }
+  // An extra column has a number that could pass for one of the ticket's.
+  for n, cell in extras[..each(0..=2)] { columns.push(("extra {n}", "{cell}")) }
+  var rng = random.new(seed)
+  rng.shuffle(edit columns)
 
   // Each comma adds a cell, and there's a last column that the row leaves out for each.
   notes = ",note".repeat(kg_mark.size) + ",remark".repeat(rejected_mark.size)
