@@ -40,7 +40,9 @@ pub fn read_tickets(text: Str) -> List<Ticket> {
     _ = csv.decode<WrittenWeights>(text, separator, options)
   }
 
-  csv.decode<Row>(text, separator, options).map(row => row.ticket.value)
+  tickets = csv.decode<Row>(text, separator, options).map(row => row.ticket.value)
+  if separator == ',' { refuse_split_rejects(text, options) }
+  tickets
 }
 
 // Whether `head` animals of any class could weigh `kg` together. The average is exact, and isn't
@@ -59,6 +61,32 @@ data Row { ticket: format.Flat<Ticket> }
     "the rejected animals' average weight must be from 20 to 1,500 kg"
 
 Row is csv.Csv
+
+// Between commas 21,001 is two cells, and an extra column can hide that. The range catches it,
+// unless it moves a smaller number into a head column too. A wrong `head` refuses the sale, but
+// nothing else would catch a wrong `rejected_head`.
+fn refuse_split_rejects(text: Str, options: csv.RecordOptions) {
+  var rows = csv.named_reader(text, ',')
+  kg_at = rows.names.find_where(name => name.trim() == "rejected_kg") else panic("it was read")
+  head_at = rows.names.find_where(name => name.trim() == "rejected_head") else panic("it was read")
+  if head_at < kg_at or rows.names.size == csv.column_names<Ticket>().size { return }
+
+  while rows.next() {
+    figure = "{rows.row[kg_at]},{rows.row[kg_at + 1]}"
+    if not could_mark_thousands(figure.cut('.').0) { continue }
+
+    kg = Weight.read(figure.trim().replace(",", "")) else continue
+    head = rows.decode<Ticket>(options).head
+    later_numbers = rows.row[head_at + 1..].filter_map(cell => cell.trim().to_int())
+    if later_numbers.any(rejected => rejected <= head and could_weigh(rejected, kg)) {
+      fail csv.RecordError {
+        column: "rejected_kg",
+        line: rows.line,
+        message: "could have a thousands mark that splits it in two. Leave that out, or add .0 to the weight",
+      }
+    }
+  }
+}
 
 // The separator that splits the first row into a ticket's columns. If none does, the file will be
 // refused, and a guess is only for the sake of the message.

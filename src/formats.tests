@@ -542,3 +542,16 @@ test "rejects of 21,001 kg aren't taken for one animal of 21 kg" {
     == "rejected_kg: could have a thousands mark that splits it in two. "
       + "Leave that out, or add .0 to the weight, on line 2"
 }
+
+test "that advice gives either meaning, and a row with only one is still read" {
+  (cells, head, kg) = each(
+    ("21001,50,", 50, Weight(21_001)),
+    ("21.0,001,50", 1, Weight(21)),
+    ("21,1,50", 1, Weight(21)),
+    ("21,001,lame", 1, Weight(21)),
+    ("21,001,14", 1, Weight(21)),
+    ("21,001,101", 1, Weight(21)),
+  )
+  ticket = read_tickets("{weight_first}1,A,cow,penned,100,45000,{cells}\n")[0]
+  expect ticket.rejected_head == head and ticket.rejected_kg == kg
+}
