@@ -416,3 +416,14 @@ test "so is a slide whose target is the whole lot's weight" with scenarios {
     }
   })
 }
+
+test "a freight with only its last thousands mark is refused" with scenarios {
+  with_demo(() => {
+    write_file("contract", contract.replace("850000", "1250.000"))
+    expect run_command("contract tickets") == CommandResult {
+      exit_code: 2,
+      stderr: `settle: contract: "lots[0].freight": `
+        + "could have a thousands mark. Leave that out, or drop the last 0 of the decimals\n",
+    }
+  })
+}
