@@ -1,21 +1,24 @@
 import random
 import ./payments { Parts, Terms }
 import ./samples { calf_ticket }
-import ./units { Class, Price, Weight }
+import ./units { Class, Money, Price, Weight }
 
 const heading = "ticket,lot,class,weighing,head,kg,rejected_head,rejected_kg\n"
 const demo_contract: Str = embed "../demo/contract.json"
+const taxed_contract: Str = embed "../demo/taxed_contract.json"
 
 fn tickets_error(text: Str) -> Text {
   _ = read_tickets(text) catch e { return "{e}" }
   "accepted"
 }
 
-// The error for the demo's contract after one change.
-fn contract_error(from: Str, to: Str) -> Text {
-  _ = read_contract(demo_contract.replace(from, to)) catch e { return "{e}" }
+fn error_of(contract: Str) -> Text {
+  _ = read_contract(contract) catch e { return "{e}" }
   "accepted"
 }
+
+// The error for the demo's contract after one change.
+fn contract_error(from: Str, to: Str) -> Text { error_of(demo_contract.replace(from, to)) }
 
 test "tickets are read with commas, or with semicolons and a decimal comma" {
   expected = [calf_ticket("7", 10, 1900.5)]
@@ -554,4 +557,34 @@ test "that advice gives either meaning, and a row with only one is still read" {
   )
   ticket = read_tickets("{weight_first}1,A,cow,penned,100,45000,{cells}\n")[0]
   expect ticket.rejected_head == head and ticket.rejected_kg == kg
+}
+
+type AtLeastThousand = Int where it >= 1000
+
+// A contract that's written as JSON has every field, so this covers any that's added later. Its
+// money is whatever has two places, and isn't a weight or a percentage.
+test "no amount of money is read with three places" (drawn: AtLeastThousand) {
+  lines = json.pretty(json.encode(read_contract(taxed_contract))).lines().map(line => Text(line))
+  meant = if each(true, false) { drawn } else { drawn - drawn % 1000 }
+  quote = each("", "\"")
+  var fields = Set<Text>()
+  for at, line in lines {
+    (name, rest) = line.trim().cut(':')
+    figure = (rest else "").trim().trim_suffix(",")
+    is_money =
+      figure.cut('.').1?.size == 2 and not name.contains("_kg") and not name.contains("percent")
+    if not is_money or not fields.add(name) { continue }
+
+    var slipped = copy lines
+    slipped[at] = line.replace(figure, "{quote}{meant / 1000}.{(meant % 1000).zero_pad(3)}{quote}")
+    expect error_of(slipped.join("\n")).contains("{name[1..]}: could have a thousands mark. ")
+  }
+
+  expect fields.size == 5
+}
+
+test "but an amount under 1, or with two places or four, is read" {
+  (written, freight) =
+    each(("0.250", Money(0.25)), ("1250.25", Money(1250.25)), ("1250.2500", Money(1250.25)))
+  expect read_contract(demo_contract.replace("850000", written)).lots[0].freight == freight
 }
