@@ -44,7 +44,9 @@ The classes are `steer_calf`, `heifer_calf`, `young_steer`, `steer`, `heifer`, `
 and `bull`. Prices have up to four decimal places, and money, weights and percentages up to two.
 Write no thousands marks. In either file, a figure with 1 to 999 before the point and exactly three
 places after it is refused, since `2.155` could mean 2155. If you do mean three places in a price,
-write `2.1550`. Percentages, names, and figures such as `0.125` and `1500.125` are read as written.
+write `2.1550`. Money never needs three places, so any amount of 1 or more that has exactly three is
+refused, such as a `freight` of `1250.000`. Percentages, names, prices such as `0.125` and
+`1500.125`, and weights such as `9000.500` are read as written.
 
 A sale is refused if a class's shrink rule has a weighing that's on no ticket, of any class, and in
 no rule for all classes, since it may be misspelled. Any other rule may go unused, so one contract

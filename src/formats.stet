@@ -73,7 +73,7 @@ fn refuse_split_rejects(text: Str, options: csv.RecordOptions) {
 
   while rows.next() {
     figure = "{rows.row[kg_at]},{rows.row[kg_at + 1]}"
-    if not could_mark_thousands(figure.cut('.').0) { continue }
+    if not could_mark_thousands(figure.cut('.').0, :weight) { continue }
 
     kg = Weight.read(figure.trim().replace(",", "")) else continue
     head = rows.decode<Ticket>(options).head
@@ -106,15 +106,18 @@ data WrittenWeights { kg: WrittenFigure, rejected_kg: WrittenFigure }
 WrittenWeights is csv.Csv
 
 type WrittenFigure = Text
-  where not (could_mark_thousands(it) and it.ends_with("0")),
+  where not (could_mark_thousands(it, :weight) and it.ends_with("0")),
     "could have a thousands mark. Leave that out, or drop the last 0 of the decimals",
-    not could_mark_thousands(it),
+    not could_mark_thousands(it, :weight),
     "could have a thousands mark. Leave that out, or give at most 2 decimal places"
 
 // Whether a figure is written like 10.850, which a breeder may well mean as 10850.
-fn could_mark_thousands(figure: Str) -> Bool {
+// Money never needs a third place, so for it that includes 1250.000.
+fn could_mark_thousands(figure: Str, quantity: Quantity) -> Bool {
   [whole, decimals] = figure.trim().split_in(ascii_set(".,")).list() else return false
-  whole.to_int() is some(1..=999) and decimals.size == 3 and decimals.parse_digits(10) is not none
+  thousands = whole.to_int() else return false
+  has_three_places = decimals.size == 3 and decimals.parse_digits(10) is not none
+  has_three_places and thousands >= 1 and (thousands <= 999 or quantity is :money)
 }
 
 type Quantity = weight | money | price
@@ -145,7 +148,7 @@ fn refuse_thousands_marks(node: json.Node) {
 
 fn refuse_thousands_mark(node: json.Node, quantity: Quantity) {
   (:number(figure) | :text(figure)) = node.value() else return
-  if not could_mark_thousands(figure) { return }
+  if not could_mark_thousands(figure, quantity) { return }
 
   advice: error.Sentence = if figure.ends_with("0") {
     "drop the last 0 of the decimals"

@@ -119,7 +119,7 @@ test "any tickets are read back as they were written" (drawn: List<Ticket>, has_
 test "a contract is never rounded or guessed at" {
   (from, to, message) = each(
     ("850000", `850000, "freight": 1`, `"lots[0].freight": appears twice`),
-    ("850000", "850000.005", `"lots[0].freight": must have at most 2 digits after the point`),
+    ("850000", "850000.0005", `"lots[0].freight": must have at most 2 digits after the point`),
     ("850000", "null", `"lots[0].freight": is null`),
     ("2027-01-07", "2027-02-30", `"sale_date": must be a date, such as 2026-01-02`),
     (`"head": 60`, `"head": 0`, `"lots[0]": a lot needs at least one animal`),
