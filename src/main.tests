@@ -427,3 +427,17 @@ test "a freight with only its last thousands mark is refused" with scenarios {
     }
   })
 }
+
+test "a levy that's a withholding but for its capitals or spaces is refused" with scenarios {
+  with_demo(() => {
+    levy = `{ "name": "NAME", "percent": 2 }, `.replace(
+      "NAME",
+      each("income tax", "Income tax ", "income tax "),
+    )
+    write_file("contract", taxed_contract.replace(`"levies": [`, `"levies": [` + levy))
+    expect run_command("contract tickets") == CommandResult {
+      exit_code: 1,
+      stderr: `settle: the contract has "Income tax" as both a levy and a withholding` + "\n",
+    }
+  })
+}
