@@ -11,9 +11,9 @@ import ./payments {
 import ./problems { Problem }
 import ./soundness {
   accepted_head, agreed_gross, agreed_totals_fit, agreed_weight, are_for_lots, bases_of,
-  has_problem, has_sound_withholdings, is_sound, is_sound_lot, is_stray, is_untaxed, lot_balance,
-  lot_base, lot_costs, lot_due, lot_fits, lot_proceeds_fit, lot_rest, lot_withheld, sale_fits,
-  sale_proceeds_fit, says_nothing_twice, tickets_for, values_fit,
+  has_problem, has_sound_withholdings, is_same_name, is_sound, is_sound_lot, is_stray, is_untaxed,
+  lot_balance, lot_base, lot_costs, lot_due, lot_fits, lot_proceeds_fit, lot_rest, lot_withheld,
+  sale_fits, sale_proceeds_fit, says_nothing_twice, tickets_for, values_fit,
 }
 import ./taxes {
   Base, VatAmounts, Withheld, Withholding, agreed_share, agreed_withholding, amount_at,
@@ -67,6 +67,11 @@ pub fn settle(contract: Contract, tickets: [Ticket]) -> Settlement fails Problem
       base = if tax.of is :gross { result.totals.gross.units } else { vat_paid(result.totals.vat) }
       amount_at(i, result.totals.withholdings) == agreed_withholding(tax, base)
     }
+  }
+
+  // No lot is charged twice under names that differ only in capitals or outer spaces.
+  claim if succeeds {
+    every lot in result.lots { charges_each_name_once(lot) }
   }
 
   // No shrink rule is passed over for a weighing that only classes' own rules know of.
@@ -445,6 +450,20 @@ spec fn are_withheld(lots: [SettledLot], contract: Contract, tickets: [Ticket]) 
         lots.map(lot => amount_at(i, lot.withholdings)),
         bases_of(tax.of, contract, tickets),
       )
+    }
+}
+
+spec fn charges_each_name_once(lot: SettledLot) -> Bool {
+  levies = lot.costs.levies
+  taxes = lot.withholdings
+  (every i in 0..levies.size {
+    every j in 0..i { not is_same_name(levies[i].name, levies[j].name) }
+  })
+    and (every i in 0..taxes.size {
+      every j in 0..i { not is_same_name(taxes[i].name, taxes[j].name) }
+    })
+    and every tax in taxes {
+      every levy in levies { not is_same_name(levy.name, tax.name) }
     }
 }
 

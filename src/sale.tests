@@ -1,3 +1,4 @@
+import ./costs { Levy }
 import ./payments { Installment }
 import ./samples { calf_ticket, calves, contract_for, day, shown, usual_vat }
 import ./taxes { Vat, Withholding }
@@ -248,4 +249,56 @@ test "a day's payment that doesn't fit is refused, though the sale's net proceed
   }
 
   expect settle_dear([half, Lot { ..half, id: "B" }, hauled], vat) fails Problem.too_large
+}
+
+// The names of different taxes, though some are alike.
+table TaxName | small: Str   | capitals: Str {
+  accented    | "retención"  | "RETENCIÓN"
+  plain       | "retencion"  | "RETENCION"
+  two_words   | "income tax" | "INCOME TAX"
+  one_word    | "incometax"  | "INCOMETAX"
+}
+
+table Margin | text: Str {
+  bare       | ""
+  spaces     | "  "
+  tab        | "\t"
+  no_break   | "\u{a0}"
+}
+
+data Charge { tax: TaxName, is_capital: [Bool; 10], before: Margin, after: Margin, is_levy: Bool }
+
+fn Charge.name(self) -> Text {
+  var name = Text(@before.text)
+  for at, small in @tax.small.char_list() {
+    name.push_char(if @is_capital[at] { @tax.capitals.char_list()[at] } else { small })
+  }
+
+  name + @after.text
+}
+
+test "a sale is settled just if no tax is in it twice, however its name is typed" (
+  drawn: [Charge; 3],
+) {
+  charges = drawn[..each(2, 3)]
+  levies = charges.filter(charge => charge.is_levy).map(charge => charge.name())
+  taxes = charges.filter(charge => not charge.is_levy).map(charge => charge.name())
+  contract = Contract {
+    ..contract_for([cows()]),
+    levies: levies.map(name => Levy { name, percent: 1 }),
+    withholdings: taxes.map(name => Withholding { name, percent: 1, of: :gross }),
+  }
+
+  repeated = charges.filter(charge => charges.count(other => other.tax == charge.tax) > 1)
+  settlement = settle(contract, [cow_ticket()]) catch problem {
+    expect problem is :repeated_levy(name)
+        | :repeated_withholding(name)
+        | :withholding_named_as_levy(name)
+      and repeated.any(charge => charge.name() == name)
+    return
+  }
+
+  expect repeated.is_empty()
+  expect settlement.lots[0].costs.levies.map(levy => levy.name) == levies
+  expect settlement.lots[0].withholdings.map(tax => tax.name) == taxes
 }

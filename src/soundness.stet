@@ -2,6 +2,7 @@
 // only for claims. They start from the contract and the tickets, and call none of the code that
 // they judge.
 import time { Date }
+import unicode
 import ./contract { Contract, Lot }
 import ./costs { agreed_costs }
 import ./payments { due_by_terms, due_whole, ends_by_year_9999, is_by_year_9999 }
@@ -49,6 +50,9 @@ pub spec fn has_sound_withholdings(contract: Contract) -> Bool {
         and (tax.of is :gross or contract.vat is not none)
     }
 }
+
+// Among levies and withholdings, capitals and spaces at either end don't count.
+pub spec fn is_same_name(a: Str, b: Str) -> Bool { unicode.name_key(a) == unicode.name_key(b) }
 
 // Each ticket is given once, and names one of the lots.
 pub spec fn are_for_lots(tickets: [Ticket], lots: [Lot]) -> Bool {
