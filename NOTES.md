@@ -29,6 +29,8 @@
     within a cent of its true share.
 14. A bonus is in its lot's gross value exactly once, and never changes the price per kg.
 15. A lot with no bonus has its value by weight as its gross value, and shows no bonus.
+16. No two levies or withholdings are charged under names that differ only in capitals or outer
+    spaces.
 
 ## Other rules
 - The slide is measured from the edge of the tolerance, and not from the target, so the price
@@ -62,8 +64,10 @@
   rule; a withholding that has a levy's name, or is of `vat` when there's no VAT; a class's shrink
   rule whose weighing is on no ticket and in no rule for all classes; and a ticket whose lot is
   unknown, whose class isn't its lot's, or that no shrink rule covers.
-- Names are compared exactly, so `a` and `A` are different lots. Spaces around a CSV cell are
-  dropped, but they're refused outside a cell's quotes.
+- Names other than levies' and withholdings' are compared exactly, so `a` and `A` are different
+  lots. Spaces around a CSV cell are dropped, but they're refused outside a cell's quotes.
+- In a levy's or a withholding's name, accents count, but not whether one was typed as part of its
+  letter. The refusal shows the later of two names, or the withholding's if the other is a levy's.
 - An unknown field in the contract is refused. An extra column in the tickets is ignored, unless it
   repeats a heading.
 - A true weight such as `450.500` is refused as if it had a thousands mark, and has to be written

@@ -71,7 +71,9 @@ is a credit.
 by, and is then shared among the lots in proportion to their own bases. None lowers another's base.
 `exempt` is allowed once for each sale, and other sales aren't known. So if another sale has used
 some of an allowance, give only what's left of it. A sale is refused if a withholding has the name
-of another or of a levy, or is of `vat` when the contract has no `vat`.
+of another or of a levy, or is of `vat` when the contract has no `vat`. Among levies and
+withholdings, names that differ only in capitals (`Ó` and `ó` too) or in spaces at either end are the
+same name. They're still shown as written.
 
 The statement and the JSON show VAT only if the contract has it, and withholdings only if it has
 some. In the JSON they're `vat` and `withholdings`, in each lot and in `totals`, and are never
@@ -152,6 +154,8 @@ For every settlement that it returns, with figures rounded as NOTES.md says:
 - Net proceeds are the gross value less commission, freight and levies, plus VAT on the cattle, less
   VAT on commission and freight, less withholdings. Each cost and each VAT is at the contract's
   rate.
+- No lot is charged two levies or withholdings under the same name. Here and above, "the same" is
+  what Stet's `unicode.name_key` says. That it ignores capitals and outer spaces is only tested.
 - Each withholding is taken once for the sale, at its percent of what the sale's base exceeds
   `exempt` by. The lots' shares add up to it exactly, and are in proportion to their bases, to less
   than a cent. No share is negative, or more than the lot's own base.

@@ -3,6 +3,7 @@ part lemmas/sale
 
 import json { Json }
 import time { Date }
+import unicode { name_key }
 import ./contract { Contract, Lot }
 import ./lots { SettledLot, Valuation, settle_lot, value_lot, vat_balance }
 import ./payments {
@@ -125,6 +126,7 @@ pub fn settle(contract: Contract, tickets: [Ticket]) -> Settlement fails Problem
     proof totals_are_agreed(lots, contract, tickets)
     proof proceeds_are_agreed(lots, contract, tickets)
     proof withholdings_add_up(lots, contract, tickets)
+    proof names_are_charged_once(lots, contract, tickets)
     proof taxes_fit(lots, contract, tickets)
     proof untaxed_proceeds_fit(lots, contract, tickets)
     Settlement {
@@ -145,13 +147,16 @@ fn check_contract(contract: Contract) {
   }
 
   if contract.lots.is_empty() { fail Problem.no_lots }
-  if first_repeat(contract.lots.map(lot => lot.id)) is some(id) { fail Problem.repeated_lot(id) }
-  if first_repeat(contract.levies.map(levy => levy.name)) is some(name) {
-    fail Problem.repeated_levy(name)
+  if first_repeat(contract.lots.map(lot => lot.id)) is some(at) {
+    fail Problem.repeated_lot(contract.lots[at].id)
   }
 
-  if first_repeat(contract.shrink.map(rule => (rule.weighing, rule.class))) is some((weighing, _)) {
-    fail Problem.repeated_shrink_rule(weighing)
+  if first_repeat(contract.levies.map(levy => name_key(levy.name))) is some(at) {
+    fail Problem.repeated_levy(contract.levies[at].name)
+  }
+
+  if first_repeat(contract.shrink.map(rule => (rule.weighing, rule.class))) is some(at) {
+    fail Problem.repeated_shrink_rule(contract.shrink[at].weighing)
   }
 }
 
@@ -161,13 +166,13 @@ fn check_withholdings(contract: Contract) {
     every tickets: [Ticket] { has_problem(contract, tickets, problem) }
   }
 
-  if first_repeat(contract.withholdings.map(tax => tax.name)) is some(name) {
-    fail Problem.repeated_withholding(name)
+  if first_repeat(contract.withholdings.map(tax => name_key(tax.name))) is some(at) {
+    fail Problem.repeated_withholding(contract.withholdings[at].name)
   }
 
-  levy_names = Set.of(contract.levies.map(levy => levy.name))
+  levy_names = Set.of(contract.levies.map(levy => name_key(levy.name)))
   for tax in contract.withholdings {
-    if levy_names.has(tax.name) { fail Problem.withholding_named_as_levy(tax.name) }
+    if levy_names.has(name_key(tax.name)) { fail Problem.withholding_named_as_levy(tax.name) }
     if tax.of is :vat and contract.vat is none { fail Problem.withholding_without_vat(tax.name) }
   }
 }
@@ -175,7 +180,9 @@ fn check_withholdings(contract: Contract) {
 fn check_tickets(tickets: [Ticket], lots: [Lot]) {
   claim succeeds == are_for_lots(tickets, lots)
 
-  if first_repeat(tickets.map(ticket => ticket.id)) is some(id) { fail Problem.repeated_ticket(id) }
+  if first_repeat(tickets.map(ticket => ticket.id)) is some(at) {
+    fail Problem.repeated_ticket(tickets[at].id)
+  }
 
   lot_ids = Set.of(lots.map(lot => lot.id))
   for ticket in tickets {
@@ -197,15 +204,14 @@ fn check_weighings(rules: [ShrinkRule], tickets: [Ticket]) {
   }
 }
 
-fn first_repeat<K: Key + Copy>(keys: [K]) -> K? {
+// Returns the place of the first key that repeats an earlier one.
+fn first_repeat<K: Key + Copy>(keys: [K]) -> Int? {
   claim (result is none) == every i in 0..keys.size {
     every j in 0..i { keys[i] != keys[j] }
   }
 
-  claim if result is some(key) {
-    any i in 0..keys.size {
-      any j in 0..i { keys[i] == key and keys[j] == key }
-    }
+  claim if result is some(i) {
+    0 <= i < keys.size and any j in 0..i { keys[j] == keys[i] }
   }
 
   var seen = Set<K>()
@@ -214,7 +220,7 @@ fn first_repeat<K: Key + Copy>(keys: [K]) -> K? {
       any j in 0..at { keys[j] == other }
     }
 
-    if not seen.add(key) { return key }
+    if not seen.add(key) { return at }
   }
 
   none
@@ -454,6 +460,8 @@ spec fn are_withheld(lots: [SettledLot], contract: Contract, tickets: [Ticket]) 
 }
 
 spec fn charges_each_name_once(lot: SettledLot) -> Bool {
+  opaque
+
   levies = lot.costs.levies
   taxes = lot.withholdings
   (every i in 0..levies.size {

@@ -302,3 +302,15 @@ test "a sale is settled just if no tax is in it twice, however its name is typed
   expect settlement.lots[0].costs.levies.map(levy => levy.name) == levies
   expect settlement.lots[0].withholdings.map(tax => tax.name) == taxes
 }
+
+test "lots and tickets whose names differ only in capitals are still different" {
+  lots = [cows(), Lot { ..cows(), id: "b" }]
+  tickets = [Ticket { ..cow_ticket(), id: "T" }, Ticket { ..cow_ticket(), id: "t", lot: "b" }]
+  expect settle(contract_for(lots), tickets).lots.map(lot => lot.id) == ["B", "b"]
+}
+
+test "an accent is the same whether it's typed with its letter or after it" {
+  levies = ["Guía", "GUI\u{301}A"].map(name => Levy { name, per_lot: 1 })
+  contract = Contract { ..contract_for([cows()]), levies }
+  expect settle(contract, [cow_ticket()]) fails Problem.repeated_levy("GUI\u{301}A")
+}

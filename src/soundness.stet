@@ -30,7 +30,7 @@ pub spec fn says_nothing_twice(contract: Contract) -> Bool {
     every j in 0..i { lots[i].id != lots[j].id }
   })
     and (every i in 0..levies.size {
-      every j in 0..i { levies[i].name != levies[j].name }
+      every j in 0..i { not is_same_name(levies[i].name, levies[j].name) }
     })
     and every i in 0..rules.size {
       every j in 0..i {
@@ -43,10 +43,10 @@ pub spec fn says_nothing_twice(contract: Contract) -> Bool {
 pub spec fn has_sound_withholdings(contract: Contract) -> Bool {
   taxes = contract.withholdings
   (every i in 0..taxes.size {
-    every j in 0..i { taxes[i].name != taxes[j].name }
+    every j in 0..i { not is_same_name(taxes[i].name, taxes[j].name) }
   })
     and every tax in taxes {
-      (every levy in contract.levies { levy.name != tax.name })
+      (every levy in contract.levies { not is_same_name(levy.name, tax.name) })
         and (tax.of is :gross or contract.vat is not none)
     }
 }
@@ -155,13 +155,15 @@ pub spec fn has_problem(contract: Contract, tickets: [Ticket], problem: Problem)
       any j in 0..i { lots[i].id == id and lots[j].id == id }
     }
     :repeated_levy(name) => any i in 0..levies.size {
-      any j in 0..i { levies[i].name == name and levies[j].name == name }
+      any j in 0..i {
+        levies[i].name == name and is_same_name(levies[j].name, name)
+      }
     }
     :repeated_withholding(name) => any i in 0..taxes.size {
-      any j in 0..i { taxes[i].name == name and taxes[j].name == name }
+      any j in 0..i { taxes[i].name == name and is_same_name(taxes[j].name, name) }
     }
     :withholding_named_as_levy(name) => (any tax in taxes { tax.name == name })
-      and any levy in levies { levy.name == name }
+      and any levy in levies { is_same_name(levy.name, name) }
     :withholding_without_vat(name) => contract.vat is none
       and any tax in taxes { tax.name == name and tax.of is :vat }
     :repeated_shrink_rule(weighing) => any i in 0..rules.size {

@@ -68,6 +68,19 @@ proof fn withholdings_add_up(lots: [SettledLot], contract: Contract, tickets: [T
   prove bases_of(:vat, contract, tickets) == lots.map(lot => lot.vat?.cattle.units else 0)
 }
 
+// Each lot's charges have the contract's names.
+proof fn names_are_charged_once(lots: [SettledLot], contract: Contract, tickets: [Ticket]) {
+  require are_settled(lots, contract, tickets), are_withheld(lots, contract, tickets)
+  require says_nothing_twice(contract), has_sound_withholdings(contract)
+
+  claim every lot in lots { charges_each_name_once(lot) }
+
+  prove every lot in lots {
+    lot.costs.levies.size == contract.levies.size
+      and every i, levy in contract.levies { lot.costs.levies[i].name == levy.name }
+  }
+}
+
 // No base is more than the gross value.
 proof fn bases_fit(base: Base, contract: Contract, tickets: [Ticket]) {
   require every lot in contract.lots { agreed_gross(lot, tickets_for(lot, tickets), contract) >= 0 }
