@@ -441,3 +441,13 @@ test "a levy that's a withholding but for its capitals or spaces is refused" wit
     }
   })
 }
+
+test "a levy that doesn't say what to charge is refused" with scenarios {
+  with_demo(() => {
+    write_file("contract", contract.replace(`, "percent": 1.05`, ""))
+    expect run_command("contract tickets") == CommandResult {
+      exit_code: 2,
+      stderr: `settle: contract: "levies[0]": give percent, per_head or per_lot` + "\n",
+    }
+  })
+}
