@@ -1,7 +1,8 @@
 import random
+import ./costs { Levy }
 import ./payments { Parts, Terms }
 import ./samples { calf_ticket }
-import ./units { Class, Money, Price, Weight }
+import ./units { Class, Money, Percent, Price, Weight }
 
 const heading = "ticket,lot,class,weighing,head,kg,rejected_head,rejected_kg\n"
 const demo_contract: Str = embed "../demo/contract.json"
@@ -587,4 +588,38 @@ test "but an amount under 1, or with two places or four, is read" {
   (written, freight) =
     each(("0.250", Money(0.25)), ("1250.25", Money(1250.25)), ("1250.2500", Money(1250.25)))
   expect read_contract(demo_contract.replace("850000", written)).lots[0].freight == freight
+}
+
+// The parts that a levy gives, which are often 0.
+type Small = Int where 0 <= it <= 2
+data DrawnLevy { percent: Small?, per_head: Small?, per_lot: Small? }
+
+test "each levy is read as written, and only if it gives something to charge" (
+  drawn: [DrawnLevy; 3],
+) {
+  var levies = List<Text>(), expected = List<Levy>(), empty = List<Int>()
+  for at, levy in drawn {
+    var fields: List<Text> = ["\"name\": \"{at}\""]
+    if levy.percent is some(given) { fields.push("\"percent\": {given}") }
+    if levy.per_head is some(given) { fields.push("\"per_head\": {given}") }
+    if levy.per_lot is some(given) { fields.push("\"per_lot\": {given}") }
+    if fields.size == 1 { empty.push(at) }
+    levies.push("\{ {fields.join(", ")} }")
+    expected.push(Levy {
+      name: "{at}",
+      percent: Percent.units(100 * (levy.percent else 0)),
+      per_head: Money.units(100 * (levy.per_head else 0)),
+      per_lot: Money.units(100 * (levy.per_lot else 0)),
+    })
+  }
+
+  text = `{ "sale_date": "2027-01-07", "shrink": [], "commission_percent": 3, "lots": [], `
+    + `"payments": [{ "days": 30 }], "levies": [`
+    + levies.join(", ")
+    + "] }"
+  if empty.first() is some(at) {
+    expect error_of(text) == "\"levies[{at}]\": give percent, per_head or per_lot"
+  } else {
+    expect read_contract(text).levies == expected
+  }
 }
