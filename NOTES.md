@@ -77,7 +77,6 @@
 - Between commas, if `rejected_kg` comes before `rejected_head` and there's an extra column, a row
   such as `21,001,50` could be one reject of 21 kg with a note, or 50 of 21,001 kg. It's refused if
   the rejects could be either, and `21.0` is read.
-- A levy with none of its three parts is charged as 0.
 - A figure that doesn't fit in 64 bits of its smallest unit, or a payment after the year 9999, is
   refused. That covers the head, pay weight, gross value, costs, net proceeds and payments of each
   lot and of the sale, and each price. If the VAT has `days`, it covers each lot's VAT balance and

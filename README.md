@@ -33,7 +33,7 @@ left out.
 | `sale_date` | The day that payments count from |
 | `shrink` | Rules of `weighing` (your name for the conditions), [`class`] and `percent`. A rule for a class comes before one for all |
 | `commission_percent` | A percentage of the gross value |
-| [`levies`] | Each has a `name`, and adds up [`percent`] of gross, [`per_head`] sold and [`per_lot`] |
+| [`levies`] | Each has a `name`, and adds up [`percent`] of gross, [`per_head`] sold and [`per_lot`]. It has to give at least one of the three, even if that's 0 |
 | [`vat`] | `cattle_percent`, `commission_percent`, `freight_percent`, and [`days`] after the sale that the VAT balance is paid |
 | [`withholdings`] | Each has a `name`, and takes a `percent` `of` `"gross"` or `"vat"` (the VAT on the cattle), above an [`exempt`] amount |
 | `payments` | Each has `days` and [`parts`]. Shares are in proportion to the parts, which needn't add up to 100. In each list, give `parts` for every payment, or for none to have equal shares. A mixed list is refused, even if no lot is paid by it |

@@ -17,6 +17,7 @@ pub fn read_contract(text: Str) -> Contract {
   refuse_thousands_marks(written.root())
 
   contract = json.decode_strict<Contract>(text)
+  for levy in written.at("levies").as_list() else json.no_items { refuse_empty_levy(levy) }
   refuse_mixed_parts(written.at("payments"))
   for lot in written.at("lots").items() {
     refuse_mixed_parts(lot.at("payments"))
@@ -159,6 +160,13 @@ fn refuse_thousands_mark(node: json.Node, quantity: Quantity) {
   }
 
   fail error_at(node, "could have a thousands mark. Leave that out, or {advice}")
+}
+
+// Each part that's left out is read as 0, so such a levy would silently go uncharged.
+fn refuse_empty_levy(levy: json.Node) {
+  if not ["percent", "per_head", "per_lot"].any(part => levy.at(part).has_value()) {
+    fail error_at(levy, "give percent, per_head or per_lot")
+  }
 }
 
 // A `parts` that's left out is read as 1, which beside a 40 would be next to nothing.
