@@ -451,3 +451,13 @@ test "a levy that doesn't say what to charge is refused" with scenarios {
     }
   })
 }
+
+// It has weights on both edges of the range, a levy of 0, lots a and A, and a note of 240.
+test "the owner's sale that comes close to each slip is settled to the cent" with scenarios {
+  with_demo(() => {
+    write_file("contract", golden_file("near_slips.contract"))
+    write_file("tickets", golden_file("near_slips.tickets"))
+    expect run_command("contract tickets")
+      == CommandResult { stdout: golden_file("near_slips.output") }
+  })
+}

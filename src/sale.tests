@@ -1,6 +1,7 @@
 import ./costs { Levy }
 import ./payments { Installment }
 import ./samples { calf_ticket, calves, contract_for, day, shown, usual_vat }
+import ./slide { Slide }
 import ./taxes { Vat, Withholding }
 
 fn cows() -> Lot {
@@ -313,4 +314,15 @@ test "an accent is the same whether it's typed with its letter or after it" {
   levies = ["Guía", "GUI\u{301}A"].map(name => Levy { name, per_lot: 1 })
   contract = Contract { ..contract_for([cows()]), levies }
   expect settle(contract, [cow_ticket()]) fails Problem.repeated_levy("GUI\u{301}A")
+}
+
+test "a sale that's built in code is settled without the readers' checks" {
+  slide = Slide { ..calves().slide else panic("the calves have one"), target_kg: 10 }
+  contract = Contract {
+    ..contract_for([Lot { ..calves(), slide }]),
+    levies: [Levy { name: "Fee" }],
+  }
+
+  lot = settle(contract, [calf_ticket("1", 10, 100)]).lots[0]
+  expect lot.gross == 380_000 and lot.costs.levies[0].amount == 0
 }
