@@ -75,6 +75,22 @@ code=0
 [ ! -s statement ]
 grep -q '^settle: the shrink rule for class steer has the weighing "Pasture", ' errors
 
+# With the rejects' weight before their head, each row's 350,240 could be one figure, and isn't.
+awk -F, -v OFS=, '{ print $1, $2, $3, $4, $5, $6, $8, (NR == 1 ? "pen" : 240), $7, "" }' tickets.csv > penned.csv
+"$PROGRAM" contract.json penned.csv > statement
+grep -qx 'Net proceeds *2,211,599,999,800.00' statement
+
+# A levy's name is found again in capitals behind 100,000 others, with no search for each.
+awk 'NR == 2 {
+  print " \"levies\": ["
+  for (n = 0; n < 100000; n++) printf "{\"name\": \"Guía %d\", \"per_lot\": 1},\n", n
+  print "{\"name\": \"GUÍA 0\", \"per_lot\": 1}],"
+} { print }' contract.json > levied.json
+code=0
+"$PROGRAM" levied.json tickets.csv > statement 2> errors || code=$?
+[ "$code" = 1 ]
+grep -qx 'settle: the contract has the levy "GUÍA 0" twice' errors
+
 # One ticket given twice refuses the whole sale.
 echo '0,L0,steer,pasture,11,4350,1,350' >> tickets.csv
 code=0
