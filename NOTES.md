@@ -1,10 +1,11 @@
 # Notes
 
 ## Open questions
-- Should a rejected animal get the bonus? The ticket for `bonus_per_head` says "for each animal in
-  the lot", and a lot's `head` includes its rejects. But SPEC.md and rule 2 say that a rejected
-  animal earns nothing, so the bonus is paid only for animals sold: 20 steers at 12500, with 2
-  rejected, make 225,000.00. If buyers do pay it on rejects, rule 2 has to change.
+- Should a row of tickets that can be read in two ways be refused, though it may be sound? Between
+  commas, with the columns `rejected_kg,rejected_head,note` in that order, `21,001,50` is either 50
+  rejects of 21,001 kg or one of 21 kg with a note. Both are in the range. Rule 12 is put first, so
+  it's refused, and `21001` or `21.0` says which was meant. It can't happen with `rejected_head`
+  first, as in the demo.
 
 ## Rules that must always hold
 1. Every animal is counted once, as sold or as rejected.
@@ -72,11 +73,13 @@
   repeats a heading.
 - A true weight such as `450.500` is refused as if it had a thousands mark, and has to be written
   `450.5`. `1900.500` is read.
-- A figure that could have a thousands mark is refused for that reason, ahead of anything that
-  follows from its size or its number of places.
-- Between commas, if `rejected_kg` comes before `rejected_head` and there's an extra column, a row
-  such as `21,001,50` could be one reject of 21 kg with a note, or 50 of 21,001 kg. It's refused if
-  the rejects could be either, and `21.0` is read.
+- A weight, price or amount that could have a thousands mark is refused for that reason, ahead of
+  anything that follows from its size or its number of places.
+- Between commas, with an extra column and `rejected_kg` before `rejected_head`, a row is refused if
+  `rejected_kg` and the next cell could be one figure, and a number after `rejected_head` could be
+  the head of rejects that weigh that much.
+- A ticket that contradicts itself, as by rejecting more than it weighed or giving animals no
+  weight, is refused for that and not for its average.
 - A figure that doesn't fit in 64 bits of its smallest unit, or a payment after the year 9999, is
   refused. That covers the head, pay weight, gross value, costs, net proceeds and payments of each
   lot and of the sale, and each price. If the VAT has `days`, it covers each lot's VAT balance and

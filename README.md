@@ -50,8 +50,9 @@ refused, such as a `freight` of `1250.000`. Percentages, names, prices such as `
 
 A sale is refused if a class's shrink rule has a weighing that's on no ticket, of any class, and in
 no rule for all classes, since it may be misspelled. Any other rule may go unused, so one contract
-can list every weighing. A slip that happens to spell another weighing of the sale can't be told, so
-check each ticket's shrink on the statement.
+can list every weighing. A slip that happens to spell another weighing of the sale can't be told,
+and a rule that names the wrong class just goes unused. So check each ticket's shrink on the
+statement.
 
 **A bonus.** `bonus_per_head` is money before VAT, and is paid for each animal of the lot that's
 sold. A rejected animal gets none. The lot's gross value is its value by weight (the pay weight
@@ -72,8 +73,8 @@ by, and is then shared among the lots in proportion to their own bases. None low
 `exempt` is allowed once for each sale, and other sales aren't known. So if another sale has used
 some of an allowance, give only what's left of it. A sale is refused if a withholding has the name
 of another or of a levy, or is of `vat` when the contract has no `vat`. Among levies and
-withholdings, names that differ only in capitals (`Ó` and `ó` too) or in spaces at either end are the
-same name. They're still shown as written.
+withholdings, names that differ only in capitals (`Ó` and `ó` too) or in spaces at either end are
+the same name. They're still shown as written.
 
 The statement and the JSON show VAT only if the contract has it, and withholdings only if it has
 some. In the JSON they're `vat` and `withholdings`, in each lot and in `totals`, and are never
@@ -83,10 +84,11 @@ negative.
 `head` and `kg` are of the whole group on the scale, and `rejected_head` and `rejected_kg` are the
 part of it that was rejected, or 0. A file that's separated by semicolons uses a decimal comma.
 
-**An animal weighs from 20 to 1,500 kg,** both included, whatever its class. A ticket is refused, with
-its line, if the exact average before shrink of its sold animals, or of its rejected ones, is outside
-that range. A part with no animals is skipped. A slide's `target_kg` has to be in the range too. A
-wrong weight inside the range is believed, even in a file that's cut short in its last figure.
+**An animal weighs from 20 to 1,500 kg,** both included, whatever its class. A ticket is refused,
+with its line, if the exact average before shrink of its sold animals, or of its rejected ones, is
+outside that range. A part with no animals is skipped. A slide's `target_kg` has to be in the range
+too. A wrong weight inside the range is believed, even in a file that's cut short in its last
+figure.
 
 ## The library
 Add it to your project with `stet add THIS_FOLDER pampas/cattle_sale`.
@@ -116,13 +118,18 @@ fn main() {
 ```
 
 For taxes, give the `Contract` a `Vat` and a list of `Withholding`s. Each `SettledLot` and the
-`Totals` then have `vat`, which is otherwise none, and `withholdings`, which is otherwise empty. For a
-bonus, give a `Lot` a `bonus_per_head` above 0. Its `SettledLot` then has `bonus`, which is otherwise
-none, and which its `gross` already includes.
+`Totals` then have `vat`, which is otherwise none, and `withholdings`, which is otherwise empty. For
+a bonus, give a `Lot` a `bonus_per_head` above 0. Its `SettledLot` then has `bonus`, which is
+otherwise none, and which its `gross` already includes.
 
 A record's own rules, such as that a ticket rejects no more than it weighed, are checked when it's
-made. The readers report a breach as an error, but code that builds such a record panics. Only
-`read_contract` refuses a list that gives some of its `parts`. In code, one that's left out is 1.
+made. The readers report a breach as an error, but code that builds such a record panics.
+
+Only the readers refuse a thousands mark, an animal outside 20 to 1,500 kg, a levy with nothing to
+charge, or a list that gives only some of its `parts`. In code, a `parts` that's left out is 1. **If
+you decode a contract without `read_contract`, you lose its checks.** Your own
+`json.decode<Contract>` reads a `bonus_per_head` of `12.500` as 12.50, and skips a misspelled
+`freight`.
 
 ## What's proved, and what's tested
 ### Proved
@@ -154,8 +161,9 @@ For every settlement that it returns, with figures rounded as NOTES.md says:
 - Net proceeds are the gross value less commission, freight and levies, plus VAT on the cattle, less
   VAT on commission and freight, less withholdings. Each cost and each VAT is at the contract's
   rate.
-- No lot is charged two levies or withholdings under the same name. Here and above, "the same" is
-  what Stet's `unicode.name_key` says. That it ignores capitals and outer spaces is only tested.
+- No lot is charged two levies or withholdings under the same name. Their names are compared by
+  Stet's `unicode.name_key`, here and for a sound sale. That it ignores capitals and outer spaces is
+  only tested.
 - Each withholding is taken once for the sale, at its percent of what the sale's base exceeds
   `exempt` by. The lots' shares add up to it exactly, and are in proportion to their bases, to less
   than a cent. No share is negative, or more than the lot's own base.
@@ -190,15 +198,16 @@ A record's own rules, such as that a percentage is at most 100, are checked when
 ### Only tested
 - Who gets the odd cents. Generated sales are compared to the cent with a separate model, with
   their dates, classes, shrink, slides, bonuses, costs, VAT, withholdings and terms all drawn.
-- Reading the two files, including the refusal of thousands marks and of a list that gives only some
-  of its `parts`, and the words of each error and refusal.
+- Reading the two files, and the words of each error and refusal. That includes refusing thousands
+  marks, whatever the columns, an animal outside the range, a levy with nothing to charge, and a
+  list that gives only some of its `parts`.
 - The statement. The demos' and those in src/golden/ are compared whole, and on generated sales each
   lot's printed lines have to add up to its net proceeds, and its value by weight and bonus have to
   be the model's.
 - The JSON's names and layout, and exit codes 1, 2 and 3.
 - That another project can add the library. test/library.sh runs the example above in one, and
   again with a bonus and with taxes.
-- Size. test/large.sh settles 200,000 tickets, plain, with taxes and with bonuses. A run takes about
-  half a second and up to 250 MB.
+- Size. test/large.sh settles 200,000 tickets, plain, with taxes and with bonuses. A run takes under
+  a second and up to 250 MB.
 
 No test fixes which problem is reported when a sale has several.

@@ -1,4 +1,7 @@
 # Reviews
+The owner has answered all the questions below. An animal outside 20 to 1,500 kg, money with three
+places, a levy with nothing to charge and a tax under two names that look the same are now refused.
+All else stays as it was. README.md and NOTES.md have today's rules.
 
 ## 2027-01-07, at 7e09f71 (after the bonus per head)
 **No bug was found.**
