@@ -1,12 +1,5 @@
 # Notes
 
-## Open questions
-- Should a row of tickets that can be read in two ways be refused, though it may be sound? Between
-  commas, with the columns `rejected_kg,rejected_head,note` in that order, `21,001,50` is either 50
-  rejects of 21,001 kg or one of 21 kg with a note. Both are in the range. Rule 12 is put first, so
-  it's refused, and `21001` or `21.0` says which was meant. It can't happen with `rejected_head`
-  first, as in the demo.
-
 ## Rules that must always hold
 1. Every animal is counted once, as sold or as rejected.
 2. A rejected animal earns nothing, not even a bonus.
@@ -75,9 +68,6 @@
   `450.5`. `1900.500` is read.
 - A weight, price or amount that could have a thousands mark is refused for that reason, ahead of
   anything that follows from its size or its number of places.
-- Between commas, with an extra column and `rejected_kg` before `rejected_head`, a row is refused if
-  `rejected_kg` and the next cell could be one figure, and a number after `rejected_head` could be
-  the head of rejects that weigh that much.
 - A ticket that contradicts itself, as by rejecting more than it weighed or giving animals no
   weight, is refused for that and not for its average.
 - A figure that doesn't fit in 64 bits of its smallest unit, or a payment after the year 9999, is

@@ -90,6 +90,13 @@ outside that range. A part with no animals is skipped. A slide's `target_kg` has
 too. A wrong weight inside the range is believed, even in a file that's cut short in its last
 figure.
 
+**A row that can be read in two ways is refused,** even if it's sound. That can only happen between
+commas, in a file that has an extra column and has `rejected_kg` before `rejected_head`. There a row
+is refused if `rejected_kg` and the next cell could be one figure with a thousands mark, and a
+number after `rejected_head` could be the head of rejects that weigh that much. Under the headings
+`rejected_kg,rejected_head,note`, the cells `21,001,50` could be 50 rejects of 21,001 kg, or one of
+21 kg with the note `50`. Write `21001,50,` for the first, and `21.0,001,50` for the second.
+
 ## The library
 Add it to your project with `stet add THIS_FOLDER pampas/cattle_sale`.
 [cattle_sale.stet](cattle_sale.stet) lists all that it offers. `settle(contract, tickets)` returns a
