@@ -38,7 +38,7 @@ left out.
 | [`withholdings`] | Each has a `name`, and takes a `percent` `of` `"gross"` or `"vat"` (the VAT on the cattle), above an [`exempt`] amount |
 | `payments` | Each has `days` and [`parts`]. Shares are in proportion to the parts, which needn't add up to 100. In each list, give `parts` for every payment, or for none to have equal shares. A mixed list is refused, even if no lot is paid by it |
 | `lots` | Each has an `id`, `class`, `head` delivered, `price_per_kg`, [`slide`], [`bonus_per_head`] sold, [`freight`] for the whole lot, [`rejected_unweighed`] head that never reached the scale, and its own [`payments`] |
-| A lot's `slide` | `target_kg` and `tolerance_kg` for one animal after shrink, `discount_per_kg_over` and `premium_per_kg_under` (what the price moves for each kilogram beyond the tolerance), and [`max_change`] to the price |
+| A lot's `slide` | `target_kg` and `tolerance_kg` for one animal after shrink, `discount_per_kg_over` and `premium_per_kg_under` (what the price moves for each kilogram beyond the tolerance), and [`max_change`] to the price. A `max_change` of 0 turns the slide off |
 
 The classes are `steer_calf`, `heifer_calf`, `young_steer`, `steer`, `heifer`, `cow`, `young_bull`
 and `bull`. Prices have up to four decimal places, and money, weights and percentages up to two.
