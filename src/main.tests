@@ -282,13 +282,24 @@ fn golden_file(name: Str) -> Text {
   bytes.utf8() else panic("that's text")
 }
 
-test "the owner's taxed sales are settled to the cent" with scenarios {
+test "the owner's sales are settled to the cent" with scenarios {
   with_demo(() => {
     (sale, flags) = each(
+      ("tolerance_edges", ""),
+      ("capped_slides", ""),
+      ("lot_turned_away", "--json "),
+      ("heavy_rejects", ""),
       ("vat_days", ""),
       ("odd_cents", ""),
       ("mixed_signs", ""),
       ("all_vat_withheld", "--json "),
+      ("bonus", ""),
+      ("bonus_taxed", ""),
+      ("bonus_own_terms", ""),
+      ("bonus_of_a_cent", "--json "),
+
+      // It has weights on both edges of the range, a levy of 0, lots a and A, and a note of 240.
+      ("near_slips", ""),
     )
     write_file("contract", golden_file("{sale}.contract"))
     write_file("tickets", golden_file("{sale}.tickets"))
@@ -310,21 +321,6 @@ test "the JSON has VAT or withholdings only if the contract has them" with scena
     write_file("contract", contract.replace(`"levies"`, "\"{shown}\": {field}, \"levies\""))
     output = run_command("--json contract tickets").stdout
     expect output.count("\"{shown}\":") == 3 and not output.contains(left_out)
-  })
-}
-
-test "the owner's sales with a bonus are settled to the cent" with scenarios {
-  with_demo(() => {
-    (sale, flags) = each(
-      ("bonus", ""),
-      ("bonus_taxed", ""),
-      ("bonus_own_terms", ""),
-      ("bonus_of_a_cent", "--json "),
-    )
-    write_file("contract", golden_file("{sale}.contract"))
-    write_file("tickets", golden_file("{sale}.tickets"))
-    expect run_command("{flags}contract tickets")
-      == CommandResult { stdout: golden_file("{sale}.output") }
   })
 }
 
@@ -449,15 +445,5 @@ test "a levy that doesn't say what to charge is refused" with scenarios {
       exit_code: 2,
       stderr: `settle: contract: "levies[0]": give percent, per_head or per_lot` + "\n",
     }
-  })
-}
-
-// It has weights on both edges of the range, a levy of 0, lots a and A, and a note of 240.
-test "the owner's sale that comes close to each slip is settled to the cent" with scenarios {
-  with_demo(() => {
-    write_file("contract", golden_file("near_slips.contract"))
-    write_file("tickets", golden_file("near_slips.tickets"))
-    expect run_command("contract tickets")
-      == CommandResult { stdout: golden_file("near_slips.output") }
   })
 }
