@@ -560,6 +560,65 @@ test "that advice gives either meaning, and a row with only one is still read" {
   expect ticket.rejected_head == head and ticket.rejected_kg == kg
 }
 
+test "a file's slips are reported by kind, and then by line" {
+  slips = [
+    ("6.620,0,0,", "kg: could have a thousands mark. "),
+    ("45000,0,1,", "give both rejected_head and rejected_kg"),
+    ("45000,21,001,50", "rejected_kg: could have a thousands mark that splits it in two. "),
+  ]
+  first = each(0..slips.size)
+  rows = (slips[first..].reversed() + [slips[first]]).map(slip => "1,A,cow,penned,100,{slip.0}\n")
+  error = tickets_error(weight_first + rows.join(""))
+  expect error.starts_with(slips[first].1) and error.ends_with("on line {rows.size}")
+}
+
+test "an animal outside the range and a ticket that contradicts itself are reported by line" {
+  light = "1,A,cow,penned,10,100,0,0\n"
+  contradictory = "2,A,cow,penned,10,4000,1,0\n"
+  expect tickets_error(heading + light + contradictory).starts_with("the sold animals' average")
+  expect tickets_error(heading + contradictory + light).starts_with("give both rejected_head")
+}
+
+test "a row with too few cells is reported before an earlier ticket that contradicts itself" {
+  expect tickets_error("{heading}1,A,cow,penned,10,4000,1,0\n2,A\n")
+    == "a row has a different number of cells than the header, on line 3"
+}
+
+test "a row of empty cells is skipped, and one with a space isn't" {
+  expect read_tickets("{heading},,,,,,,\n\n7,A,steer_calf,off_pasture,10,1900.5,0,0\n")
+    == [calf_ticket("7", 10, 1900.5)]
+  expect tickets_error("{heading} ,,,,,,,\n") == "ticket: can't be blank, on line 2"
+}
+
+test "a heading that's repeated with spaces around it is refused at the first ticket" {
+  rows = "1,A,cow,penned,1,400,0,0,400\n2,A,cow,penned,10,6.620,0,0,400\n"
+  expect tickets_error("{heading.trim()}, kg\n{rows}") == " kg: appears twice, on line 2"
+  expect tickets_error("{heading.trim()}, lot\n1,A,cow,penned,1,400,0,0,A\n")
+    == " lot: appears twice, on line 2"
+}
+
+test "a heading may have spaces and tabs around it, but not a line break" {
+  column = each("lot", "kg")
+  expect read_tickets(heading.replace(",{column},", ", {column}\t,")).is_empty()
+  expect tickets_error(heading.replace(",{column},", ",\"{column}\n\","))
+    .starts_with("{column}: there's no column with this name")
+}
+
+test "a contract's slips are reported in a fixed order" {
+  slips = [
+    ("620000", "620.000", "could have a thousands mark"),
+    ("2150.50", "0", "must be more than 0"),
+    (`, "percent": 1.05`, "", "give percent, per_head or per_lot"),
+    (`"days": 90`, `"days": 90, "parts": 1`, `"payments": give parts`),
+    (`"target_kg": 180`, `"target_kg": 10800`, "since it's for one animal"),
+    (`, "parts": 60`, "", `"lots[1].payments": give parts`),
+  ]
+  first = each(0..slips.size)
+  var text = Text(demo_contract)
+  for (from, to, _) in slips[first..] { text = text.replace(from, to) }
+  expect error_of(text).contains(slips[first].2)
+}
+
 type AtLeastThousand = Int where it >= 1000
 
 // A contract that's written as JSON has every field, so this covers any that's added later. Its
