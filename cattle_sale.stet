@@ -6,8 +6,8 @@ pub module
 import csv
 import json
 import ./src/contract as contracts
+import ./src/contract_reader
 import ./src/costs
-import ./src/formats
 import ./src/lots
 import ./src/payments
 import ./src/problems
@@ -16,6 +16,7 @@ import ./src/slide
 import ./src/statement as statements
 import ./src/taxes
 import ./src/tickets as scale
+import ./src/tickets_reader
 import ./src/units
 
 // What goes in.
@@ -71,11 +72,11 @@ pub fn settle(contract: Contract, tickets: [Ticket]) -> Settlement fails Problem
 }
 
 // Reads a contract from JSON. README.md describes both formats.
-pub fn read_contract(text: Str) -> Contract fails json.Error { formats.read_contract(text) }
+pub fn read_contract(text: Str) -> Contract fails json.Error { contract_reader.read_contract(text) }
 
 // Reads scale tickets from CSV.
 pub fn read_tickets(text: Str) -> List<Ticket> fails csv.ParseError | csv.RecordError {
-  formats.read_tickets(text)
+  tickets_reader.read_tickets(text)
 }
 
 // Writes a settlement for the breeder to read.

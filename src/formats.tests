@@ -1,7 +1,12 @@
+import csv
+import json
 import random
+import ./contract_reader { read_contract }
 import ./costs { Levy }
 import ./payments { Parts, Terms }
 import ./samples { calf_ticket }
+import ./tickets { Ticket }
+import ./tickets_reader { read_tickets }
 import ./units { Class, Money, Percent, Price, Weight }
 
 const heading = "ticket,lot,class,weighing,head,kg,rejected_head,rejected_kg\n"
