@@ -140,7 +140,8 @@ test "a contract is never rounded or guessed at" {
 
 test "a thousands mark isn't taken for a decimal mark" {
   advice = "could have a thousands mark. Leave that out, or drop the last 0 of the decimals"
-  expect tickets_error("{heading}1,A,cow,penned,24,10.850,0,0\n") == "kg: {advice}, on line 2"
+  kg = each("10.850", " 10.850\t")
+  expect tickets_error("{heading}1,A,cow,penned,24,{kg},0,0\n") == "kg: {advice}, on line 2"
   expect contract_error("850000", "850.000") == `"lots[0].freight": ` + advice
   expect contract_error("2150.50", "2.150") == `"lots[1].price_per_kg": ` + advice
 }
