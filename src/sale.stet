@@ -3,24 +3,22 @@ part lemmas/sale
 
 import json { Json }
 import time { Date }
-import unicode { name_key }
-import ./contract { Contract, Lot }
+import ./checks { check_contract, check_tickets, check_weighings }
+import ./contract { Contract }
 import ./lots { SettledLot, Valuation, settle_lot, value_lot, vat_balance }
-import ./payments {
-  Payment, by_date, credits, day_is_bounded, debits, has_date, is_in_date_order, paid, paid_on,
-}
+import ./payments { Payment, by_date, day_is_bounded, has_date, is_in_date_order, paid, paid_on }
 import ./problems { Problem }
 import ./soundness {
-  accepted_head, agreed_gross, agreed_totals_fit, agreed_weight, are_for_lots, bases_of,
-  has_problem, has_sound_withholdings, is_same_name, is_sound, is_sound_lot, is_stray, is_untaxed,
-  lot_balance, lot_base, lot_costs, lot_due, lot_fits, lot_proceeds_fit, lot_rest, lot_withheld,
-  sale_fits, sale_proceeds_fit, says_nothing_twice, tickets_for, values_fit,
+  accepted_head, agreed_gross, agreed_totals_fit, agreed_weight, bases_of, has_problem,
+  is_same_name, is_sound, is_sound_lot, is_untaxed, lot_balance, lot_base, lot_costs, lot_due,
+  lot_fits, lot_proceeds_fit, lot_rest, lot_withheld, sale_fits, sale_proceeds_fit,
+  says_nothing_twice, tickets_for, values_fit,
 }
 import ./taxes {
   Base, VatAmounts, Withheld, Withholding, agreed_share, agreed_withholding, amount_at,
   are_shares_of, shares_with, vat_paid, withhold,
 }
-import ./tickets { ShrinkRule, Ticket }
+import ./tickets { Ticket }
 import ./units { Money, TooLarge, Weight, fits, total }
 
 pub data Settlement {
@@ -118,7 +116,6 @@ pub fn settle(contract: Contract, tickets: [Ticket]) -> Settlement fails Problem
   }
 
   check_contract(contract)
-  check_withholdings(contract)
   check_tickets(tickets, contract.lots)
   check_weighings(contract.shrink, tickets)
   {
@@ -138,92 +135,6 @@ pub fn settle(contract: Contract, tickets: [Ticket]) -> Settlement fails Problem
   } catch TooLarge(_) {
     fail Problem.too_large
   }
-}
-
-fn check_contract(contract: Contract) {
-  claim succeeds == (contract.lots.size > 0 and says_nothing_twice(contract))
-  claim if fails problem {
-    every tickets: [Ticket] { has_problem(contract, tickets, problem) }
-  }
-
-  if contract.lots.is_empty() { fail Problem.no_lots }
-  if first_repeat(contract.lots.map(lot => lot.id)) is some(at) {
-    fail Problem.repeated_lot(contract.lots[at].id)
-  }
-
-  if first_repeat(contract.levies.map(levy => name_key(levy.name))) is some(at) {
-    fail Problem.repeated_levy(contract.levies[at].name)
-  }
-
-  if first_repeat(contract.shrink.map(rule => (rule.weighing, rule.class))) is some(at) {
-    fail Problem.repeated_shrink_rule(contract.shrink[at].weighing)
-  }
-}
-
-fn check_withholdings(contract: Contract) {
-  claim succeeds == has_sound_withholdings(contract)
-  claim if fails problem {
-    every tickets: [Ticket] { has_problem(contract, tickets, problem) }
-  }
-
-  if first_repeat(contract.withholdings.map(tax => name_key(tax.name))) is some(at) {
-    fail Problem.repeated_withholding(contract.withholdings[at].name)
-  }
-
-  levy_names = Set.of(contract.levies.map(levy => name_key(levy.name)))
-  for tax in contract.withholdings {
-    if levy_names.has(name_key(tax.name)) { fail Problem.withholding_named_as_levy(tax.name) }
-    if tax.of is :vat and contract.vat is none { fail Problem.withholding_without_vat(tax.name) }
-  }
-}
-
-fn check_tickets(tickets: [Ticket], lots: [Lot]) {
-  claim succeeds == are_for_lots(tickets, lots)
-
-  if first_repeat(tickets.map(ticket => ticket.id)) is some(at) {
-    fail Problem.repeated_ticket(tickets[at].id)
-  }
-
-  lot_ids = Set.of(lots.map(lot => lot.id))
-  for ticket in tickets {
-    if not lot_ids.has(ticket.lot) { fail Problem.unknown_lot(ticket.id, ticket.lot) }
-  }
-}
-
-// If a class's rule misspelled its weighing, the class would silently get the rule for all.
-fn check_weighings(rules: [ShrinkRule], tickets: [Ticket]) {
-  claim succeeds == every rule in rules { not is_stray(rule, rules, tickets) }
-
-  on_tickets = Set.of(tickets.map(ticket => ticket.weighing))
-  for_all = Set.of(rules.filter(rule => rule.class is none).map(rule => rule.weighing))
-  for rule in rules {
-    class = rule.class else continue
-    if not on_tickets.has(rule.weighing) and not for_all.has(rule.weighing) {
-      fail Problem.stray_shrink_rule(rule.weighing, class)
-    }
-  }
-}
-
-// Returns the place of the first key that repeats an earlier one.
-fn first_repeat<K: Key + Copy>(keys: [K]) -> Int? {
-  claim (result is none) == every i in 0..keys.size {
-    every j in 0..i { keys[i] != keys[j] }
-  }
-
-  claim if result is some(i) {
-    0 <= i < keys.size and any j in 0..i { keys[j] == keys[i] }
-  }
-
-  var seen = Set<K>()
-  for at, key in keys {
-    invariant every other in seen {
-      any j in 0..at { keys[j] == other }
-    }
-
-    if not seen.add(key) { return at }
-  }
-
-  none
 }
 
 fn settle_lots(contract: Contract, tickets: [Ticket]) -> List<SettledLot> {

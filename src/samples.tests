@@ -34,6 +34,29 @@ pub fn calf_ticket(id: Str, head: Head, kg: Kg) -> Ticket {
   Ticket { id, lot: "A", class: :steer_calf, weighing: "off_pasture", head, kg }
 }
 
+pub fn cows() -> Lot {
+  Lot {
+    id: "B",
+    class: :cow,
+    head: 3,
+    price_per_kg: 2000,
+    payments: [Installment { days: 30 }, Installment { days: 7 }],
+  }
+}
+
+pub fn cow_ticket() -> Ticket {
+  Ticket {
+    id: "2",
+    lot: "B",
+    class: :cow,
+    weighing: "penned",
+    head: 3,
+    kg: 1350,
+    rejected_head: 1,
+    rejected_kg: 350,
+  }
+}
+
 pub fn contract_for(lots: [Lot]) -> Contract {
   Contract {
     sale_date: day("2027-01-07"),

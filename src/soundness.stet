@@ -11,43 +11,43 @@ import ./taxes { Base, agreed_share }
 import ./tickets { ShrinkRule, Ticket, agreed_pay_weight, is_covered }
 import ./units { fits, nearest }
 
-// Nothing is said twice, each ticket is for a lot, no shrink rule is stray, and the withholdings
-// and each lot are sound.
+// The contract and each lot are sound, each ticket is for a lot, and no shrink rule is stray.
 pub spec fn is_sound(contract: Contract, tickets: [Ticket]) -> Bool {
-  says_nothing_twice(contract)
-    and contract.lots.size > 0
-    and has_sound_withholdings(contract)
+  is_sound_contract(contract)
     and are_for_lots(tickets, contract.lots)
     and (every rule in contract.shrink { not is_stray(rule, contract.shrink, tickets) })
     and every lot in contract.lots { is_sound_lot(lot, tickets_for(lot, tickets), contract) }
 }
 
+// It has a lot, says nothing twice, and withholds from the VAT only if there's VAT.
+pub spec fn is_sound_contract(contract: Contract) -> Bool {
+  contract.lots.size > 0
+    and says_nothing_twice(contract)
+    and every tax in contract.withholdings { tax.of is :gross or contract.vat is not none }
+}
+
+// No lot or shrink rule is repeated, and each levy and withholding has a name of its own.
 pub spec fn says_nothing_twice(contract: Contract) -> Bool {
   lots = contract.lots
-  levies = contract.levies
   rules = contract.shrink
+  levies = contract.levies
+  taxes = contract.withholdings
   (every i in 0..lots.size {
     every j in 0..i { lots[i].id != lots[j].id }
   })
-    and (every i in 0..levies.size {
-      every j in 0..i { not is_same_name(levies[i].name, levies[j].name) }
-    })
-    and every i in 0..rules.size {
+    and (every i in 0..rules.size {
       every j in 0..i {
         rules[i].weighing != rules[j].weighing or rules[i].class != rules[j].class
       }
-    }
-}
-
-// Each withholding has a name of its own, and is of the VAT only if there's VAT.
-pub spec fn has_sound_withholdings(contract: Contract) -> Bool {
-  taxes = contract.withholdings
-  (every i in 0..taxes.size {
-    every j in 0..i { not is_same_name(taxes[i].name, taxes[j].name) }
-  })
+    })
+    and (every i in 0..levies.size {
+      every j in 0..i { not is_same_name(levies[i].name, levies[j].name) }
+    })
+    and (every i in 0..taxes.size {
+      every j in 0..i { not is_same_name(taxes[i].name, taxes[j].name) }
+    })
     and every tax in taxes {
-      (every levy in contract.levies { not is_same_name(levy.name, tax.name) })
-        and (tax.of is :gross or contract.vat is not none)
+      every levy in levies { not is_same_name(levy.name, tax.name) }
     }
 }
 

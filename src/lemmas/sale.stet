@@ -71,7 +71,7 @@ proof fn withholdings_add_up(lots: [SettledLot], contract: Contract, tickets: [T
 // Each lot's charges have the contract's names.
 proof fn names_are_charged_once(lots: [SettledLot], contract: Contract, tickets: [Ticket]) {
   require are_settled(lots, contract, tickets), are_withheld(lots, contract, tickets)
-  require says_nothing_twice(contract), has_sound_withholdings(contract)
+  require says_nothing_twice(contract)
 
   claim every lot in lots { charges_each_name_once(lot) }
 
