@@ -17,6 +17,7 @@ import ./src/statement as statements
 import ./src/taxes
 import ./src/tickets as scale
 import ./src/tickets_reader
+import ./src/totals
 import ./src/units
 
 // What goes in.
@@ -33,7 +34,7 @@ pub type Ticket = scale.Ticket
 
 // What comes out.
 pub type Settlement = sale.Settlement
-pub type Totals = sale.Totals
+pub type Totals = totals.Totals
 pub type SettledLot = lots.SettledLot
 pub type WeighedTicket = scale.WeighedTicket
 pub type Costs = costs.Costs

@@ -6,7 +6,7 @@ import time { Date }
 import ./checks { check_contract, check_tickets, check_weighings }
 import ./contract { Contract }
 import ./lots { SettledLot, Valuation, settle_lot, value_lot, vat_balance }
-import ./payments { Payment, by_date, day_is_bounded, has_date, is_in_date_order, paid, paid_on }
+import ./payments { Payment, day_is_bounded, has_date, is_in_date_order, paid, paid_on }
 import ./problems { Problem }
 import ./soundness {
   accepted_head, agreed_gross, agreed_totals_fit, agreed_weight, bases_of, has_problem,
@@ -15,11 +15,12 @@ import ./soundness {
   says_nothing_twice, tickets_for, values_fit,
 }
 import ./taxes {
-  Base, VatAmounts, Withheld, Withholding, agreed_share, agreed_withholding, amount_at,
-  are_shares_of, shares_with, vat_paid, withhold,
+  Base, Withheld, agreed_share, agreed_withholding, amount_at, are_shares_of, shares_with, vat_paid,
+  withhold,
 }
 import ./tickets { Ticket }
-import ./units { Money, TooLarge, Weight, fits, total }
+import ./totals { Totals, days_fit, payments_of, tax_totals_fit, totals_fit, totals_of }
+import ./units { Money, TooLarge, fits }
 
 pub data Settlement {
   sale_date: Date,
@@ -29,19 +30,6 @@ pub data Settlement {
 }
 
 Settlement is Json
-
-pub data Totals {
-  sold_head: Int,
-  rejected_head: Int,
-  pay_kg: Weight,
-  gross: Money,
-  costs: Money,
-  vat: VatAmounts? = none,  // none if the contract has no VAT
-  withholdings: List<Withheld> = [],
-  net: Money,
-}
-
-Totals is Json { omits_defaults = true }
 
 pub fn settle(contract: Contract, tickets: [Ticket]) -> Settlement fails Problem {
   claim never panics
@@ -250,101 +238,6 @@ fn value_lots(contract: Contract, tickets: [Ticket]) -> List<Valuation> {
   })
 }
 
-fn totals_of(lots: [SettledLot], contract: Contract) -> Totals {
-  proved require every lot in lots { lot.withholdings.size == contract.withholdings.size }
-
-  claim if succeeds { totals_fit(lots) and fits(lots.sum(lot => lot.net.units)) }
-  claim if fails {
-    not (totals_fit(lots)
-      and tax_totals_fit(lots, contract)
-      and fits(lots.sum(lot => lot.net.units)))
-  }
-
-  claim if succeeds { result.add_up(lots, contract) }
-
-  var sold_head = 0, rejected_head = 0
-  for lot in lots {
-    sold_head = sold_head.checked_add(lot.sold_head) else fail TooLarge {}
-    rejected_head = rejected_head.checked_add(lot.rejected_head) else fail TooLarge {}
-  }
-
-  Totals {
-    sold_head,
-    rejected_head,
-    pay_kg: total<SettledLot, Weight>(lots, lot => lot.pay_kg),
-    gross: total(lots, lot => lot.gross),
-    costs: total(lots, lot => lot.costs.total),
-    vat: contract.vat.map(_ => total_vat(lots)),
-    withholdings: total_withheld(lots, contract.withholdings),
-    net: total(lots, lot => lot.net),
-  }
-}
-
-fn total_vat(lots: [SettledLot]) -> VatAmounts {
-  claim succeeds == vat_totals_fit(lots)
-  claim if succeeds { is_vat_of(result, lots) }
-
-  VatAmounts {
-    cattle: total<SettledLot, Money>(lots, lot => lot.vat?.cattle else 0),
-    commission: total<SettledLot, Money>(lots, lot => lot.vat?.commission else 0),
-    freight: total<SettledLot, Money>(lots, lot => lot.vat?.freight else 0),
-  }
-}
-
-fn total_withheld(lots: [SettledLot], withholdings: [Withholding]) -> List<Withheld> {
-  proved require every lot in lots { lot.withholdings.size == withholdings.size }
-
-  claim succeeds
-    == every i in 0..withholdings.size { fits(lots.sum(lot => amount_at(i, lot.withholdings))) }
-  claim if succeeds { are_withheld_from(result, lots, withholdings) }
-
-  List.filled_by(withholdings.size, at => {
-    prove lots.sum(lot => lot.withholdings[at].amount.units)
-      == lots.sum(lot => amount_at(at, lot.withholdings))
-    Withheld {
-      name: withholdings[at].name,
-      amount: total<SettledLot, Money>(lots, lot => lot.withholdings[at].amount),
-    }
-  })
-}
-
-fn payments_of(lots: [SettledLot]) -> List<Payment> {
-  claim succeeds == days_fit(lots)
-  claim if succeeds {
-    paid(result) == lots.sum(lot => paid(lot.payments)) and is_in_date_order(result)
-  }
-
-  claim if succeeds {
-    every date: Date {
-      paid_on(date, result) == lots.sum(lot => paid_on(date, lot.payments))
-    }
-  }
-
-  claim if succeeds {
-    every date: Date {
-      has_date(result, date) == any lot in lots { has_date(lot.payments, date) }
-    }
-  }
-
-  by_date(all_payments(lots))
-}
-
-fn all_payments(lots: [SettledLot]) -> List<Payment> {
-  claim paid(result) == lots.sum(lot => paid(lot.payments))
-  claim every date: Date {
-    paid_on(date, result) == lots.sum(lot => paid_on(date, lot.payments))
-  }
-
-  claim every date: Date {
-    has_date(result, date) == any lot in lots { has_date(lot.payments, date) }
-  }
-
-  var all = List<Payment>()
-  for lot in lots { all.extend(lot.payments) }
-
-  all
-}
-
 // Each lot of the contract is settled by all the rules, from the tickets that name it.
 spec fn are_settled(settled: [SettledLot], contract: Contract, tickets: [Ticket]) -> Bool {
   settled.size == contract.lots.size and every i, lot in contract.lots {
@@ -404,56 +297,4 @@ spec fn has_agreed_proceeds(
     and every date: Date {
       paid_on(date, lot.payments) == lot_due(date, at, contract, tickets)
     }
-}
-
-spec fn Totals.add_up(self, lots: [SettledLot], contract: Contract) -> Bool {
-  @sold_head == lots.sum(lot => lot.sold_head)
-    and @rejected_head == lots.sum(lot => lot.rejected_head)
-    and @pay_kg.units == lots.sum(lot => lot.pay_kg.units)
-    and @gross.units == lots.sum(lot => lot.gross.units)
-    and @costs.units == lots.sum(lot => lot.costs.total.units)
-    and (if @vat is some(vat) {
-      contract.vat is not none and is_vat_of(vat, lots)
-    } else {
-      contract.vat is none
-    })
-    and are_withheld_from(@withholdings, lots, contract.withholdings)
-    and @net.units == lots.sum(lot => lot.net.units)
-}
-
-spec fn is_vat_of(vat: VatAmounts, lots: [SettledLot]) -> Bool {
-  vat.cattle.units == lots.sum(lot => lot.vat?.cattle.units else 0)
-    and vat.commission.units == lots.sum(lot => lot.vat?.commission.units else 0)
-    and vat.freight.units == lots.sum(lot => lot.vat?.freight.units else 0)
-}
-
-spec fn are_withheld_from(totals: [Withheld], lots: [SettledLot], taxes: [Withholding]) -> Bool {
-  totals.size == taxes.size and every i, tax in taxes {
-    totals[i].name == tax.name
-      and totals[i].amount.units == lots.sum(lot => amount_at(i, lot.withholdings))
-  }
-}
-
-spec fn vat_totals_fit(lots: [SettledLot]) -> Bool {
-  fits(lots.sum(lot => lot.vat?.cattle.units else 0))
-    and fits(lots.sum(lot => lot.vat?.commission.units else 0))
-    and fits(lots.sum(lot => lot.vat?.freight.units else 0))
-}
-
-spec fn tax_totals_fit(lots: [SettledLot], contract: Contract) -> Bool {
-  vat_totals_fit(lots) and every i in 0..contract.withholdings.size {
-    fits(lots.sum(lot => amount_at(i, lot.withholdings)))
-  }
-}
-
-spec fn days_fit(lots: [SettledLot]) -> Bool {
-  every date: Date { fits(lots.sum(lot => paid_on(date, lot.payments))) }
-}
-
-spec fn totals_fit(lots: [SettledLot]) -> Bool {
-  fits(lots.sum(lot => lot.sold_head))
-    and fits(lots.sum(lot => lot.rejected_head))
-    and fits(lots.sum(lot => lot.pay_kg.units))
-    and fits(lots.sum(lot => lot.gross.units))
-    and fits(lots.sum(lot => lot.costs.total.units))
 }

@@ -2,8 +2,9 @@
 import printf
 import unicode
 import ./lots { SettledLot }
-import ./sale { Settlement, Totals }
+import ./sale { Settlement }
 import ./taxes { VatAmounts, Withheld }
+import ./totals { Totals }
 
 pub fn statement(settlement: Settlement) -> Text {
   var sections: List<Text> = ["Cattle sale of {settlement.sale_date}\n"]
