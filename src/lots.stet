@@ -4,14 +4,14 @@ import time { Date }
 import ./contract { Contract, Lot }
 import ./costs { Costs, are_agreed_costs, costs_of }
 import ./payments {
-  Payment, check_due_dates, credits, debits, falls_on_due_dates, has_agreed_shares, has_sign_of,
-  is_in_date_order, paid, paid_on, pays_balance_apart, ends_by_year_9999, schedule,
+  Payment, check_due_dates, credits, debits, ends_by_year_9999, falls_on_due_dates,
+  has_agreed_shares, has_sign_of, is_in_date_order, paid, paid_on, pays_balance_apart, schedule,
   schedule_with_balance,
 }
 import ./problems { Problem }
 import ./soundness {
-  accepted_head, agreed_gross, agreed_price, agreed_weight, counted_head, is_sound_lot, lot_costs,
-  lot_fits, lot_has_problem, can_be_paid, due_on, price_at, price_fits,
+  accepted_head, agreed_gross, agreed_price, agreed_weight, can_be_paid, counted_head, due_on,
+  is_sound_lot, lot_costs, lot_fits, lot_has_problem, price_at, price_fits, tickets_for,
 }
 import ./taxes {
   Base, VatAmounts, Withheld, is_agreed_vat, net_vat, shares_add_up, shares_with, vat_charged,
@@ -434,4 +434,18 @@ pub spec fn SettledLot.pays_on_agreed_terms(self, lot: Lot, contract: Contract) 
   falls_on_due_dates(@payments, contract.sale_date, terms)
     and has_agreed_shares(@payments, @net.units, contract.sale_date, terms)
     and has_sign_of(@payments, @net.units)
+}
+
+// Each lot of the contract is valued by all the rules, from the tickets that name it.
+pub spec fn are_valued(values: [Valuation], contract: Contract, tickets: [Ticket]) -> Bool {
+  values.size == contract.lots.size and every i, lot in contract.lots {
+    values[i].is_agreed(lot, tickets_for(lot, tickets), contract)
+  }
+}
+
+// Each lot of the contract is settled by all the rules, from the tickets that name it.
+pub spec fn are_settled(settled: [SettledLot], contract: Contract, tickets: [Ticket]) -> Bool {
+  settled.size == contract.lots.size and every i, lot in contract.lots {
+    settled[i].is_settled(lot, tickets_for(lot, tickets), contract)
+  }
 }

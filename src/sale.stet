@@ -5,22 +5,20 @@ import json { Json }
 import time { Date }
 import ./checks { check_contract, check_tickets, check_weighings }
 import ./contract { Contract }
-import ./lots { SettledLot, Valuation, settle_lot, value_lot, vat_balance }
+import ./lots { SettledLot, Valuation, are_settled, are_valued, settle_lot, value_lot, vat_balance }
 import ./payments { Payment, day_is_bounded, has_date, is_in_date_order, paid, paid_on }
 import ./problems { Problem }
+import ./shares { are_withheld, has_shares, share_withholdings, withheld_from }
 import ./soundness {
   accepted_head, agreed_gross, agreed_totals_fit, agreed_weight, bases_of, has_problem,
-  is_same_name, is_sound, is_sound_lot, is_untaxed, lot_balance, lot_base, lot_costs, lot_due,
-  lot_fits, lot_proceeds_fit, lot_rest, lot_withheld, sale_fits, sale_proceeds_fit,
-  says_nothing_twice, tickets_for, values_fit,
+  is_same_name, is_sound, is_sound_lot, is_untaxed, lot_balance, lot_costs, lot_due, lot_fits,
+  lot_proceeds_fit, lot_rest, lot_withheld, sale_fits, sale_proceeds_fit, says_nothing_twice,
+  tickets_for, values_fit,
 }
-import ./taxes {
-  Base, Withheld, agreed_share, agreed_withholding, amount_at, are_shares_of, shares_with, vat_paid,
-  withhold,
-}
+import ./taxes { Withheld, agreed_withholding, amount_at, shares_with, vat_paid }
 import ./tickets { Ticket }
 import ./totals { Totals, days_fit, payments_of, tax_totals_fit, totals_fit, totals_of }
-import ./units { Money, TooLarge, fits }
+import ./units { TooLarge, fits }
 
 pub data Settlement {
   sale_date: Date,
@@ -154,11 +152,7 @@ fn settle_lots(contract: Contract, tickets: [Ticket]) -> List<SettledLot> {
     invariant settled.size == at
     invariant every i in 0..at { has_shares(settled[i].withholdings, i, contract, tickets) }
 
-    withheld = List.filled_by(shares.size, tax => Withheld {
-      name: contract.withholdings[tax].name,
-      amount: shares[tax][at],
-    })
-
+    withheld = withheld_from(at, shares, contract)
     proof lot_proceeds_are_agreed(value, withheld, at, contract, tickets)
     settled.push(settle_lot(contract.lots[at], value, withheld, contract))
   }
@@ -168,46 +162,6 @@ fn settle_lots(contract: Contract, tickets: [Ticket]) -> List<SettledLot> {
   }
 
   settled
-}
-
-// Returns each withholding's shares, in the order of the lots.
-fn share_withholdings(
-  values: [Valuation],
-  contract: Contract,
-  tickets: ProofOnly<List<Ticket>>,
-) -> List<List<Money>> {
-  proved require are_valued(values, contract, tickets)
-
-  claim if fails {
-    contract.withholdings.size > 0 and not agreed_totals_fit(contract, tickets)
-  }
-
-  claim if succeeds {
-    result.size == contract.withholdings.size and every i, tax in contract.withholdings {
-      result[i].size == values.size and every at, share in result[i] {
-        share >= 0 and share.units == agreed_share(tax, at, bases_of(tax.of, contract, tickets))
-      }
-    }
-  }
-
-  claim if succeeds {
-    every i, tax in contract.withholdings {
-      are_shares_of(tax, result[i].map(share => share.units), bases_of(tax.of, contract, tickets))
-    }
-  }
-
-  contract.withholdings.map(tax => {
-    bases = values.map(value => value.base(tax.of))
-    prove bases.map(base => base.units) == bases_of(tax.of, contract, tickets)
-    proof bases_fit(tax.of, contract, tickets)
-    shares = withhold(tax, bases)
-    prove shares.size == values.size
-    prove every at, share in shares {
-      share >= 0 and share.units == agreed_share(tax, at, bases_of(tax.of, contract, tickets))
-    }
-
-    shares
-  })
 }
 
 fn value_lots(contract: Contract, tickets: [Ticket]) -> List<Valuation> {
@@ -238,31 +192,6 @@ fn value_lots(contract: Contract, tickets: [Ticket]) -> List<Valuation> {
   })
 }
 
-// Each lot of the contract is settled by all the rules, from the tickets that name it.
-spec fn are_settled(settled: [SettledLot], contract: Contract, tickets: [Ticket]) -> Bool {
-  settled.size == contract.lots.size and every i, lot in contract.lots {
-    settled[i].is_settled(lot, tickets_for(lot, tickets), contract)
-  }
-}
-
-spec fn are_valued(values: [Valuation], contract: Contract, tickets: [Ticket]) -> Bool {
-  values.size == contract.lots.size and every i, lot in contract.lots {
-    values[i].is_agreed(lot, tickets_for(lot, tickets), contract)
-  }
-}
-
-// Each lot bears a share of each withholding, by its name and in the contract's order.
-spec fn are_withheld(lots: [SettledLot], contract: Contract, tickets: [Ticket]) -> Bool {
-  (every at, lot in lots { has_shares(lot.withholdings, at, contract, tickets) })
-    and every i, tax in contract.withholdings {
-      are_shares_of(
-        tax,
-        lots.map(lot => amount_at(i, lot.withholdings)),
-        bases_of(tax.of, contract, tickets),
-      )
-    }
-}
-
 spec fn charges_each_name_once(lot: SettledLot) -> Bool {
   opaque
 
@@ -277,13 +206,6 @@ spec fn charges_each_name_once(lot: SettledLot) -> Bool {
     and every tax in taxes {
       every levy in levies { not is_same_name(levy.name, tax.name) }
     }
-}
-
-spec fn has_shares(withheld: [Withheld], at: Int, contract: Contract, tickets: [Ticket]) -> Bool {
-  withheld.size == contract.withholdings.size and every i, tax in contract.withholdings {
-    withheld[i].name == tax.name
-      and withheld[i].amount.units == agreed_share(tax, at, bases_of(tax.of, contract, tickets))
-  }
 }
 
 spec fn has_agreed_proceeds(

@@ -5,6 +5,7 @@ import ./samples { calf_ticket, calves, contract_for, cow_ticket, cows, day, sho
 import ./slide { Slide }
 import ./taxes { Vat, Withholding }
 import ./tickets { ShrinkRule }
+import ./units { Money }
 
 test "a sale is settled by lot and by payment date" {
   tickets = [calf_ticket("1", 4, 900), cow_ticket(), calf_ticket("3", 6, 1200)]

@@ -81,19 +81,6 @@ proof fn names_are_charged_once(lots: [SettledLot], contract: Contract, tickets:
   }
 }
 
-// No base is more than the gross value.
-proof fn bases_fit(base: Base, contract: Contract, tickets: [Ticket]) {
-  require every lot in contract.lots { agreed_gross(lot, tickets_for(lot, tickets), contract) >= 0 }
-
-  claim if agreed_totals_fit(contract, tickets) { fits(bases_of(base, contract, tickets).sum()) }
-
-  sum_le(
-    contract.lots,
-    lot => lot_base(base, lot, tickets_for(lot, tickets), contract),
-    lot => agreed_gross(lot, tickets_for(lot, tickets), contract),
-  )
-}
-
 // No tax is more than what it's charged on.
 proof fn taxes_fit(lots: [SettledLot], contract: Contract, tickets: [Ticket]) {
   require are_settled(lots, contract, tickets), are_withheld(lots, contract, tickets)
