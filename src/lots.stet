@@ -11,7 +11,8 @@ import ./payments {
 import ./problems { Problem }
 import ./soundness {
   accepted_head, agreed_gross, agreed_price, agreed_weight, can_be_paid, counted_head, due_on,
-  is_sound_lot, lot_costs, lot_fits, lot_has_problem, price_at, price_fits, tickets_for,
+  is_same_name, is_sound_lot, lot_costs, lot_fits, lot_has_problem, price_at, price_fits,
+  tickets_for,
 }
 import ./taxes {
   Base, VatAmounts, Withheld, is_agreed_vat, net_vat, shares_add_up, shares_with, vat_charged,
@@ -434,6 +435,23 @@ pub spec fn SettledLot.pays_on_agreed_terms(self, lot: Lot, contract: Contract) 
   falls_on_due_dates(@payments, contract.sale_date, terms)
     and has_agreed_shares(@payments, @net.units, contract.sale_date, terms)
     and has_sign_of(@payments, @net.units)
+}
+
+// No two of the lot's levies and withholdings have the same name.
+pub spec fn charges_each_name_once(lot: SettledLot) -> Bool {
+  opaque
+
+  levies = lot.costs.levies
+  taxes = lot.withholdings
+  (every i in 0..levies.size {
+    every j in 0..i { not is_same_name(levies[i].name, levies[j].name) }
+  })
+    and (every i in 0..taxes.size {
+      every j in 0..i { not is_same_name(taxes[i].name, taxes[j].name) }
+    })
+    and every tax in taxes {
+      every levy in levies { not is_same_name(levy.name, tax.name) }
+    }
 }
 
 // Each lot of the contract is valued by all the rules, from the tickets that name it.

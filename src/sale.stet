@@ -1,19 +1,22 @@
-// The library's entry point: `settle` turns a contract and its scale tickets into a settlement.
+// Settles a whole sale: checks it, values each lot, shares out the withholdings, settles each lot
+// and adds up the totals. Callers reach `settle` through cattle_sale.stet.
 part lemmas/sale
 
 import json { Json }
 import time { Date }
 import ./checks { check_contract, check_tickets, check_weighings }
 import ./contract { Contract }
-import ./lots { SettledLot, Valuation, are_settled, are_valued, settle_lot, value_lot, vat_balance }
+import ./lots {
+  SettledLot, Valuation, are_settled, are_valued, charges_each_name_once, settle_lot, value_lot,
+  vat_balance,
+}
 import ./payments { Payment, day_is_bounded, has_date, is_in_date_order, paid, paid_on }
 import ./problems { Problem }
 import ./shares { are_withheld, has_shares, share_withholdings, withheld_from }
 import ./soundness {
-  accepted_head, agreed_gross, agreed_totals_fit, agreed_weight, bases_of, has_problem,
-  is_same_name, is_sound, is_sound_lot, is_untaxed, lot_balance, lot_costs, lot_due, lot_fits,
-  lot_proceeds_fit, lot_rest, lot_withheld, sale_fits, sale_proceeds_fit, says_nothing_twice,
-  tickets_for, values_fit,
+  accepted_head, agreed_gross, agreed_totals_fit, agreed_weight, bases_of, has_problem, is_sound,
+  is_sound_lot, is_untaxed, lot_balance, lot_costs, lot_due, lot_fits, lot_proceeds_fit, lot_rest,
+  lot_withheld, sale_fits, sale_proceeds_fit, says_nothing_twice, tickets_for, values_fit,
 }
 import ./taxes { Withheld, agreed_withholding, amount_at, shares_with, vat_paid }
 import ./tickets { Ticket }
@@ -59,33 +62,6 @@ pub fn settle(contract: Contract, tickets: [Ticket]) -> Settlement fails Problem
     every lot in result.lots { charges_each_name_once(lot) }
   }
 
-  // No shrink rule is passed over for a weighing that only classes' own rules know of.
-  claim if succeeds {
-    every rule in contract.shrink {
-      tickets.any(ticket => ticket.weighing == rule.weighing)
-        or contract.shrink.any(usual => usual.class is none and usual.weighing == rule.weighing)
-    }
-  }
-
-  // No ticket is left out or used twice.
-  claim if succeeds {
-    every ticket in tickets {
-      any lot in contract.lots { lot.id == ticket.lot }
-    }
-  }
-
-  claim if succeeds {
-    every i in 0..tickets.size {
-      every j in 0..i { tickets[i].id != tickets[j].id }
-    }
-  }
-
-  claim if succeeds {
-    every i in 0..contract.lots.size {
-      every j in 0..i { contract.lots[i].id != contract.lots[j].id }
-    }
-  }
-
   // The sale's payments are its net proceeds, and each is what the lots have due on that date.
   claim if succeeds { paid(result.payments) == result.totals.net.units }
   claim if succeeds { is_in_date_order(result.payments) }
@@ -98,6 +74,37 @@ pub fn settle(contract: Contract, tickets: [Ticket]) -> Settlement fails Problem
   claim if succeeds {
     every date: Date {
       has_date(result.payments, date) == any lot in result.lots { has_date(lot.payments, date) }
+    }
+  }
+
+  // The last four claims follow from `is_sound`, and say it again on purpose. They're written out
+  // without its helpers, so that a slip in src/soundness.stet can't let these harms through.
+
+  // No shrink rule is passed over for a weighing that only classes' own rules know of.
+  claim if succeeds {
+    every rule in contract.shrink {
+      tickets.any(ticket => ticket.weighing == rule.weighing)
+        or contract.shrink.any(usual => usual.class is none and usual.weighing == rule.weighing)
+    }
+  }
+
+  // No ticket is left out.
+  claim if succeeds {
+    every ticket in tickets {
+      any lot in contract.lots { lot.id == ticket.lot }
+    }
+  }
+
+  // No ticket is paid for twice, by being given twice or by going to two lots with one id.
+  claim if succeeds {
+    every i in 0..tickets.size {
+      every j in 0..i { tickets[i].id != tickets[j].id }
+    }
+  }
+
+  claim if succeeds {
+    every i in 0..contract.lots.size {
+      every j in 0..i { contract.lots[i].id != contract.lots[j].id }
     }
   }
 
@@ -190,33 +197,4 @@ fn value_lots(contract: Contract, tickets: [Ticket]) -> List<Valuation> {
     prove own == tickets_for(lot, tickets)
     value_lot(lot, own, contract)
   })
-}
-
-spec fn charges_each_name_once(lot: SettledLot) -> Bool {
-  opaque
-
-  levies = lot.costs.levies
-  taxes = lot.withholdings
-  (every i in 0..levies.size {
-    every j in 0..i { not is_same_name(levies[i].name, levies[j].name) }
-  })
-    and (every i in 0..taxes.size {
-      every j in 0..i { not is_same_name(taxes[i].name, taxes[j].name) }
-    })
-    and every tax in taxes {
-      every levy in levies { not is_same_name(levy.name, tax.name) }
-    }
-}
-
-spec fn has_agreed_proceeds(
-  lot: SettledLot,
-  at: Int,
-  contract: Contract,
-  tickets: [Ticket],
-) -> Bool {
-  lot_proceeds_fit(at, contract, tickets)
-    and lot.net.units == lot_rest(at, contract, tickets) + lot_balance(at, contract, tickets)
-    and every date: Date {
-      paid_on(date, lot.payments) == lot_due(date, at, contract, tickets)
-    }
 }

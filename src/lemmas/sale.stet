@@ -37,6 +37,20 @@ proof fn lot_proceeds_are_agreed(
     == lot_withheld(:vat, at, contract, tickets)
 }
 
+// The lot at this place has the net proceeds and the payments that src/soundness.stet works out.
+spec fn has_agreed_proceeds(
+  lot: SettledLot,
+  at: Int,
+  contract: Contract,
+  tickets: [Ticket],
+) -> Bool {
+  lot_proceeds_fit(at, contract, tickets)
+    and lot.net.units == lot_rest(at, contract, tickets) + lot_balance(at, contract, tickets)
+    and every date: Date {
+      paid_on(date, lot.payments) == lot_due(date, at, contract, tickets)
+    }
+}
+
 proof fn proceeds_are_agreed(lots: [SettledLot], contract: Contract, tickets: [Ticket]) {
   require lots.size == contract.lots.size
   require every at, lot in lots { has_agreed_proceeds(lot, at, contract, tickets) }
