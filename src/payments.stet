@@ -222,7 +222,7 @@ pub fn by_date(payments: [Payment]) -> List<Payment> {
     }
   }
 
-  proof days_fit(merged)
+  proof each_day_fits(merged)
   merged
 }
 
@@ -363,13 +363,14 @@ pub proof fn day_is_bounded(payments: [Payment]) {
   }
 }
 
-proof fn days_fit(payments: [Payment]) {
+// With one payment on each date, a day's total is one amount, and so it fits.
+proof fn each_day_fits(payments: [Payment]) {
   require is_in_date_order(payments)
 
   claim every date: Date { fits(paid_on(date, payments)) }
 
   last = payments.last() else return
   earlier = payments[..payments.size - 1]
-  days_fit(earlier)
+  each_day_fits(earlier)
   prove every payment in earlier { payment.date < last.date }
 }

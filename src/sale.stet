@@ -14,13 +14,16 @@ import ./payments { Payment, day_is_bounded, has_date, is_in_date_order, paid, p
 import ./problems { Problem }
 import ./shares { are_withheld, has_shares, share_withholdings, withheld_from }
 import ./soundness {
-  accepted_head, agreed_gross, agreed_totals_fit, agreed_weight, bases_of, has_problem, is_sound,
-  is_sound_lot, is_untaxed, lot_balance, lot_costs, lot_due, lot_fits, lot_proceeds_fit, lot_rest,
-  lot_withheld, sale_fits, sale_proceeds_fit, says_nothing_twice, tickets_for, values_fit,
+  accepted_head, agreed_gross, agreed_weight, bases_of, has_problem, is_sound, is_sound_lot,
+  is_untaxed, lot_balance, lot_costs, lot_due, lot_fits, lot_proceeds_fit, lot_rest, lot_withheld,
+  sale_fits, sale_fits_before_taxes, sale_proceeds_fit, says_nothing_twice, tickets_for,
+  totals_fit_before_taxes,
 }
 import ./taxes { Withheld, agreed_withholding, amount_at, shares_with, vat_paid }
 import ./tickets { Ticket }
-import ./totals { Totals, days_fit, payments_of, tax_totals_fit, totals_fit, totals_of }
+import ./totals {
+  Totals, can_add_up_before_taxes, can_add_up_payments, can_add_up_taxes, payments_of, totals_of,
+}
 import ./units { TooLarge, fits }
 
 pub data Settlement {
@@ -41,7 +44,7 @@ pub fn settle(contract: Contract, tickets: [Ticket]) -> Settlement fails Problem
 
   // Without taxes, net proceeds and payments always fit if the figures before them do.
   claim if is_untaxed(contract) {
-    succeeds == (is_sound(contract, tickets) and values_fit(contract, tickets))
+    succeeds == (is_sound(contract, tickets) and sale_fits_before_taxes(contract, tickets))
   }
 
   claim if succeeds { result.sale_date == contract.sale_date }
@@ -150,7 +153,9 @@ fn settle_lots(contract: Contract, tickets: [Ticket]) -> List<SettledLot> {
   }
 
   claim if fails TooLarge(_) { not sale_fits(contract, tickets) }
-  claim if fails TooLarge(_) and is_untaxed(contract) { not values_fit(contract, tickets) }
+  claim if fails TooLarge(_) and is_untaxed(contract) {
+    not sale_fits_before_taxes(contract, tickets)
+  }
 
   values = value_lots(contract, tickets)
   shares = share_withholdings(values, contract, proof_only(tickets))

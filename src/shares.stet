@@ -1,7 +1,7 @@
 // Shares the sale's withholdings among its lots, once they've all been valued.
 import ./contract { Contract }
 import ./lots { SettledLot, Valuation, are_valued }
-import ./soundness { agreed_gross, agreed_totals_fit, bases_of, lot_base, tickets_for }
+import ./soundness { agreed_gross, bases_of, lot_base, tickets_for, totals_fit_before_taxes }
 import ./taxes { Base, Withheld, agreed_share, amount_at, are_shares_of, withhold }
 import ./tickets { Ticket }
 import ./units { Money, fits }
@@ -15,7 +15,7 @@ pub fn share_withholdings(
   proved require are_valued(values, contract, tickets)
 
   claim if fails {
-    contract.withholdings.size > 0 and not agreed_totals_fit(contract, tickets)
+    contract.withholdings.size > 0 and not totals_fit_before_taxes(contract, tickets)
   }
 
   claim if succeeds {
@@ -90,7 +90,9 @@ pub spec fn has_shares(
 proof fn bases_fit(base: Base, contract: Contract, tickets: [Ticket]) {
   require every lot in contract.lots { agreed_gross(lot, tickets_for(lot, tickets), contract) >= 0 }
 
-  claim if agreed_totals_fit(contract, tickets) { fits(bases_of(base, contract, tickets).sum()) }
+  claim if totals_fit_before_taxes(contract, tickets) {
+    fits(bases_of(base, contract, tickets).sum())
+  }
 
   sum_le(
     contract.lots,

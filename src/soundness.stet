@@ -79,19 +79,21 @@ pub spec fn is_sound_lot(lot: Lot, own: [Ticket], contract: Contract) -> Bool {
     and agreed_price(lot, own, contract) > 0
 }
 
+// Every figure and date of the sale fits, from the lots' head counts to the payments.
 pub spec fn sale_fits(contract: Contract, tickets: [Ticket]) -> Bool {
-  values_fit(contract, tickets)
+  sale_fits_before_taxes(contract, tickets)
     and (every at in 0..contract.lots.size { lot_proceeds_fit(at, contract, tickets) })
     and sale_proceeds_fit(contract, tickets)
 }
 
 // Each lot's figures before taxes fit, and so do their totals.
-pub spec fn values_fit(contract: Contract, tickets: [Ticket]) -> Bool {
+pub spec fn sale_fits_before_taxes(contract: Contract, tickets: [Ticket]) -> Bool {
   (every lot in contract.lots { lot_fits(lot, tickets_for(lot, tickets), contract) })
-    and agreed_totals_fit(contract, tickets)
+    and totals_fit_before_taxes(contract, tickets)
 }
 
-pub spec fn agreed_totals_fit(contract: Contract, tickets: [Ticket]) -> Bool {
+// The sale's head counts, pay weight, gross value and costs fit.
+pub spec fn totals_fit_before_taxes(contract: Contract, tickets: [Ticket]) -> Bool {
   lots = contract.lots
   fits(lots.sum(lot => accepted_head(tickets_for(lot, tickets))))
     and fits(lots.sum(lot => lot.head - accepted_head(tickets_for(lot, tickets))))

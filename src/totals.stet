@@ -23,10 +23,13 @@ Totals is Json { omits_defaults = true }
 pub fn totals_of(lots: [SettledLot], contract: Contract) -> Totals {
   proved require every lot in lots { lot.withholdings.size == contract.withholdings.size }
 
-  claim if succeeds { totals_fit(lots) and fits(lots.sum(lot => lot.net.units)) }
+  claim if succeeds {
+    can_add_up_before_taxes(lots) and fits(lots.sum(lot => lot.net.units))
+  }
+
   claim if fails {
-    not (totals_fit(lots)
-      and tax_totals_fit(lots, contract)
+    not (can_add_up_before_taxes(lots)
+      and can_add_up_taxes(lots, contract)
       and fits(lots.sum(lot => lot.net.units)))
   }
 
@@ -51,7 +54,7 @@ pub fn totals_of(lots: [SettledLot], contract: Contract) -> Totals {
 }
 
 fn total_vat(lots: [SettledLot]) -> VatAmounts {
-  claim succeeds == vat_totals_fit(lots)
+  claim succeeds == can_add_up_vat(lots)
   claim if succeeds { is_vat_of(result, lots) }
 
   VatAmounts {
@@ -79,7 +82,7 @@ fn total_withheld(lots: [SettledLot], withholdings: [Withholding]) -> List<Withh
 }
 
 pub fn payments_of(lots: [SettledLot]) -> List<Payment> {
-  claim succeeds == days_fit(lots)
+  claim succeeds == can_add_up_payments(lots)
   claim if succeeds {
     paid(result) == lots.sum(lot => paid(lot.payments)) and is_in_date_order(result)
   }
@@ -143,7 +146,9 @@ spec fn are_withheld_from(totals: [Withheld], lots: [SettledLot], taxes: [Withho
   }
 }
 
-pub spec fn totals_fit(lots: [SettledLot]) -> Bool {
+// Each `can_add_up` spec says that some sums of the settled lots' figures fit. The specs in
+// src/soundness.stet say what has to fit without settling, and src/lemmas/sale.stet links the two.
+pub spec fn can_add_up_before_taxes(lots: [SettledLot]) -> Bool {
   fits(lots.sum(lot => lot.sold_head))
     and fits(lots.sum(lot => lot.rejected_head))
     and fits(lots.sum(lot => lot.pay_kg.units))
@@ -151,18 +156,18 @@ pub spec fn totals_fit(lots: [SettledLot]) -> Bool {
     and fits(lots.sum(lot => lot.costs.total.units))
 }
 
-spec fn vat_totals_fit(lots: [SettledLot]) -> Bool {
+spec fn can_add_up_vat(lots: [SettledLot]) -> Bool {
   fits(lots.sum(lot => lot.vat?.cattle.units else 0))
     and fits(lots.sum(lot => lot.vat?.commission.units else 0))
     and fits(lots.sum(lot => lot.vat?.freight.units else 0))
 }
 
-pub spec fn tax_totals_fit(lots: [SettledLot], contract: Contract) -> Bool {
-  vat_totals_fit(lots) and every i in 0..contract.withholdings.size {
+pub spec fn can_add_up_taxes(lots: [SettledLot], contract: Contract) -> Bool {
+  can_add_up_vat(lots) and every i in 0..contract.withholdings.size {
     fits(lots.sum(lot => amount_at(i, lot.withholdings)))
   }
 }
 
-pub spec fn days_fit(lots: [SettledLot]) -> Bool {
+pub spec fn can_add_up_payments(lots: [SettledLot]) -> Bool {
   every date: Date { fits(lots.sum(lot => paid_on(date, lot.payments))) }
 }

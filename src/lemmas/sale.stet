@@ -4,7 +4,7 @@ part of sale
 proof fn totals_are_agreed(lots: [SettledLot], contract: Contract, tickets: [Ticket]) {
   require are_settled(lots, contract, tickets)
 
-  claim totals_fit(lots) == agreed_totals_fit(contract, tickets)
+  claim can_add_up_before_taxes(lots) == totals_fit_before_taxes(contract, tickets)
 
   prove lots.sum(lot => lot.sold_head)
     == contract.lots.sum(lot => accepted_head(tickets_for(lot, tickets)))
@@ -55,7 +55,7 @@ proof fn proceeds_are_agreed(lots: [SettledLot], contract: Contract, tickets: [T
   require lots.size == contract.lots.size
   require every at, lot in lots { has_agreed_proceeds(lot, at, contract, tickets) }
 
-  claim (fits(lots.sum(lot => lot.net.units)) and days_fit(lots))
+  claim (fits(lots.sum(lot => lot.net.units)) and can_add_up_payments(lots))
     == sale_proceeds_fit(contract, tickets)
 
   places = range_list(0, contract.lots.size)
@@ -99,7 +99,7 @@ proof fn names_are_charged_once(lots: [SettledLot], contract: Contract, tickets:
 proof fn taxes_fit(lots: [SettledLot], contract: Contract, tickets: [Ticket]) {
   require are_settled(lots, contract, tickets), are_withheld(lots, contract, tickets)
 
-  claim if totals_fit(lots) { tax_totals_fit(lots, contract) }
+  claim if can_add_up_before_taxes(lots) { can_add_up_taxes(lots, contract) }
 
   prove every lot in lots { 0 <= (lot.vat?.cattle.units else 0) <= lot.gross.units }
   prove every lot in lots {
@@ -122,8 +122,8 @@ proof fn taxes_fit(lots: [SettledLot], contract: Contract, tickets: [Ticket]) {
 proof fn untaxed_proceeds_fit(lots: [SettledLot], contract: Contract, tickets: [Ticket]) {
   require are_settled(lots, contract, tickets)
 
-  claim if is_untaxed(contract) and totals_fit(lots) {
-    fits(lots.sum(lot => lot.net.units)) and days_fit(lots)
+  claim if is_untaxed(contract) and can_add_up_before_taxes(lots) {
+    fits(lots.sum(lot => lot.net.units)) and can_add_up_payments(lots)
   }
 
   if not is_untaxed(contract) { return }
