@@ -1,4 +1,6 @@
-// Settles one lot, from its tickets to its payments.
+// Settles one lot, from its tickets to its payments. src/specs/lots.stet says what a right lot is.
+part specs/lots
+
 import json { Json }
 import time { Date }
 import ./contract { Contract, Lot }
@@ -50,8 +52,10 @@ SettledLot is Json { omits_defaults = true }
 // The figures of a lot that don't depend on any other lot.
 pub data Valuation {
   sold_head: Head,
+  rejected_head: Head,
   tickets: List<WeighedTicket>,
   pay_kg: Kg,
+  average_kg: Weight?,
   price_per_kg: Price,
   bonus: Money?,
   gross: Amount,
@@ -91,7 +95,18 @@ pub fn value_lot(lot: Lot, tickets: [Ticket], contract: Contract) -> Valuation {
 
   // This is checked here so that one lot's problem is reported before the next one's.
   check_due_dates(contract.sale_date, lot.payments else contract.payments)
-  Valuation { sold_head, tickets: weighed, pay_kg, price_per_kg, bonus, gross, costs, vat }
+  Valuation {
+    sold_head,
+    rejected_head: lot.head - sold_head,
+    tickets: weighed,
+    pay_kg,
+    average_kg: average_of(pay_kg, sold_head),
+    price_per_kg,
+    bonus,
+    gross,
+    costs,
+    vat,
+  }
 }
 
 pub fn Valuation.base(self, of: Base) -> Amount {
@@ -108,7 +123,7 @@ pub fn settle_lot(
   take withholdings: List<Withheld>,
   contract: Contract,
 ) -> SettledLot {
-  proved require value.sold_head <= lot.head and withholdings.size == contract.withholdings.size
+  proved require withholdings.size == contract.withholdings.size
   proved require ends_by_year_9999(contract.sale_date, lot.payments else contract.payments)
 
   spec exact_rest = (old value).rest(old withholdings, contract)
@@ -131,11 +146,19 @@ pub fn settle_lot(
     }
   }
 
-  Valuation { sold_head, tickets, pay_kg, price_per_kg, bonus, gross, costs, vat } = take value
   taxes = contract.withholdings
   proof shares_add_up(withholdings, taxes)
-  balance = net_vat(vat) - withheld_of(:vat, withholdings, taxes)
-  rest = i128(gross.units) - costs.total.units - withheld_of(:gross, withholdings, taxes)
+  prove every own: [Ticket] {
+    if value.is_agreed(lot, own, contract) {
+      0 <= vat_charged(value.vat) <= value.costs.total.units
+    }
+  } by {
+    if value.is_agreed(lot, own, contract) { figures_are_agreed(value, lot, own, contract) }
+  }
+
+  balance = net_vat(value.vat) - withheld_of(:vat, withholdings, taxes)
+  rest =
+    i128(value.gross.units) - value.costs.total.units - withheld_of(:gross, withholdings, taxes)
   net = narrowed<Money>(rest + balance)
 
   terms = lot.payments else contract.payments
@@ -148,17 +171,17 @@ pub fn settle_lot(
   SettledLot {
     id: lot.id,
     class: lot.class,
-    sold_head,
-    rejected_head: lot.head - sold_head,
-    tickets,
-    pay_kg,
-    average_kg: average_of(pay_kg, sold_head),
+    sold_head: value.sold_head,
+    rejected_head: value.rejected_head,
+    tickets: take value.tickets,
+    pay_kg: value.pay_kg,
+    average_kg: value.average_kg,
     agreed_price_per_kg: lot.price_per_kg,
-    price_per_kg,
-    bonus,
-    gross,
-    costs,
-    vat,
+    price_per_kg: value.price_per_kg,
+    bonus: value.bonus,
+    gross: value.gross,
+    costs: take value.costs,
+    vat: value.vat,
     withholdings,
     net,
     payments,
@@ -268,202 +291,4 @@ fn bonus_of(lot: Lot, sold_head: Head) -> Money? {
   }
 
   if lot.bonus_per_head > 0 { times<Money>(lot.bonus_per_head, sold_head) } else { none }
-}
-
-// Each figure is the one that the contract and the lot's own tickets give.
-pub spec fn Valuation.is_agreed(self, lot: Lot, own: [Ticket], contract: Contract) -> Bool {
-  is_sound_lot(lot, own, contract)
-    and @sold_head == accepted_head(own)
-    and lot.head - @sold_head == lot.rejected_unweighed + own.sum(ticket => ticket.rejected_head)
-    and are_weighed_as_agreed(@tickets, own, contract)
-    and @pay_kg.units == @tickets.sum(weighed => weighed.pay_kg.units)
-    and @pay_kg.units == agreed_weight(own, contract)
-    and @price_per_kg.units == price_at(lot, @sold_head, @pay_kg.units)
-    and is_agreed_bonus(@bonus, lot, @sold_head)
-    and @gross.units == agreed_gross(lot, own, contract)
-    and @costs.total.units == lot_costs(lot, own, contract)
-    and 0 <= @costs.commission.units <= @costs.total.units - lot.freight.units
-    and are_agreed_costs(
-      @costs, @gross, @sold_head, contract.commission_percent, lot.freight, contract.levies,
-    )
-    and is_agreed_vat(@vat, @gross.units, @costs.commission.units, lot.freight.units, contract.vat)
-}
-
-pub spec fn Valuation.rest(self, withholdings: [Withheld], contract: Contract) -> Int {
-  @gross.units - @costs.total.units - shares_with(:gross, withholdings, contract.withholdings)
-}
-
-pub spec fn vat_balance(vat: VatAmounts?, withholdings: [Withheld], contract: Contract) -> Int {
-  vat_paid(vat) - vat_charged(vat) - shares_with(:vat, withholdings, contract.withholdings)
-}
-
-pub spec fn SettledLot.is_settled(self, lot: Lot, own: [Ticket], contract: Contract) -> Bool {
-  @describes(lot)
-    and @is_bounded()
-    and @has_agreed_figures(lot, own, contract)
-    and @counts_each_animal_once(lot, own)
-    and @pays_for_sold_animals(lot, own, contract)
-    and @has_agreed_price(lot)
-    and @pays_out_net(lot, contract)
-    and @pays_on_agreed_terms(lot, contract)
-}
-
-// The lot has the contract's name and class, holds no other class, and shows its true average.
-pub spec fn SettledLot.describes(self, lot: Lot) -> Bool {
-  @id == lot.id
-    and @class == lot.class
-    and (every weighed in @tickets { weighed.ticket.class == lot.class })
-    and if @average_kg is some(average) {
-      @sold_head > 0 and average.units == nearest(@pay_kg.units, @sold_head)
-    } else {
-      @sold_head == 0
-    }
-}
-
-// The figures that the sale adds up are the ones that the contract and the tickets give.
-pub spec fn SettledLot.has_agreed_figures(
-  self,
-  lot: Lot,
-  tickets: [Ticket],
-  contract: Contract,
-) -> Bool {
-  @sold_head == accepted_head(tickets)
-    and @rejected_head == lot.head - accepted_head(tickets)
-    and @pay_kg.units == agreed_weight(tickets, contract)
-    and @gross.units == agreed_gross(lot, tickets, contract)
-    and @costs.total.units == lot_costs(lot, tickets, contract)
-}
-
-// The breeder is never paid more than the lot's gross value and its VAT, or charged more than its
-// costs, their VAT and its withholdings. No VAT is more than what it's on.
-pub spec fn SettledLot.is_bounded(self) -> Bool {
-  0 <= vat_paid(@vat) <= @gross.units
-    and 0 <= vat_charged(@vat) <= @costs.total.units
-    and -@deductions() <= @net.units <= @earnings()
-    and credits(@payments) <= @earnings()
-    and debits(@payments) >= -@deductions()
-}
-
-pub spec fn SettledLot.earnings(self) -> Int { @gross.units + vat_paid(@vat) }
-
-pub spec fn SettledLot.deductions(self) -> Int {
-  @costs.total.units + vat_charged(@vat) + @withholdings.sum(share => share.amount.units)
-}
-
-pub spec fn SettledLot.counts_each_animal_once(self, lot: Lot, tickets: [Ticket]) -> Bool {
-  @sold_head + @rejected_head == lot.head
-    and @sold_head == tickets.sum(ticket => ticket.head - ticket.rejected_head)
-    and @rejected_head == lot.rejected_unweighed + tickets.sum(ticket => ticket.rejected_head)
-}
-
-// The gross value is the price of the accepted animals' weight after shrink, plus their bonus once,
-// and nothing else.
-pub spec fn SettledLot.pays_for_sold_animals(
-  self,
-  lot: Lot,
-  tickets: [Ticket],
-  contract: Contract,
-) -> Bool {
-  are_weighed_as_agreed(@tickets, tickets, contract)
-    and @pay_kg.units == @tickets.sum(weighed => weighed.pay_kg.units)
-    and is_agreed_bonus(@bonus, lot, @sold_head)
-    and @gross.units
-      == nearest(@pay_kg.units * @price_per_kg.units, 10_000) + (@bonus?.units else 0)
-}
-
-// A lot has a bonus just when the contract gives it one above 0, and that's for each animal sold.
-spec fn is_agreed_bonus(bonus: Money?, lot: Lot, sold_head: Int) -> Bool {
-  if bonus is some(amount) {
-    lot.bonus_per_head > 0 and amount.units == lot.bonus_per_head.units * sold_head
-  } else {
-    lot.bonus_per_head == 0
-  }
-}
-
-spec fn are_weighed_as_agreed(
-  weighed: [WeighedTicket],
-  tickets: [Ticket],
-  contract: Contract,
-) -> Bool {
-  weighed.size == tickets.size and every i, ticket in tickets {
-    weighed[i].ticket == ticket
-      and is_agreed_shrink(weighed[i].shrink_percent, ticket, contract.shrink)
-      and is_shrunk_once(weighed[i])
-  }
-}
-
-pub spec fn SettledLot.has_agreed_price(self, lot: Lot) -> Bool {
-  change = @price_per_kg.units - lot.price_per_kg.units
-  @price_per_kg > 0
-    and @agreed_price_per_kg == lot.price_per_kg
-    and if lot.slide is some(slide)
-        and @sold_head > 0
-        and not slide.is_within_tolerance(@sold_head, @pay_kg.units) {
-          change == slide.agreed_change(@sold_head, @pay_kg.units)
-        } else {
-          change == 0
-        }
-}
-
-pub spec fn SettledLot.pays_out_net(self, lot: Lot, contract: Contract) -> Bool {
-  are_agreed_costs(
-    @costs, @gross, @sold_head, contract.commission_percent, lot.freight, contract.levies,
-  )
-    and is_agreed_vat(@vat, @gross.units, @costs.commission.units, lot.freight.units, contract.vat)
-    and @withholdings.size == contract.withholdings.size
-    and @net.units == @earnings() - @deductions()
-    and paid(@payments) == @net.units
-    and is_in_date_order(@payments)
-}
-
-// A lot is paid on its own terms if it has any, and otherwise on the contract's. If the VAT has
-// days, its balance is paid apart from those.
-pub spec fn SettledLot.pays_on_agreed_terms(self, lot: Lot, contract: Contract) -> Bool {
-  terms = lot.payments else contract.payments
-  if contract.vat?.days is some(days) {
-    balance = vat_balance(@vat, @withholdings, contract)
-    return pays_balance_apart(
-      @payments,
-      @net.units - balance,
-      balance,
-      days,
-      contract.sale_date,
-      terms,
-    )
-  }
-
-  falls_on_due_dates(@payments, contract.sale_date, terms)
-    and has_agreed_shares(@payments, @net.units, contract.sale_date, terms)
-    and has_sign_of(@payments, @net.units)
-}
-
-// No two of the lot's levies and withholdings have the same name.
-pub spec fn charges_each_name_once(lot: SettledLot) -> Bool {
-  opaque
-
-  levies = lot.costs.levies
-  taxes = lot.withholdings
-  (every i in 0..levies.size {
-    every j in 0..i { not is_same_name(levies[i].name, levies[j].name) }
-  })
-    and (every i in 0..taxes.size {
-      every j in 0..i { not is_same_name(taxes[i].name, taxes[j].name) }
-    })
-    and every tax in taxes {
-      every levy in levies { not is_same_name(levy.name, tax.name) }
-    }
-}
-
-// Each lot of the contract is valued by all the rules, from the tickets that name it.
-pub spec fn are_valued(values: [Valuation], contract: Contract, tickets: [Ticket]) -> Bool {
-  values.size == contract.lots.size and every i, lot in contract.lots {
-    values[i].is_agreed(lot, tickets_for(lot, tickets), contract)
-  }
-}
-
-// Each lot of the contract is settled by all the rules, from the tickets that name it.
-pub spec fn are_settled(settled: [SettledLot], contract: Contract, tickets: [Ticket]) -> Bool {
-  settled.size == contract.lots.size and every i, lot in contract.lots {
-    settled[i].is_settled(lot, tickets_for(lot, tickets), contract)
-  }
 }

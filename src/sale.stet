@@ -7,8 +7,8 @@ import time { Date }
 import ./checks { check_contract, check_tickets, check_weighings }
 import ./contract { Contract }
 import ./lots {
-  SettledLot, Valuation, are_settled, are_valued, charges_each_name_once, settle_lot, value_lot,
-  vat_balance,
+  SettledLot, Valuation, are_settled, are_valued, charges_each_name_once, figures_are_agreed,
+  settle_lot, value_lot, vat_balance,
 }
 import ./payments { Payment, day_is_bounded, has_date, is_in_date_order, paid, paid_on }
 import ./problems { Problem }

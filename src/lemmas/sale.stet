@@ -1,11 +1,23 @@
 // The lemmas that carry the lots' figures over to the whole sale's.
 part of sale
 
+proof fn lots_are_agreed(lots: [SettledLot], contract: Contract, tickets: [Ticket]) {
+  require are_settled(lots, contract, tickets)
+
+  claim every i, lot in contract.lots {
+    lots[i].gross.units == agreed_gross(lot, tickets_for(lot, tickets), contract)
+      and lots[i].costs.total.units == lot_costs(lot, tickets_for(lot, tickets), contract)
+  } by {
+    figures_are_agreed(lots[i].valuation(), lot, tickets_for(lot, tickets), contract)
+  }
+}
+
 proof fn totals_are_agreed(lots: [SettledLot], contract: Contract, tickets: [Ticket]) {
   require are_settled(lots, contract, tickets)
 
   claim can_add_up_before_taxes(lots) == totals_fit_before_taxes(contract, tickets)
 
+  lots_are_agreed(lots, contract, tickets)
   prove lots.sum(lot => lot.sold_head)
     == contract.lots.sum(lot => accepted_head(tickets_for(lot, tickets)))
   prove lots.sum(lot => lot.rejected_head)
@@ -31,6 +43,8 @@ proof fn lot_proceeds_are_agreed(
   claim value.rest(withheld, contract) == lot_rest(at, contract, tickets)
   claim vat_balance(value.vat, withheld, contract) == lot_balance(at, contract, tickets)
 
+  lot = contract.lots[at]
+  figures_are_agreed(value, lot, tickets_for(lot, tickets), contract)
   prove shares_with(:gross, withheld, contract.withholdings)
     == lot_withheld(:gross, at, contract, tickets)
   prove shares_with(:vat, withheld, contract.withholdings)
