@@ -12,8 +12,8 @@ import ./payments {
 }
 import ./problems { Problem }
 import ./soundness {
-  accepted_head, agreed_gross, agreed_price, agreed_weight, can_be_paid, counted_head, due_on,
-  is_same_name, is_sound_lot, lot_costs, lot_fits, lot_has_problem, price_at, price_fits,
+  agreed_gross, agreed_price, agreed_weight, can_be_paid, counted_head, due_on, is_same_name,
+  is_sound_lot, lot_costs, lot_fits, lot_has_problem, price_at, price_fits, sold_head_of,
   tickets_for,
 }
 import ./taxes {
@@ -63,15 +63,15 @@ pub data Valuation {
   vat: VatAmounts?,
 }
 
-// `tickets` are the lot's own.
-pub fn value_lot(lot: Lot, tickets: [Ticket], contract: Contract) -> Valuation {
+// Here and in other modules, `lot_tickets` are one lot's, and `tickets` are the whole sale's.
+pub fn value_lot(lot: Lot, lot_tickets: [Ticket], contract: Contract) -> Valuation {
   claim if succeeds {
-    is_sound_lot(lot, tickets, contract) and lot_fits(lot, tickets, contract)
+    is_sound_lot(lot, lot_tickets, contract) and lot_fits(lot, lot_tickets, contract)
   }
 
-  claim if fails TooLarge(_) { not lot_fits(lot, tickets, contract) }
-  claim if fails Problem(problem) { lot_has_problem(lot, tickets, contract, problem) }
-  claim if succeeds { result.is_agreed(lot, tickets, contract) }
+  claim if fails TooLarge(_) { not lot_fits(lot, lot_tickets, contract) }
+  claim if fails Problem(problem) { lot_has_problem(lot, lot_tickets, contract, problem) }
+  claim if succeeds { result.is_agreed(lot, lot_tickets, contract) }
 
   // A lot that's rejected whole earns nothing.
   claim if succeeds and result.sold_head == 0 { result.gross == 0 }
@@ -80,12 +80,12 @@ pub fn value_lot(lot: Lot, tickets: [Ticket], contract: Contract) -> Valuation {
   spec without_bonus = Lot { ..lot, bonus_per_head: 0 }
 
   claim if succeeds {
-    result.price_per_kg.units == agreed_price(without_bonus, tickets, contract)
-      and result.gross.units >= agreed_gross(without_bonus, tickets, contract)
+    result.price_per_kg.units == agreed_price(without_bonus, lot_tickets, contract)
+      and result.gross.units >= agreed_gross(without_bonus, lot_tickets, contract)
   }
 
-  sold_head = count_sold(lot, tickets)
-  weighed = weigh_all(lot, tickets, contract)
+  sold_head = count_sold(lot, lot_tickets)
+  weighed = weigh_all(lot, lot_tickets, contract)
   pay_kg = total<WeighedTicket, Weight>(weighed, each => each.pay_kg)
   price_per_kg = slid_price(lot, sold_head, pay_kg)
   bonus = bonus_of(lot, sold_head)
@@ -141,19 +141,23 @@ pub fn settle_lot(
   }
 
   claim if succeeds {
-    every own: [Ticket] {
-      if (old value).is_agreed(lot, own, contract) { result.is_settled(lot, own, contract) }
+    every lot_tickets: [Ticket] {
+      if (old value).is_agreed(lot, lot_tickets, contract) {
+        result.is_settled(lot, lot_tickets, contract)
+      }
     }
   }
 
   taxes = contract.withholdings
   proof shares_add_up(withholdings, taxes)
-  prove every own: [Ticket] {
-    if value.is_agreed(lot, own, contract) {
+  prove every lot_tickets: [Ticket] {
+    if value.is_agreed(lot, lot_tickets, contract) {
       0 <= vat_charged(value.vat) <= value.costs.total.units
     }
   } by {
-    if value.is_agreed(lot, own, contract) { figures_are_agreed(value, lot, own, contract) }
+    if value.is_agreed(lot, lot_tickets, contract) {
+      figures_are_agreed(value, lot, lot_tickets, contract)
+    }
   }
 
   balance = net_vat(value.vat) - withheld_of(:vat, withholdings, taxes)
@@ -189,27 +193,27 @@ pub fn settle_lot(
 }
 
 // Fails unless the tickets and the unweighed rejects account for exactly the lot's animals.
-fn count_sold(lot: Lot, tickets: [Ticket]) -> Head {
-  claim succeeds == (lot.rejected_unweighed + tickets.sum(ticket => ticket.head) == lot.head)
+fn count_sold(lot: Lot, lot_tickets: [Ticket]) -> Head {
+  claim succeeds == (lot.rejected_unweighed + lot_tickets.sum(ticket => ticket.head) == lot.head)
   claim if succeeds {
-    result == tickets.sum(ticket => ticket.head - ticket.rejected_head)
+    result == lot_tickets.sum(ticket => ticket.head - ticket.rejected_head)
   }
 
   claim if succeeds {
-    lot.head - result == lot.rejected_unweighed + tickets.sum(ticket => ticket.rejected_head)
+    lot.head - result == lot.rejected_unweighed + lot_tickets.sum(ticket => ticket.rejected_head)
   }
 
   claim if fails Problem(problem) {
     problem is :head_mismatch(id, agreed, counted)
       and id == lot.id
       and agreed == lot.head
-      and counted == counted_head(lot, tickets)
+      and counted == counted_head(lot, lot_tickets)
   }
 
-  claim if fails TooLarge(_) { not fits(counted_head(lot, tickets)) }
+  claim if fails TooLarge(_) { not fits(counted_head(lot, lot_tickets)) }
 
   var counted: Int = lot.rejected_unweighed, sold = 0
-  for ticket in tickets {
+  for ticket in lot_tickets {
     counted = counted.checked_add(ticket.head) else fail TooLarge {}
     sold += ticket.head - ticket.rejected_head
   }
@@ -218,21 +222,21 @@ fn count_sold(lot: Lot, tickets: [Ticket]) -> Head {
   sold
 }
 
-fn weigh_all(lot: Lot, tickets: [Ticket], contract: Contract) -> List<WeighedTicket> {
-  claim if succeeds { are_weighed_as_agreed(result, tickets, contract) }
+fn weigh_all(lot: Lot, lot_tickets: [Ticket], contract: Contract) -> List<WeighedTicket> {
+  claim if succeeds { are_weighed_as_agreed(result, lot_tickets, contract) }
   claim if succeeds {
-    every ticket in tickets {
+    every ticket in lot_tickets {
       ticket.class == lot.class and is_covered(ticket, contract.shrink)
     }
   }
 
   claim if succeeds {
-    result.sum(weighed => weighed.pay_kg.units) == agreed_weight(tickets, contract)
+    result.sum(weighed => weighed.pay_kg.units) == agreed_weight(lot_tickets, contract)
   }
 
-  claim if fails problem { lot_has_problem(lot, tickets, contract, problem) }
+  claim if fails problem { lot_has_problem(lot, lot_tickets, contract, problem) }
 
-  tickets.map(ticket => {
+  lot_tickets.map(ticket => {
     if ticket.class != lot.class { fail Problem.wrong_class(ticket.id, ticket.class, lot.class) }
     shrink = shrink_for(ticket, contract.shrink)
       else fail Problem.no_shrink_rule(ticket.id, ticket.weighing, ticket.class)

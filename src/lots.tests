@@ -1,9 +1,9 @@
 import ./payments { Installment }
 import ./samples { calf_ticket, calves, contract_for, shown }
 
-fn settled(lot: Lot, tickets: [Ticket]) -> SettledLot {
+fn settled(lot: Lot, lot_tickets: [Ticket]) -> SettledLot {
   contract = contract_for([lot])
-  settle_lot(lot, value_lot(lot, tickets, contract), [], contract)
+  settle_lot(lot, value_lot(lot, lot_tickets, contract), [], contract)
 }
 
 test "a lot is settled from scale weight to payments" {
@@ -112,10 +112,10 @@ test "a lot that's rejected whole has a bonus of 0, however large the bonus per 
 }
 
 test "a bonus may take the gross value to the largest amount, and no further" {
-  tickets = [calf_ticket("1", 1, 200)]
+  lot_tickets = [calf_ticket("1", 1, 200)]
   most = Money.units(Int.max_value())
   lot = Lot { ..calves(), head: 1, bonus_per_head: most - 760_000 }
-  expect settled(lot, tickets).gross == most
-  expect settled(Lot { ..lot, bonus_per_head: most - 759_999.99 }, tickets) fails TooLarge {}
+  expect settled(lot, lot_tickets).gross == most
+  expect settled(Lot { ..lot, bonus_per_head: most - 759_999.99 }, lot_tickets) fails TooLarge {}
   expect settled(Lot { ..lot, head: 2 }, [calf_ticket("1", 2, 400)]) fails TooLarge {}
 }

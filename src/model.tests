@@ -238,20 +238,20 @@ fn paid_apart(deal: Deal, lot: Expected) -> List<Due> {
 fn before_withholdings(deal: Deal, pen: Pen) -> Expected {
   var sold = 0, rejected: Int = pen.turned_away, weight = 0, bonuses = 0
   for group in pen.groups() {
-    var accepted = 0
+    var sold_weight = 0
     for animal in group.animals() {
       if animal.is_rejected {
         rejected += 1
       } else {
         sold += 1
-        accepted += animal.weight
+        sold_weight += animal.weight
         bonuses += pen.bonus else 0
       }
     }
 
     allowance = deal.allowances[Int(group.weighing)]
     shrink = allowance.by_class[Int(pen.class)] else allowance.usual
-    weight += accepted - rounded(accepted * shrink, 10_000)
+    weight += sold_weight - rounded(sold_weight * shrink, 10_000)
   }
 
   var price: Int = pen.price

@@ -14,9 +14,9 @@ import ./payments { Payment, day_is_bounded, has_date, is_in_date_order, paid, p
 import ./problems { Problem }
 import ./shares { are_withheld, has_shares, share_withholdings, withheld_from }
 import ./soundness {
-  accepted_head, agreed_gross, agreed_weight, bases_of, has_problem, is_sound, is_sound_lot,
-  is_untaxed, lot_balance, lot_costs, lot_due, lot_fits, lot_proceeds_fit, lot_rest, lot_withheld,
-  sale_fits, sale_fits_before_taxes, sale_proceeds_fit, says_nothing_twice, tickets_for,
+  agreed_gross, agreed_weight, bases_of, has_problem, is_sound, is_sound_lot, is_untaxed,
+  lot_balance, lot_costs, lot_due, lot_fits, lot_proceeds_fit, lot_rest, lot_withheld, sale_fits,
+  sale_fits_before_taxes, sale_proceeds_fit, says_nothing_twice, sold_head_of, tickets_for,
   totals_fit_before_taxes,
 }
 import ./taxes { Withheld, agreed_withholding, amount_at, shares_with, vat_paid }
@@ -196,10 +196,10 @@ fn value_lots(contract: Contract, tickets: [Ticket]) -> List<Valuation> {
 
   by_lot = tickets.group_by(ticket => ticket.lot)
   contract.lots.map(lot => {
-    own = by_lot.get(lot.id) else []
+    lot_tickets = by_lot.get(lot.id) else []
 
     // Without this step, the claims about a failure need the prover's longer search.
-    prove own == tickets_for(lot, tickets)
-    value_lot(lot, own, contract)
+    prove lot_tickets == tickets_for(lot, tickets)
+    value_lot(lot, lot_tickets, contract)
   })
 }

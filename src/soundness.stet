@@ -71,12 +71,12 @@ pub spec fn is_stray(rule: ShrinkRule, rules: [ShrinkRule], tickets: [Ticket]) -
     and every other in rules { other.class is not none or other.weighing != rule.weighing }
 }
 
-pub spec fn is_sound_lot(lot: Lot, own: [Ticket], contract: Contract) -> Bool {
-  counted_head(lot, own) == lot.head
-    and (every ticket in own {
+pub spec fn is_sound_lot(lot: Lot, lot_tickets: [Ticket], contract: Contract) -> Bool {
+  counted_head(lot, lot_tickets) == lot.head
+    and (every ticket in lot_tickets {
       ticket.class == lot.class and is_covered(ticket, contract.shrink)
     })
-    and agreed_price(lot, own, contract) > 0
+    and agreed_price(lot, lot_tickets, contract) > 0
 }
 
 // Every figure and date of the sale fits, from the lots' head counts to the payments.
@@ -95,19 +95,19 @@ pub spec fn sale_fits_before_taxes(contract: Contract, tickets: [Ticket]) -> Boo
 // The sale's head counts, pay weight, gross value and costs fit.
 pub spec fn totals_fit_before_taxes(contract: Contract, tickets: [Ticket]) -> Bool {
   lots = contract.lots
-  fits(lots.sum(lot => accepted_head(tickets_for(lot, tickets))))
-    and fits(lots.sum(lot => lot.head - accepted_head(tickets_for(lot, tickets))))
+  fits(lots.sum(lot => sold_head_of(tickets_for(lot, tickets))))
+    and fits(lots.sum(lot => lot.head - sold_head_of(tickets_for(lot, tickets))))
     and fits(lots.sum(lot => agreed_weight(tickets_for(lot, tickets), contract)))
     and fits(lots.sum(lot => agreed_gross(lot, tickets_for(lot, tickets), contract)))
     and fits(lots.sum(lot => lot_costs(lot, tickets_for(lot, tickets), contract)))
 }
 
-pub spec fn lot_fits(lot: Lot, own: [Ticket], contract: Contract) -> Bool {
-  fits(counted_head(lot, own))
-    and fits(agreed_weight(own, contract))
-    and price_fits(lot, accepted_head(own), agreed_weight(own, contract))
-    and fits(agreed_gross(lot, own, contract))
-    and fits(lot_costs(lot, own, contract))
+pub spec fn lot_fits(lot: Lot, lot_tickets: [Ticket], contract: Contract) -> Bool {
+  fits(counted_head(lot, lot_tickets))
+    and fits(agreed_weight(lot_tickets, contract))
+    and price_fits(lot, sold_head_of(lot_tickets), agreed_weight(lot_tickets, contract))
+    and fits(agreed_gross(lot, lot_tickets, contract))
+    and fits(lot_costs(lot, lot_tickets, contract))
     and ends_by_year_9999(contract.sale_date, lot.payments else contract.payments)
 }
 
@@ -193,12 +193,17 @@ pub spec fn has_problem(contract: Contract, tickets: [Ticket], problem: Problem)
   }
 }
 
-pub spec fn lot_has_problem(lot: Lot, own: [Ticket], contract: Contract, problem: Problem) -> Bool {
+pub spec fn lot_has_problem(
+  lot: Lot,
+  lot_tickets: [Ticket],
+  contract: Contract,
+  problem: Problem,
+) -> Bool {
   match problem {
     :wrong_class(id, on_ticket, on_lot) => on_lot == lot.class
       and on_ticket != on_lot
-      and any ticket in own { ticket.id == id and ticket.class == on_ticket }
-    :no_shrink_rule(id, weighing, class) => any ticket in own {
+      and any ticket in lot_tickets { ticket.id == id and ticket.class == on_ticket }
+    :no_shrink_rule(id, weighing, class) => any ticket in lot_tickets {
       ticket.id == id
         and ticket.weighing == weighing
         and ticket.class == class
@@ -206,10 +211,10 @@ pub spec fn lot_has_problem(lot: Lot, own: [Ticket], contract: Contract, problem
     }
     :head_mismatch(id, agreed, counted) => id == lot.id
       and agreed == lot.head
-      and counted == counted_head(lot, own)
+      and counted == counted_head(lot, lot_tickets)
       and counted != agreed
     :no_price_left(id, price) =>
-      id == lot.id and price.units == agreed_price(lot, own, contract) and price <= 0
+      id == lot.id and price.units == agreed_price(lot, lot_tickets, contract) and price <= 0
     else => false
   }
 }
@@ -218,21 +223,21 @@ pub spec fn tickets_for(lot: Lot, tickets: [Ticket]) -> [Ticket] {
   tickets.filter(ticket => ticket.lot == lot.id)
 }
 
-// A lot's figures, each in its type's smallest unit. `own` is the lot's tickets.
-pub spec fn counted_head(lot: Lot, own: [Ticket]) -> Int {
-  lot.rejected_unweighed + own.sum(ticket => ticket.head)
+// A lot's figures, each in its type's smallest unit.
+pub spec fn counted_head(lot: Lot, lot_tickets: [Ticket]) -> Int {
+  lot.rejected_unweighed + lot_tickets.sum(ticket => ticket.head)
 }
 
-pub spec fn accepted_head(own: [Ticket]) -> Int {
-  own.sum(ticket => ticket.head - ticket.rejected_head)
+pub spec fn sold_head_of(lot_tickets: [Ticket]) -> Int {
+  lot_tickets.sum(ticket => ticket.head - ticket.rejected_head)
 }
 
-pub spec fn agreed_weight(own: [Ticket], contract: Contract) -> Int {
-  own.sum(ticket => agreed_pay_weight(ticket, contract.shrink))
+pub spec fn agreed_weight(lot_tickets: [Ticket], contract: Contract) -> Int {
+  lot_tickets.sum(ticket => agreed_pay_weight(ticket, contract.shrink))
 }
 
-pub spec fn agreed_price(lot: Lot, own: [Ticket], contract: Contract) -> Int {
-  price_at(lot, accepted_head(own), agreed_weight(own, contract))
+pub spec fn agreed_price(lot: Lot, lot_tickets: [Ticket], contract: Contract) -> Int {
+  price_at(lot, sold_head_of(lot_tickets), agreed_weight(lot_tickets, contract))
 }
 
 pub spec fn price_at(lot: Lot, head: Int, pay: Int) -> Int {
@@ -240,31 +245,32 @@ pub spec fn price_at(lot: Lot, head: Int, pay: Int) -> Int {
     + if lot.slide is some(slide) and head > 0 { slide.agreed_change(head, pay) } else { 0 }
 }
 
-pub spec fn agreed_gross(lot: Lot, own: [Ticket], contract: Contract) -> Int {
-  nearest(agreed_weight(own, contract) * agreed_price(lot, own, contract), 10_000)
-    + lot.bonus_per_head.units * accepted_head(own)
+pub spec fn agreed_gross(lot: Lot, lot_tickets: [Ticket], contract: Contract) -> Int {
+  nearest(agreed_weight(lot_tickets, contract) * agreed_price(lot, lot_tickets, contract), 10_000)
+    + lot.bonus_per_head.units * sold_head_of(lot_tickets)
 }
 
-pub spec fn lot_costs(lot: Lot, own: [Ticket], contract: Contract) -> Int {
+pub spec fn lot_costs(lot: Lot, lot_tickets: [Ticket], contract: Contract) -> Int {
   agreed_costs(
-    agreed_gross(lot, own, contract),
-    accepted_head(own),
+    agreed_gross(lot, lot_tickets, contract),
+    sold_head_of(lot_tickets),
     contract.commission_percent,
     lot.freight,
     contract.levies,
   )
 }
 
-pub spec fn lot_base(base: Base, lot: Lot, own: [Ticket], contract: Contract) -> Int {
-  gross = agreed_gross(lot, own, contract)
+pub spec fn lot_base(base: Base, lot: Lot, lot_tickets: [Ticket], contract: Contract) -> Int {
+  gross = agreed_gross(lot, lot_tickets, contract)
   if base is :gross { return gross }
   if contract.vat is some(vat) { nearest(gross * vat.cattle_percent.units, 10_000) } else { 0 }
 }
 
-pub spec fn lot_net_vat(lot: Lot, own: [Ticket], contract: Contract) -> Int {
+pub spec fn lot_net_vat(lot: Lot, lot_tickets: [Ticket], contract: Contract) -> Int {
   vat = contract.vat else return 0
-  commission = nearest(agreed_gross(lot, own, contract) * contract.commission_percent.units, 10_000)
-  lot_base(:vat, lot, own, contract)
+  commission =
+    nearest(agreed_gross(lot, lot_tickets, contract) * contract.commission_percent.units, 10_000)
+  lot_base(:vat, lot, lot_tickets, contract)
     - nearest(commission * vat.commission_percent.units, 10_000)
     - nearest(lot.freight.units * vat.freight_percent.units, 10_000)
 }
@@ -290,9 +296,9 @@ pub spec fn lot_balance(at: Int, contract: Contract, tickets: [Ticket]) -> Int {
 // The net proceeds, apart from the VAT balance.
 pub spec fn lot_rest(at: Int, contract: Contract, tickets: [Ticket]) -> Int {
   lot = contract.lots.get(at) else return 0
-  own = tickets_for(lot, tickets)
-  agreed_gross(lot, own, contract)
-    - lot_costs(lot, own, contract)
+  lot_tickets = tickets_for(lot, tickets)
+  agreed_gross(lot, lot_tickets, contract)
+    - lot_costs(lot, lot_tickets, contract)
     - lot_withheld(:gross, at, contract, tickets)
 }
 

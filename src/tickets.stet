@@ -50,14 +50,14 @@ pub spec fn is_covered(ticket: Ticket, rules: [ShrinkRule]) -> Bool {
 
 // In hundredths of a percent, and 0 for a ticket that no rule covers.
 spec fn agreed_shrink(ticket: Ticket, rules: [ShrinkRule]) -> Int {
-  own = rules.find_where(rule => covers(rule, ticket) and rule.class is not none)
-  found = own else rules.find_where(rule => covers(rule, ticket))
+  for_class = rules.find_where(rule => covers(rule, ticket) and rule.class is not none)
+  found = for_class else rules.find_where(rule => covers(rule, ticket))
   if found is some(at) { rules[at].percent.units } else { 0 }
 }
 
 pub spec fn agreed_pay_weight(ticket: Ticket, rules: [ShrinkRule]) -> Int {
-  accepted = ticket.kg.units - ticket.rejected_kg.units
-  accepted - nearest(accepted * agreed_shrink(ticket, rules), 10_000)
+  sold_weight = ticket.kg.units - ticket.rejected_kg.units
+  sold_weight - nearest(sold_weight * agreed_shrink(ticket, rules), 10_000)
 }
 
 pub spec fn is_agreed_shrink(percent: Percent, ticket: Ticket, rules: [ShrinkRule]) -> Bool {
@@ -77,14 +77,14 @@ pub fn weigh(ticket: Ticket, shrink_percent: Shrink) -> WeighedTicket {
   // A group that's rejected whole has no weight to pay for.
   claim if ticket.rejected_head == ticket.head { result.pay_kg == 0 }
 
-  accepted_kg = ticket.kg - ticket.rejected_kg
-  shrink_kg = accepted_kg.mul_div(shrink_percent.units, Percent(100).units, :half_up) else never
-  WeighedTicket { ticket, shrink_percent, shrink_kg, pay_kg: accepted_kg - shrink_kg }
+  sold_kg = ticket.kg - ticket.rejected_kg
+  shrink_kg = sold_kg.mul_div(shrink_percent.units, Percent(100).units, :half_up) else never
+  WeighedTicket { ticket, shrink_percent, shrink_kg, pay_kg: sold_kg - shrink_kg }
 }
 
-// Shrink is taken on the accepted animals alone, and what's left of them is the pay weight.
+// Shrink is taken on the sold animals alone, and what's left of them is the pay weight.
 pub spec fn is_shrunk_once(weighed: WeighedTicket) -> Bool {
-  accepted = weighed.ticket.kg.units - weighed.ticket.rejected_kg.units
-  weighed.shrink_kg.units == nearest(accepted * weighed.shrink_percent.units, 10_000)
-    and weighed.pay_kg.units == accepted - weighed.shrink_kg.units
+  sold_weight = weighed.ticket.kg.units - weighed.ticket.rejected_kg.units
+  weighed.shrink_kg.units == nearest(sold_weight * weighed.shrink_percent.units, 10_000)
+    and weighed.pay_kg.units == sold_weight - weighed.shrink_kg.units
 }

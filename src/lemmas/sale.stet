@@ -19,9 +19,9 @@ proof fn totals_are_agreed(lots: [SettledLot], contract: Contract, tickets: [Tic
 
   lots_are_agreed(lots, contract, tickets)
   prove lots.sum(lot => lot.sold_head)
-    == contract.lots.sum(lot => accepted_head(tickets_for(lot, tickets)))
+    == contract.lots.sum(lot => sold_head_of(tickets_for(lot, tickets)))
   prove lots.sum(lot => lot.rejected_head)
-    == contract.lots.sum(lot => lot.head - accepted_head(tickets_for(lot, tickets)))
+    == contract.lots.sum(lot => lot.head - sold_head_of(tickets_for(lot, tickets)))
   prove lots.sum(lot => lot.pay_kg.units)
     == contract.lots.sum(lot => agreed_weight(tickets_for(lot, tickets), contract))
   prove lots.sum(lot => lot.gross.units)

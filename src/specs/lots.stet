@@ -5,9 +5,9 @@
 part of lots
 
 // Each figure is the one that the contract and the lot's own tickets give.
-pub spec fn Valuation.is_agreed(self, lot: Lot, own: [Ticket], contract: Contract) -> Bool {
-  @counts_each_animal_once(lot, own)
-    and @has_agreed_weights(lot, own, contract)
+pub spec fn Valuation.is_agreed(self, lot: Lot, lot_tickets: [Ticket], contract: Contract) -> Bool {
+  @counts_each_animal_once(lot, lot_tickets)
+    and @has_agreed_weights(lot, lot_tickets, contract)
     and @has_true_average()
     and @has_agreed_price(lot)
     and is_agreed_bonus(@bonus, lot, @sold_head)
@@ -18,26 +18,31 @@ pub spec fn Valuation.is_agreed(self, lot: Lot, own: [Ticket], contract: Contrac
     and is_agreed_vat(@vat, @gross.units, @costs.commission.units, lot.freight.units, contract.vat)
 }
 
-spec fn Valuation.counts_each_animal_once(self, lot: Lot, own: [Ticket]) -> Bool {
+spec fn Valuation.counts_each_animal_once(self, lot: Lot, lot_tickets: [Ticket]) -> Bool {
   @sold_head + @rejected_head == lot.head
-    and @sold_head == own.sum(ticket => ticket.head - ticket.rejected_head)
-    and @rejected_head == lot.rejected_unweighed + own.sum(ticket => ticket.rejected_head)
+    and @sold_head == lot_tickets.sum(ticket => ticket.head - ticket.rejected_head)
+    and @rejected_head == lot.rejected_unweighed + lot_tickets.sum(ticket => ticket.rejected_head)
 }
 
 // The lot holds no other class, and its pay weight is its sold animals' weight after shrink.
-spec fn Valuation.has_agreed_weights(self, lot: Lot, own: [Ticket], contract: Contract) -> Bool {
-  are_weighed_as_agreed(@tickets, own, contract)
+spec fn Valuation.has_agreed_weights(
+  self,
+  lot: Lot,
+  lot_tickets: [Ticket],
+  contract: Contract,
+) -> Bool {
+  are_weighed_as_agreed(@tickets, lot_tickets, contract)
     and (every weighed in @tickets { weighed.ticket.class == lot.class })
     and @pay_kg.units == @tickets.sum(weighed => weighed.pay_kg.units)
-    and @pay_kg.units == agreed_weight(own, contract)
+    and @pay_kg.units == agreed_weight(lot_tickets, contract)
 }
 
 spec fn are_weighed_as_agreed(
   weighed: [WeighedTicket],
-  tickets: [Ticket],
+  lot_tickets: [Ticket],
   contract: Contract,
 ) -> Bool {
-  weighed.size == tickets.size and every i, ticket in tickets {
+  weighed.size == lot_tickets.size and every i, ticket in lot_tickets {
     weighed[i].ticket == ticket
       and is_agreed_shrink(weighed[i].shrink_percent, ticket, contract.shrink)
       and is_shrunk_once(weighed[i])
@@ -81,9 +86,14 @@ spec fn Valuation.has_agreed_gross(self) -> Bool {
 
 // The lot was valued rightly, and so is all that settling adds. Its shares of the withholdings
 // depend on the other lots, so their rule is `are_withheld`, in src/shares.stet.
-pub spec fn SettledLot.is_settled(self, lot: Lot, own: [Ticket], contract: Contract) -> Bool {
+pub spec fn SettledLot.is_settled(
+  self,
+  lot: Lot,
+  lot_tickets: [Ticket],
+  contract: Contract,
+) -> Bool {
   @gross >= 0
-    and @valuation().is_agreed(lot, own, contract)
+    and @valuation().is_agreed(lot, lot_tickets, contract)
     and @describes(lot)
     and @pays_out_net(contract)
     and @pays_on_agreed_terms(lot, contract)
@@ -200,12 +210,17 @@ pub spec fn are_settled(settled: [SettledLot], contract: Contract, tickets: [Tic
 
 // The rules go from one figure to the next, and src/soundness.stet works each out from the contract
 // and the tickets alone. The two come to the same figures.
-pub proof fn figures_are_agreed(value: Valuation, lot: Lot, own: [Ticket], contract: Contract) {
-  require value.is_agreed(lot, own, contract)
+pub proof fn figures_are_agreed(
+  value: Valuation,
+  lot: Lot,
+  lot_tickets: [Ticket],
+  contract: Contract,
+) {
+  require value.is_agreed(lot, lot_tickets, contract)
 
-  claim value.sold_head == accepted_head(own)
-  claim value.price_per_kg.units == agreed_price(lot, own, contract)
-  claim value.gross.units == agreed_gross(lot, own, contract)
-  claim value.costs.total.units == lot_costs(lot, own, contract)
+  claim value.sold_head == sold_head_of(lot_tickets)
+  claim value.price_per_kg.units == agreed_price(lot, lot_tickets, contract)
+  claim value.gross.units == agreed_gross(lot, lot_tickets, contract)
+  claim value.costs.total.units == lot_costs(lot, lot_tickets, contract)
   claim 0 <= value.costs.commission.units <= value.costs.total.units - lot.freight.units
 }
