@@ -23,14 +23,20 @@ pub fn check_contract(contract: Contract) {
     fail Problem.repeated_shrink_rule(contract.shrink[at].weighing)
   }
 
-  if first_repeat(contract.withholdings.map(tax => name_key(tax.name))) is some(at) {
+  withholding_names = contract.withholdings.map(withholding => name_key(withholding.name))
+  if first_repeat(withholding_names) is some(at) {
     fail Problem.repeated_withholding(contract.withholdings[at].name)
   }
 
   levied = Set.of(levy_names)
-  for tax in contract.withholdings {
-    if levied.has(name_key(tax.name)) { fail Problem.withholding_named_as_levy(tax.name) }
-    if tax.of is :vat and contract.vat is none { fail Problem.withholding_without_vat(tax.name) }
+  for withholding in contract.withholdings {
+    if levied.has(name_key(withholding.name)) {
+      fail Problem.withholding_named_as_levy(withholding.name)
+    }
+
+    if withholding.of is :vat and contract.vat is none {
+      fail Problem.withholding_without_vat(withholding.name)
+    }
   }
 }
 

@@ -17,12 +17,12 @@ test "a contract that says something twice, or has no lots, is refused" {
   expect settle(Contract { ..usual, shrink }, tickets) fails Problem.repeated_shrink_rule("penned")
 }
 
-// The names of different taxes, though some are alike.
-table TaxName | small: Str   | capitals: Str {
-  accented    | "retención"  | "RETENCIÓN"
-  plain       | "retencion"  | "RETENCION"
-  two_words   | "income tax" | "INCOME TAX"
-  one_word    | "incometax"  | "INCOMETAX"
+// The names of different charges, though some are alike.
+table Title | small: Str   | capitals: Str {
+  accented  | "retención"  | "RETENCIÓN"
+  plain     | "retencion"  | "RETENCION"
+  two_words | "income tax" | "INCOME TAX"
+  one_word  | "incometax"  | "INCOMETAX"
 }
 
 table Margin | text: Str {
@@ -32,30 +32,30 @@ table Margin | text: Str {
   no_break   | "\u{a0}"
 }
 
-data Charge { tax: TaxName, is_capital: [Bool; 10], before: Margin, after: Margin, is_levy: Bool }
+data Charge { title: Title, is_capital: [Bool; 10], before: Margin, after: Margin, is_levy: Bool }
 
 fn Charge.name(self) -> Text {
   var name = Text(@before.text)
-  for at, small in @tax.small.char_list() {
-    name.push_char(if @is_capital[at] { @tax.capitals.char_list()[at] } else { small })
+  for at, small in @title.small.char_list() {
+    name.push_char(if @is_capital[at] { @title.capitals.char_list()[at] } else { small })
   }
 
   name + @after.text
 }
 
-test "a sale is settled just if no tax is in it twice, however its name is typed" (
+test "a sale is settled just if no levy or withholding is in it twice, however its name is typed" (
   drawn: [Charge; 3],
 ) {
   charges = drawn[..each(2, 3)]
   levies = charges.filter(charge => charge.is_levy).map(charge => charge.name())
-  taxes = charges.filter(charge => not charge.is_levy).map(charge => charge.name())
+  withholdings = charges.filter(charge => not charge.is_levy).map(charge => charge.name())
   contract = Contract {
     ..contract_for([cows()]),
     levies: levies.map(name => Levy { name, percent: 1 }),
-    withholdings: taxes.map(name => Withholding { name, percent: 1, of: :gross }),
+    withholdings: withholdings.map(name => Withholding { name, percent: 1, of: :gross }),
   }
 
-  repeated = charges.filter(charge => charges.count(other => other.tax == charge.tax) > 1)
+  repeated = charges.filter(charge => charges.count(other => other.title == charge.title) > 1)
   settlement = settle(contract, [cow_ticket()]) catch problem {
     expect problem is :repeated_levy(name)
         | :repeated_withholding(name)
@@ -66,7 +66,7 @@ test "a sale is settled just if no tax is in it twice, however its name is typed
 
   expect repeated.is_empty()
   expect settlement.lots[0].costs.levies.map(levy => levy.name) == levies
-  expect settlement.lots[0].withholdings.map(tax => tax.name) == taxes
+  expect settlement.lots[0].withholdings.map(share => share.name) == withholdings
 }
 
 test "an accent is the same whether it's typed with its letter or after it" {

@@ -116,22 +116,22 @@ pub fn Valuation.base(self, of: Base) -> Amount {
   }
 }
 
-// `withholdings` are the lot's shares, in the contract's order.
+// `withheld` is the lot's shares of the withholdings, in the contract's order.
 pub fn settle_lot(
   lot: Lot,
   take value: Valuation,
-  take withholdings: List<Withheld>,
+  take withheld: List<Withheld>,
   contract: Contract,
 ) -> SettledLot {
-  proved require withholdings.size == contract.withholdings.size
+  proved require withheld.size == contract.withholdings.size
   proved require ends_by_year_9999(contract.sale_date, lot.payments else contract.payments)
 
-  spec exact_rest = (old value).rest(old withholdings, contract)
-  spec exact_balance = vat_balance(old value.vat, old withholdings, contract)
+  spec exact_rest = (old value).rest(old withheld, contract)
+  spec exact_balance = vat_balance(old value.vat, old withheld, contract)
 
   claim succeeds == can_be_paid(exact_rest, exact_balance, contract)
   claim if succeeds {
-    result.withholdings == old withholdings and result.net.units == exact_rest + exact_balance
+    result.withholdings == old withheld and result.net.units == exact_rest + exact_balance
   }
 
   claim if succeeds {
@@ -148,8 +148,8 @@ pub fn settle_lot(
     }
   }
 
-  taxes = contract.withholdings
-  proof shares_add_up(withholdings, taxes)
+  withholdings = contract.withholdings
+  proof shares_add_up(withheld, withholdings)
   prove every lot_tickets: [Ticket] {
     if value.is_agreed(lot, lot_tickets, contract) {
       0 <= vat_charged(value.vat) <= value.costs.total.units
@@ -160,9 +160,9 @@ pub fn settle_lot(
     }
   }
 
-  balance = net_vat(value.vat) - withheld_of(:vat, withholdings, taxes)
+  balance = net_vat(value.vat) - withheld_of(:vat, withheld, withholdings)
   rest =
-    i128(value.gross.units) - value.costs.total.units - withheld_of(:gross, withholdings, taxes)
+    i128(value.gross.units) - value.costs.total.units - withheld_of(:gross, withheld, withholdings)
   net = narrowed<Money>(rest + balance)
 
   terms = lot.payments else contract.payments
@@ -186,7 +186,7 @@ pub fn settle_lot(
     gross: value.gross,
     costs: take value.costs,
     vat: value.vat,
-    withholdings,
+    withholdings: withheld,
     net,
     payments,
   }

@@ -226,7 +226,9 @@ test "the demo is settled with VAT and income tax" with scenarios {
 }
 
 // The taxed demo's contract, with a second withholding.
-fn also_withholding(tax: Str) -> Text { taxed_contract.replace("224000 }", "224000 }, {tax}") }
+fn also_withholding(withholding: Str) -> Text {
+  taxed_contract.replace("224000 }", "224000 }, {withholding}")
+}
 
 const vat_withheld = `{ "name": "VAT withheld", "percent": 50, "of": "vat" }`
 
@@ -236,8 +238,8 @@ test "a withholding that has another's name or a levy's is refused" with scenari
       ("Income tax", `the contract has the withholding "Income tax" twice`),
       ("Stamp tax", `the contract has "Stamp tax" as both a levy and a withholding`),
     )
-    tax = `{ "name": "NAME", "percent": 1.05, "of": "gross" }`.replace("NAME", name)
-    write_file("contract", also_withholding(tax))
+    withholding = `{ "name": "NAME", "percent": 1.05, "of": "gross" }`.replace("NAME", name)
+    write_file("contract", also_withholding(withholding))
     expect run_command("contract tickets")
       == CommandResult { exit_code: 1, stderr: "settle: {message}\n" }
   })

@@ -44,19 +44,19 @@ data Pen {
 
 // The shrink under one weighing, with a place for each class's own.
 data Allowance { usual: ShrinkUnits, by_class: [ShrinkUnits?; 8] }
-data Tax { percent: CostUnits, per_head: u16, per_lot: u16 }
+data DrawnLevy { percent: CostUnits, per_head: u16, per_lot: u16 }
 data VatRates { cattle: CostUnits, commission: CostUnits, freight: CostUnits, half_months: Few? }
 
 // One that's drawn to be of the VAT is of the gross value if the deal has no VAT.
-data Retention { percent: CostUnits, is_of_vat: Bool, exempt: u32 }
+data DrawnWithholding { percent: CostUnits, is_of_vat: Bool, exempt: u32 }
 
 data Deal {
   sale_day: DayOfDecade,
   allowances: [Allowance; 3],
   commission: CostUnits,
-  taxes: List<Tax>,
+  levies: List<DrawnLevy>,
   vat: VatRates?,
-  retentions: List<Retention>,
+  withholdings: List<DrawnWithholding>,
   plan: Plan,
 }
 
@@ -64,7 +64,9 @@ fn Group.animals(self) -> List<Animal> { [@first] + @others }
 fn Pen.groups(self) -> List<Group> { [@first] + @others }
 fn Plan.shares(self) -> List<Share> { [@first] + @others }
 
-fn Deal.is_of_vat(self, retention: Retention) -> Bool { retention.is_of_vat and @vat is not none }
+fn Deal.is_of_vat(self, withholding: DrawnWithholding) -> Bool {
+  withholding.is_of_vat and @vat is not none
+}
 
 // It may fall on an installment's day, or between two.
 fn Deal.vat_days(self) -> Int? { 15 * try (try @vat).half_months }
@@ -119,12 +121,12 @@ fn contract_of(deal: Deal, pens: [Pen]) -> Contract {
     })
   }
 
-  for at, tax in deal.taxes {
+  for at, levy in deal.levies {
     levies.push(Levy {
       name: "{at}",
-      percent: Percent.units(tax.percent),
-      per_head: Money.units(tax.per_head),
-      per_lot: Money.units(tax.per_lot),
+      percent: Percent.units(levy.percent),
+      per_head: Money.units(levy.per_head),
+      per_lot: Money.units(levy.per_lot),
     })
   }
 
@@ -139,11 +141,11 @@ fn contract_of(deal: Deal, pens: [Pen]) -> Contract {
       freight_percent: Percent.units(rates.freight),
       days: deal.vat_days(),
     }),
-    withholdings: List.filled_by(deal.retentions.size, at => Withholding {
-      name: "tax {at}",
-      percent: Percent.units(deal.retentions[at].percent),
-      of: if deal.is_of_vat(deal.retentions[at]) { :vat } else { :gross },
-      exempt: Money.units(deal.retentions[at].exempt),
+    withholdings: List.filled_by(deal.withholdings.size, at => Withholding {
+      name: "withholding {at}",
+      percent: Percent.units(deal.withholdings[at].percent),
+      of: if deal.is_of_vat(deal.withholdings[at]) { :vat } else { :gross },
+      exempt: Money.units(deal.withholdings[at].exempt),
     }),
     payments: terms_of(deal.plan),
     lots,
@@ -200,14 +202,14 @@ fn rounded(amount: Int, divisor: Int) -> Int {
 
 fn expected_of(deal: Deal, pens: [Pen]) -> List<Expected> {
   var lots = pens.map(pen => before_withholdings(deal, pen))
-  for retention in deal.retentions {
-    bases = lots.map(lot => if deal.is_of_vat(retention) {
+  for withholding in deal.withholdings {
+    bases = lots.map(lot => if deal.is_of_vat(withholding) {
       (lot.vat else (0, 0, 0)).0
     } else {
       lot.gross
     })
 
-    due = rounded(max(bases.sum() - retention.exempt, 0) * retention.percent, 10_000)
+    due = rounded(max(bases.sum() - withholding.exempt, 0) * withholding.percent, 10_000)
     for at, share in shared_out(due, bases) {
       lots[at].withheld.push(share)
       lots[at].net -= share
@@ -228,8 +230,8 @@ fn paid_apart(deal: Deal, lot: Expected) -> List<Due> {
   days = deal.vat_days() else return []
   (on_cattle, on_commission, on_freight) = lot.vat else panic("the deal has VAT")
   var cents = on_cattle - on_commission - on_freight
-  for at, retention in deal.retentions {
-    if retention.is_of_vat { cents -= lot.withheld[at] }
+  for at, withholding in deal.withholdings {
+    if withholding.is_of_vat { cents -= lot.withheld[at] }
   }
 
   [Due { days, cents }]
@@ -266,8 +268,9 @@ fn before_withholdings(deal: Deal, pen: Pen) -> Expected {
   bonus = if (pen.bonus else 0) > 0 { some(bonuses) } else { none }
   gross = rounded(weight * price, 10_000) + bonuses
   commission = rounded(gross * deal.commission, 10_000)
-  levies =
-    deal.taxes.map(tax => rounded(gross * tax.percent, 10_000) + sold * tax.per_head + tax.per_lot)
+  levies = deal.levies.map(
+    levy => rounded(gross * levy.percent, 10_000) + sold * levy.per_head + levy.per_lot
+  )
   vat = deal.vat.map(
     rates => (
       rounded(gross * rates.cattle, 10_000),
@@ -354,7 +357,7 @@ test "a settlement matches the model's, to the cent" (deal: Deal, first: Pen, ot
   expect settlement.totals.vat.map(vat => cents_of(vat))
     == deal.vat.map(_ => (vats.sum(vat => vat.0), vats.sum(vat => vat.1), vats.sum(vat => vat.2)))
   expect settlement.totals.withholdings.map(each => each.amount.units)
-    == List.filled_by(deal.retentions.size, at => expected.sum(lot => lot.withheld[at]))
+    == List.filled_by(deal.withholdings.size, at => expected.sum(lot => lot.withheld[at]))
 }
 
 // The breeder adds up the statement's own lines, as they're printed.
@@ -462,7 +465,7 @@ test "any figures at all are settled or refused, and never panic" (
 
   for at in 0..agreed.levies.size { agreed.levies[at].name = "{at}" }
   for at in 0..agreed.withholdings.size {
-    agreed.withholdings[at].name = "tax {at}"
+    agreed.withholdings[at].name = "withholding {at}"
     if agreed.vat is none { agreed.withholdings[at].of = :gross }
   }
 

@@ -54,9 +54,14 @@ pub fn settle(contract: Contract, tickets: [Ticket]) -> Settlement fails Problem
   // Each withholding is taken once for the sale, and is shared fairly among the lots.
   claim if succeeds { are_withheld(result.lots, contract, tickets) }
   claim if succeeds {
-    every i, tax in contract.withholdings {
-      base = if tax.of is :gross { result.totals.gross.units } else { vat_paid(result.totals.vat) }
-      amount_at(i, result.totals.withholdings) == agreed_withholding(tax, base)
+    every i, withholding in contract.withholdings {
+      base = if withholding.of is :gross {
+        result.totals.gross.units
+      } else {
+        vat_paid(result.totals.vat)
+      }
+
+      amount_at(i, result.totals.withholdings) == agreed_withholding(withholding, base)
     }
   }
 

@@ -143,10 +143,10 @@ test "the VAT may be paid on the last day of the year 9999, and no later" {
 
 test "a VAT balance has to fit only if it's paid apart" {
   vat = Vat { ..usual_vat(), cattle_percent: 100 }
-  taxes = ["A", "B", "C"].map(name => Withholding { name, percent: 100, of: :vat })
-  expect shown(settle_dear([dear_cow("A")], vat, taxes).payments)
+  withholdings = ["A", "B", "C"].map(name => Withholding { name, percent: 100, of: :vat })
+  expect shown(settle_dear([dear_cow("A")], vat, withholdings).payments)
     == ["2027-02-06 -50000000000000000.00"]
-  expect settle_dear([dear_cow("A")], Vat { ..vat, days: 0 }, taxes) fails Problem.too_large
+  expect settle_dear([dear_cow("A")], Vat { ..vat, days: 0 }, withholdings) fails Problem.too_large
 }
 
 test "a day's payment that doesn't fit is refused, though the sale's net proceeds do" {

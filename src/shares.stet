@@ -19,27 +19,35 @@ pub fn share_withholdings(
   }
 
   claim if succeeds {
-    result.size == contract.withholdings.size and every i, tax in contract.withholdings {
+    result.size == contract.withholdings.size and every i, withholding in contract.withholdings {
       result[i].size == values.size and every at, share in result[i] {
-        share >= 0 and share.units == agreed_share(tax, at, bases_of(tax.of, contract, tickets))
+        share >= 0
+          and share.units
+            == agreed_share(withholding, at, bases_of(withholding.of, contract, tickets))
       }
     }
   }
 
   claim if succeeds {
-    every i, tax in contract.withholdings {
-      are_shares_of(tax, result[i].map(share => share.units), bases_of(tax.of, contract, tickets))
+    every i, withholding in contract.withholdings {
+      are_shares_of(
+        withholding,
+        result[i].map(share => share.units),
+        bases_of(withholding.of, contract, tickets),
+      )
     }
   }
 
-  contract.withholdings.map(tax => {
-    bases = values.map(value => value.base(tax.of))
-    prove bases.map(base => base.units) == bases_of(tax.of, contract, tickets)
-    proof bases_fit(tax.of, contract, tickets)
-    shares = withhold(tax, bases)
+  contract.withholdings.map(withholding => {
+    bases = values.map(value => value.base(withholding.of))
+    prove bases.map(base => base.units) == bases_of(withholding.of, contract, tickets)
+    proof bases_fit(withholding.of, contract, tickets)
+    shares = withhold(withholding, bases)
     prove shares.size == values.size
     prove every at, share in shares {
-      share >= 0 and share.units == agreed_share(tax, at, bases_of(tax.of, contract, tickets))
+      share >= 0
+        and share.units
+          == agreed_share(withholding, at, bases_of(withholding.of, contract, tickets))
     }
 
     shares
@@ -64,11 +72,11 @@ pub fn withheld_from(at: Int, shares: [List<Money>], contract: Contract) -> List
 // Each lot bears a share of each withholding, by its name and in the contract's order.
 pub spec fn are_withheld(lots: [SettledLot], contract: Contract, tickets: [Ticket]) -> Bool {
   (every at, lot in lots { has_shares(lot.withholdings, at, contract, tickets) })
-    and every i, tax in contract.withholdings {
+    and every i, withholding in contract.withholdings {
       are_shares_of(
-        tax,
+        withholding,
         lots.map(lot => amount_at(i, lot.withholdings)),
-        bases_of(tax.of, contract, tickets),
+        bases_of(withholding.of, contract, tickets),
       )
     }
 }
@@ -80,9 +88,10 @@ pub spec fn has_shares(
   contract: Contract,
   tickets: [Ticket],
 ) -> Bool {
-  withheld.size == contract.withholdings.size and every i, tax in contract.withholdings {
-    withheld[i].name == tax.name
-      and withheld[i].amount.units == agreed_share(tax, at, bases_of(tax.of, contract, tickets))
+  withheld.size == contract.withholdings.size and every i, withholding in contract.withholdings {
+    withheld[i].name == withholding.name
+      and withheld[i].amount.units
+        == agreed_share(withholding, at, bases_of(withholding.of, contract, tickets))
   }
 }
 

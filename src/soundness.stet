@@ -23,7 +23,9 @@ pub spec fn is_sound(contract: Contract, tickets: [Ticket]) -> Bool {
 pub spec fn is_sound_contract(contract: Contract) -> Bool {
   contract.lots.size > 0
     and says_nothing_twice(contract)
-    and every tax in contract.withholdings { tax.of is :gross or contract.vat is not none }
+    and every withholding in contract.withholdings {
+      withholding.of is :gross or contract.vat is not none
+    }
 }
 
 // No lot or shrink rule is repeated, and each levy and withholding has a name of its own.
@@ -31,7 +33,7 @@ pub spec fn says_nothing_twice(contract: Contract) -> Bool {
   lots = contract.lots
   rules = contract.shrink
   levies = contract.levies
-  taxes = contract.withholdings
+  withholdings = contract.withholdings
   (every i in 0..lots.size {
     every j in 0..i { lots[i].id != lots[j].id }
   })
@@ -43,11 +45,11 @@ pub spec fn says_nothing_twice(contract: Contract) -> Bool {
     and (every i in 0..levies.size {
       every j in 0..i { not is_same_name(levies[i].name, levies[j].name) }
     })
-    and (every i in 0..taxes.size {
-      every j in 0..i { not is_same_name(taxes[i].name, taxes[j].name) }
+    and (every i in 0..withholdings.size {
+      every j in 0..i { not is_same_name(withholdings[i].name, withholdings[j].name) }
     })
-    and every tax in taxes {
-      every levy in levies { not is_same_name(levy.name, tax.name) }
+    and every withholding in withholdings {
+      every levy in levies { not is_same_name(levy.name, withholding.name) }
     }
 }
 
@@ -149,7 +151,7 @@ pub spec fn price_fits(lot: Lot, head: Int, pay: Int) -> Bool {
 pub spec fn has_problem(contract: Contract, tickets: [Ticket], problem: Problem) -> Bool {
   lots = contract.lots
   levies = contract.levies
-  taxes = contract.withholdings
+  withholdings = contract.withholdings
   rules = contract.shrink
   match problem {
     :no_lots => lots.size == 0
@@ -161,13 +163,15 @@ pub spec fn has_problem(contract: Contract, tickets: [Ticket], problem: Problem)
         levies[i].name == name and is_same_name(levies[j].name, name)
       }
     }
-    :repeated_withholding(name) => any i in 0..taxes.size {
-      any j in 0..i { taxes[i].name == name and is_same_name(taxes[j].name, name) }
+    :repeated_withholding(name) => any i in 0..withholdings.size {
+      any j in 0..i {
+        withholdings[i].name == name and is_same_name(withholdings[j].name, name)
+      }
     }
-    :withholding_named_as_levy(name) => (any tax in taxes { tax.name == name })
-      and any levy in levies { is_same_name(levy.name, name) }
+    :withholding_named_as_levy(name) => (any levy in levies { is_same_name(levy.name, name) })
+      and any withholding in withholdings { withholding.name == name }
     :withholding_without_vat(name) => contract.vat is none
-      and any tax in taxes { tax.name == name and tax.of is :vat }
+      and any withholding in withholdings { withholding.name == name and withholding.of is :vat }
     :repeated_shrink_rule(weighing) => any i in 0..rules.size {
       any j in 0..i {
         rules[i].weighing == weighing
@@ -281,8 +285,8 @@ pub spec fn bases_of(base: Base, contract: Contract, tickets: [Ticket]) -> [Int]
 }
 
 pub spec fn lot_withheld(base: Base, at: Int, contract: Contract, tickets: [Ticket]) -> Int {
-  contract.withholdings.sum(tax => if tax.of == base {
-    agreed_share(tax, at, bases_of(tax.of, contract, tickets))
+  contract.withholdings.sum(withholding => if withholding.of == base {
+    agreed_share(withholding, at, bases_of(withholding.of, contract, tickets))
   } else {
     0
   })

@@ -40,34 +40,34 @@ pub type Base = gross | vat
 pub data Withheld { name: Name, amount: Amount }
 
 // Returns each lot's share, given each lot's base.
-pub fn withhold(tax: Withholding, bases: [Amount]) -> List<Money> {
+pub fn withhold(withholding: Withholding, bases: [Amount]) -> List<Money> {
   claim succeeds == fits(bases.sum(base => base.units))
   claim if succeeds {
-    are_shares_of(tax, result.map(share => share.units), bases.map(base => base.units))
+    are_shares_of(withholding, result.map(share => share.units), bases.map(base => base.units))
   }
 
   claim if succeeds {
     every at, share in result {
-      share.units == agreed_share(tax, at, bases.map(base => base.units))
+      share.units == agreed_share(withholding, at, bases.map(base => base.units))
     }
   }
 
   base = total<Amount, Money>(bases, each => each)
-  if base <= tax.exempt { return List.filled(bases.size, Money(0)) }
+  if base <= withholding.exempt { return List.filled(bases.size, Money(0)) }
 
-  due: Money = percent_of(base - tax.exempt, tax.percent)
+  due: Money = percent_of(base - withholding.exempt, withholding.percent)
   due.split_by_weights(bases.map(each => each.units)) else never
 }
 
 // In cents, a lot's shares of the withholdings that have this base.
-pub fn withheld_of(base: Base, shares: [Withheld], taxes: [Withholding]) -> i128 {
-  proved require shares.size == taxes.size
+pub fn withheld_of(base: Base, shares: [Withheld], withholdings: [Withholding]) -> i128 {
+  proved require shares.size == withholdings.size
 
-  claim result == shares_with(base, shares, taxes)
+  claim result == shares_with(base, shares, withholdings)
 
   var cents: i128 = 0
-  for at, tax in taxes {
-    if tax.of == base { cents += shares[at].amount.units }
+  for at, withholding in withholdings {
+    if withholding.of == base { cents += shares[at].amount.units }
   }
 
   cents
@@ -98,26 +98,27 @@ pub spec fn vat_charged(vat: VatAmounts?) -> Int {
 }
 
 // The whole sale's withholding, given the sale's base.
-pub spec fn agreed_withholding(tax: Withholding, base: Int) -> Int {
-  nearest(max(base - tax.exempt.units, 0) * tax.percent.units, 10_000)
+pub spec fn agreed_withholding(withholding: Withholding, base: Int) -> Int {
+  nearest(max(base - withholding.exempt.units, 0) * withholding.percent.units, 10_000)
 }
 
-pub spec fn agreed_share(tax: Withholding, at: Int, bases: [Int]) -> Int {
-  share_at(at, agreed_withholding(tax, bases.sum()), bases)
+pub spec fn agreed_share(withholding: Withholding, at: Int, bases: [Int]) -> Int {
+  share_at(at, agreed_withholding(withholding, bases.sum()), bases)
 }
 
 // The shares add up to the sale's withholding. Each is less than a cent from its true share, and is
 // never a credit or more than the lot's own base.
-pub spec fn are_shares_of(tax: Withholding, shares: [Int], bases: [Int]) -> Bool {
+pub spec fn are_shares_of(withholding: Withholding, shares: [Int], bases: [Int]) -> Bool {
   whole = bases.sum()
-  due = agreed_withholding(tax, whole)
+  due = agreed_withholding(withholding, whole)
   shares.size == bases.size and shares.sum() == due and every at, share in shares {
     0 <= share <= bases[at] and (whole == 0 or -whole < share * whole - due * bases[at] < whole)
   }
 }
 
-pub spec fn shares_with(base: Base, shares: [Withheld], taxes: [Withholding]) -> Int {
-  range_list(0, taxes.size).sum(i => if taxes[i].of == base { amount_at(i, shares) } else { 0 })
+pub spec fn shares_with(base: Base, shares: [Withheld], withholdings: [Withholding]) -> Int {
+  range_list(0, withholdings.size)
+    .sum(i => if withholdings[i].of == base { amount_at(i, shares) } else { 0 })
 }
 
 pub spec fn amount_at(at: Int, withheld: [Withheld]) -> Int {
@@ -125,10 +126,11 @@ pub spec fn amount_at(at: Int, withheld: [Withheld]) -> Int {
 }
 
 // Each withholding has one base or the other.
-pub proof fn shares_add_up(shares: [Withheld], taxes: [Withholding]) {
-  require shares.size == taxes.size
+pub proof fn shares_add_up(shares: [Withheld], withholdings: [Withholding]) {
+  require shares.size == withholdings.size
 
-  claim shares_with(:gross, shares, taxes) + shares_with(:vat, shares, taxes)
+  claim shares_with(:gross, shares, withholdings) + shares_with(:vat, shares, withholdings)
     == shares.sum(share => share.amount.units)
-  claim shares_with(:gross, shares, taxes) >= 0 and shares_with(:vat, shares, taxes) >= 0
+  claim shares_with(:gross, shares, withholdings) >= 0
+    and shares_with(:vat, shares, withholdings) >= 0
 }

@@ -139,9 +139,13 @@ spec fn is_vat_of(vat: VatAmounts, lots: [SettledLot]) -> Bool {
     and vat.freight.units == lots.sum(lot => lot.vat?.freight.units else 0)
 }
 
-spec fn are_withheld_from(totals: [Withheld], lots: [SettledLot], taxes: [Withholding]) -> Bool {
-  totals.size == taxes.size and every i, tax in taxes {
-    totals[i].name == tax.name
+spec fn are_withheld_from(
+  totals: [Withheld],
+  lots: [SettledLot],
+  withholdings: [Withholding],
+) -> Bool {
+  totals.size == withholdings.size and every i, withholding in withholdings {
+    totals[i].name == withholding.name
       and totals[i].amount.units == lots.sum(lot => amount_at(i, lot.withholdings))
   }
 }

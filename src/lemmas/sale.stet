@@ -82,14 +82,14 @@ proof fn proceeds_are_agreed(lots: [SettledLot], contract: Contract, tickets: [T
 proof fn withholdings_add_up(lots: [SettledLot], contract: Contract, tickets: [Ticket]) {
   require are_settled(lots, contract, tickets), are_withheld(lots, contract, tickets)
 
-  claim every i, tax in contract.withholdings {
-    base = if tax.of is :gross {
+  claim every i, withholding in contract.withholdings {
+    base = if withholding.of is :gross {
       lots.sum(lot => lot.gross.units)
     } else {
       lots.sum(lot => lot.vat?.cattle.units else 0)
     }
 
-    lots.sum(lot => amount_at(i, lot.withholdings)) == agreed_withholding(tax, base)
+    lots.sum(lot => amount_at(i, lot.withholdings)) == agreed_withholding(withholding, base)
   }
 
   prove bases_of(:gross, contract, tickets) == lots.map(lot => lot.gross.units)

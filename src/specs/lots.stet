@@ -158,12 +158,12 @@ spec fn SettledLot.pays_on_agreed_terms(self, lot: Lot, contract: Contract) -> B
     and has_sign_of(@payments, @net.units)
 }
 
-pub spec fn Valuation.rest(self, withholdings: [Withheld], contract: Contract) -> Int {
-  @gross.units - @costs.total.units - shares_with(:gross, withholdings, contract.withholdings)
+pub spec fn Valuation.rest(self, withheld: [Withheld], contract: Contract) -> Int {
+  @gross.units - @costs.total.units - shares_with(:gross, withheld, contract.withholdings)
 }
 
-pub spec fn vat_balance(vat: VatAmounts?, withholdings: [Withheld], contract: Contract) -> Int {
-  vat_paid(vat) - vat_charged(vat) - shares_with(:vat, withholdings, contract.withholdings)
+pub spec fn vat_balance(vat: VatAmounts?, withheld: [Withheld], contract: Contract) -> Int {
+  vat_paid(vat) - vat_charged(vat) - shares_with(:vat, withheld, contract.withholdings)
 }
 
 // This is no figure's rule, but a limit on harm. The breeder is never paid more than the lot's
@@ -182,15 +182,15 @@ pub spec fn charges_each_name_once(lot: SettledLot) -> Bool {
   opaque
 
   levies = lot.costs.levies
-  taxes = lot.withholdings
+  withheld = lot.withholdings
   (every i in 0..levies.size {
     every j in 0..i { not is_same_name(levies[i].name, levies[j].name) }
   })
-    and (every i in 0..taxes.size {
-      every j in 0..i { not is_same_name(taxes[i].name, taxes[j].name) }
+    and (every i in 0..withheld.size {
+      every j in 0..i { not is_same_name(withheld[i].name, withheld[j].name) }
     })
-    and every tax in taxes {
-      every levy in levies { not is_same_name(levy.name, tax.name) }
+    and every share in withheld {
+      every levy in levies { not is_same_name(levy.name, share.name) }
     }
 }
 
