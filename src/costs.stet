@@ -56,10 +56,10 @@ fn Levy.charge(self, gross: Amount, sold_head: Head) -> LevyCharge {
   LevyCharge { name: @name, amount: plus<Money>(percent_of(gross, @percent), fixed) }
 }
 
-pub fn percent_of(gross: Amount, percent: CostPercent) -> Amount {
-  claim result.units == nearest(gross.units * percent.units, 10_000)
+pub fn percent_of(amount: Amount, percent: CostPercent) -> Amount {
+  claim result.units == nearest(amount.units * percent.units, 10_000)
 
-  gross.mul_div(percent.units, Percent(100).units, :half_up) else never
+  amount.mul_div(percent.units, Percent(100).units, :half_up) else never
 }
 
 spec fn Levy.due(self, gross: Int, sold_head: Int) -> Int {

@@ -12,12 +12,12 @@ import ./payments {
 }
 import ./problems { Problem }
 import ./soundness {
-  agreed_gross, agreed_price, agreed_weight, can_be_paid, counted_head, due_on, is_same_name,
-  is_sound_lot, lot_costs, lot_fits, lot_has_problem, price_at, price_fits, sold_head_of,
-  tickets_for,
+  agreed_gross, agreed_price, agreed_weight, can_be_paid, counted_head, due_by_contract,
+  is_same_name, is_sound_lot, lot_costs, lot_fits, lot_has_problem, price_at, price_fits,
+  sold_head_of, tickets_for,
 }
 import ./taxes {
-  Base, VatAmounts, Withheld, is_agreed_vat, net_vat, shares_add_up, shares_with, vat_charged,
+  Base, VatAmounts, Withheld, is_agreed_vat, net_vat, shares_add_up, sum_of_shares, vat_charged,
   vat_on, vat_paid, withheld_of,
 }
 import ./tickets {
@@ -126,7 +126,7 @@ pub fn settle_lot(
   proved require withheld.size == contract.withholdings.size
   proved require ends_by_year_9999(contract.sale_date, lot.payments else contract.payments)
 
-  spec exact_rest = (old value).rest(old withheld, contract)
+  spec exact_rest = (old value).rest_of_net(old withheld, contract)
   spec exact_balance = vat_balance(old value.vat, old withheld, contract)
 
   claim succeeds == can_be_paid(exact_rest, exact_balance, contract)
@@ -136,7 +136,8 @@ pub fn settle_lot(
 
   claim if succeeds {
     every date: Date {
-      paid_on(date, result.payments) == due_on(date, exact_rest, exact_balance, lot, contract)
+      paid_on(date, result.payments)
+        == due_by_contract(date, exact_rest, exact_balance, lot, contract)
     }
   }
 
@@ -160,6 +161,7 @@ pub fn settle_lot(
     }
   }
 
+  // The VAT balance may be paid on a day of its own, apart from the rest of the net proceeds.
   balance = net_vat(value.vat) - withheld_of(:vat, withheld, withholdings)
   rest =
     i128(value.gross.units) - value.costs.total.units - withheld_of(:gross, withheld, withholdings)

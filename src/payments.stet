@@ -43,7 +43,8 @@ pub fn schedule(net: Money, sale_date: Date, terms: Terms) -> List<Payment> {
   payments
 }
 
-// Schedules `rest` by the terms, and `balance` whole on a day of its own.
+// Schedules a lot's VAT `balance` whole on a day of its own, and the `rest` of its net proceeds by
+// the terms.
 pub fn schedule_with_balance(
   rest: Money,
   balance: Money,

@@ -12,14 +12,14 @@ import ./lots {
 }
 import ./payments { Payment, day_is_bounded, has_date, is_in_date_order, paid, paid_on }
 import ./problems { Problem }
-import ./shares { are_withheld, has_shares, share_withholdings, withheld_from }
+import ./shares { are_withheld, has_shares, share_withholdings, shares_of_lot }
 import ./soundness {
   agreed_gross, agreed_weight, bases_of, has_problem, is_sound, is_sound_lot, is_untaxed,
-  lot_balance, lot_costs, lot_due, lot_fits, lot_proceeds_fit, lot_rest, lot_withheld, sale_fits,
-  sale_fits_before_taxes, sale_proceeds_fit, says_nothing_twice, sold_head_of, tickets_for,
-  totals_fit_before_taxes,
+  lot_balance, lot_costs, lot_due, lot_fits, lot_proceeds_fit, lot_rest_of_net, lot_withheld,
+  sale_fits, sale_fits_before_taxes, sale_proceeds_fit, says_nothing_twice, sold_head_of,
+  tickets_for, totals_fit_before_taxes,
 }
-import ./taxes { Withheld, agreed_withholding, amount_at, shares_with, vat_paid }
+import ./taxes { Withheld, agreed_withholding, amount_at, sum_of_shares, vat_paid }
 import ./tickets { Ticket }
 import ./totals {
   Totals, can_add_up_before_taxes, can_add_up_payments, can_add_up_taxes, payments_of, totals_of,
@@ -169,7 +169,7 @@ fn settle_lots(contract: Contract, tickets: [Ticket]) -> List<SettledLot> {
     invariant settled.size == at
     invariant every i in 0..at { has_shares(settled[i].withholdings, i, contract, tickets) }
 
-    withheld = withheld_from(at, shares, contract)
+    withheld = shares_of_lot(at, shares, contract)
     proof lot_proceeds_are_agreed(value, withheld, at, contract, tickets)
     settled.push(settle_lot(contract.lots[at], value, withheld, contract))
   }

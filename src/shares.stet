@@ -55,7 +55,7 @@ pub fn share_withholdings(
 }
 
 // Returns the shares of the lot at this place, from those that `share_withholdings` returned.
-pub fn withheld_from(at: Int, shares: [List<Money>], contract: Contract) -> List<Withheld> {
+pub fn shares_of_lot(at: Int, shares: [List<Money>], contract: Contract) -> List<Withheld> {
   proved require shares.size == contract.withholdings.size
   proved require every of_one in shares { 0 <= at < of_one.size and of_one[at] >= 0 }
 

@@ -114,10 +114,11 @@ pub spec fn lot_fits(lot: Lot, lot_tickets: [Ticket], contract: Contract) -> Boo
 }
 
 pub spec fn lot_proceeds_fit(at: Int, contract: Contract, tickets: [Ticket]) -> Bool {
-  can_be_paid(lot_rest(at, contract, tickets), lot_balance(at, contract, tickets), contract)
+  can_be_paid(lot_rest_of_net(at, contract, tickets), lot_balance(at, contract, tickets), contract)
 }
 
-// A lot's net proceeds fit. If its VAT balance is paid apart, so do that, its date and the rest.
+// A lot's net proceeds are its VAT `balance` plus the `rest`, and they fit. If the balance is paid
+// apart, so do each of the two, and the balance's date.
 pub spec fn can_be_paid(rest: Int, balance: Int, contract: Contract) -> Bool {
   fits(rest + balance)
     and if contract.vat?.days is some(days) {
@@ -130,8 +131,9 @@ pub spec fn can_be_paid(rest: Int, balance: Int, contract: Contract) -> Bool {
 // The sale's net proceeds fit, and so does its payment on each date.
 pub spec fn sale_proceeds_fit(contract: Contract, tickets: [Ticket]) -> Bool {
   places = range_list(0, contract.lots.size)
-  fits(places.sum(at => lot_rest(at, contract, tickets) + lot_balance(at, contract, tickets)))
-    and every date: Date { fits(places.sum(at => lot_due(date, at, contract, tickets))) }
+  fits(
+    places.sum(at => lot_rest_of_net(at, contract, tickets) + lot_balance(at, contract, tickets))
+  ) and every date: Date { fits(places.sum(at => lot_due(date, at, contract, tickets))) }
 }
 
 pub spec fn is_untaxed(contract: Contract) -> Bool {
@@ -292,13 +294,14 @@ pub spec fn lot_withheld(base: Base, at: Int, contract: Contract, tickets: [Tick
   })
 }
 
+// The lot's VAT balance: the VAT that it's paid, less the VAT that's charged or withheld.
 pub spec fn lot_balance(at: Int, contract: Contract, tickets: [Ticket]) -> Int {
   lot = contract.lots.get(at) else return 0
   lot_net_vat(lot, tickets_for(lot, tickets), contract) - lot_withheld(:vat, at, contract, tickets)
 }
 
-// The net proceeds, apart from the VAT balance.
-pub spec fn lot_rest(at: Int, contract: Contract, tickets: [Ticket]) -> Int {
+// The rest of the lot's net proceeds, apart from its VAT balance.
+pub spec fn lot_rest_of_net(at: Int, contract: Contract, tickets: [Ticket]) -> Int {
   lot = contract.lots.get(at) else return 0
   lot_tickets = tickets_for(lot, tickets)
   agreed_gross(lot, lot_tickets, contract)
@@ -306,12 +309,26 @@ pub spec fn lot_rest(at: Int, contract: Contract, tickets: [Ticket]) -> Int {
     - lot_withheld(:gross, at, contract, tickets)
 }
 
+// In cents, what the lot is paid on a date.
 pub spec fn lot_due(date: Date, at: Int, contract: Contract, tickets: [Ticket]) -> Int {
   lot = contract.lots.get(at) else return 0
-  due_on(date, lot_rest(at, contract, tickets), lot_balance(at, contract, tickets), lot, contract)
+  due_by_contract(
+    date,
+    lot_rest_of_net(at, contract, tickets),
+    lot_balance(at, contract, tickets),
+    lot,
+    contract,
+  )
 }
 
-pub spec fn due_on(date: Date, rest: Int, balance: Int, lot: Lot, contract: Contract) -> Int {
+// In cents, what a lot is paid on a date, given its VAT balance and the rest of its net proceeds.
+pub spec fn due_by_contract(
+  date: Date,
+  rest: Int,
+  balance: Int,
+  lot: Lot,
+  contract: Contract,
+) -> Int {
   terms = lot.payments else contract.payments
   if contract.vat?.days is some(days) {
     due_by_terms(date, rest, contract.sale_date, terms)

@@ -63,7 +63,7 @@ pub fn withhold(withholding: Withholding, bases: [Amount]) -> List<Money> {
 pub fn withheld_of(base: Base, shares: [Withheld], withholdings: [Withholding]) -> i128 {
   proved require shares.size == withholdings.size
 
-  claim result == shares_with(base, shares, withholdings)
+  claim result == sum_of_shares(base, shares, withholdings)
 
   var cents: i128 = 0
   for at, withholding in withholdings {
@@ -116,11 +116,13 @@ pub spec fn are_shares_of(withholding: Withholding, shares: [Int], bases: [Int])
   }
 }
 
-pub spec fn shares_with(base: Base, shares: [Withheld], withholdings: [Withholding]) -> Int {
+// In cents, what `withheld_of` returns: a lot's shares of the withholdings that have this base.
+pub spec fn sum_of_shares(base: Base, shares: [Withheld], withholdings: [Withholding]) -> Int {
   range_list(0, withholdings.size)
     .sum(i => if withholdings[i].of == base { amount_at(i, shares) } else { 0 })
 }
 
+// In cents, the amount at this place in the list, or 0 if there's none.
 pub spec fn amount_at(at: Int, withheld: [Withheld]) -> Int {
   if 0 <= at < withheld.size { withheld[at].amount.units } else { 0 }
 }
@@ -129,8 +131,8 @@ pub spec fn amount_at(at: Int, withheld: [Withheld]) -> Int {
 pub proof fn shares_add_up(shares: [Withheld], withholdings: [Withholding]) {
   require shares.size == withholdings.size
 
-  claim shares_with(:gross, shares, withholdings) + shares_with(:vat, shares, withholdings)
+  claim sum_of_shares(:gross, shares, withholdings) + sum_of_shares(:vat, shares, withholdings)
     == shares.sum(share => share.amount.units)
-  claim shares_with(:gross, shares, withholdings) >= 0
-    and shares_with(:vat, shares, withholdings) >= 0
+  claim sum_of_shares(:gross, shares, withholdings) >= 0
+    and sum_of_shares(:vat, shares, withholdings) >= 0
 }

@@ -40,14 +40,14 @@ proof fn lot_proceeds_are_agreed(
   require 0 <= at < contract.lots.size, has_shares(withheld, at, contract, tickets)
   require value.is_agreed(contract.lots[at], tickets_for(contract.lots[at], tickets), contract)
 
-  claim value.rest(withheld, contract) == lot_rest(at, contract, tickets)
+  claim value.rest_of_net(withheld, contract) == lot_rest_of_net(at, contract, tickets)
   claim vat_balance(value.vat, withheld, contract) == lot_balance(at, contract, tickets)
 
   lot = contract.lots[at]
   figures_are_agreed(value, lot, tickets_for(lot, tickets), contract)
-  prove shares_with(:gross, withheld, contract.withholdings)
+  prove sum_of_shares(:gross, withheld, contract.withholdings)
     == lot_withheld(:gross, at, contract, tickets)
-  prove shares_with(:vat, withheld, contract.withholdings)
+  prove sum_of_shares(:vat, withheld, contract.withholdings)
     == lot_withheld(:vat, at, contract, tickets)
 }
 
@@ -59,7 +59,7 @@ spec fn has_agreed_proceeds(
   tickets: [Ticket],
 ) -> Bool {
   lot_proceeds_fit(at, contract, tickets)
-    and lot.net.units == lot_rest(at, contract, tickets) + lot_balance(at, contract, tickets)
+    and lot.net.units == lot_rest_of_net(at, contract, tickets) + lot_balance(at, contract, tickets)
     and every date: Date {
       paid_on(date, lot.payments) == lot_due(date, at, contract, tickets)
     }

@@ -158,12 +158,15 @@ spec fn SettledLot.pays_on_agreed_terms(self, lot: Lot, contract: Contract) -> B
     and has_sign_of(@payments, @net.units)
 }
 
-pub spec fn Valuation.rest(self, withheld: [Withheld], contract: Contract) -> Int {
-  @gross.units - @costs.total.units - shares_with(:gross, withheld, contract.withholdings)
+// Net proceeds have two parts, which may be paid on different days. One is the VAT balance: the VAT
+// that the breeder is paid, less the VAT that's charged or withheld.
+pub spec fn vat_balance(vat: VatAmounts?, withheld: [Withheld], contract: Contract) -> Int {
+  vat_paid(vat) - vat_charged(vat) - sum_of_shares(:vat, withheld, contract.withholdings)
 }
 
-pub spec fn vat_balance(vat: VatAmounts?, withheld: [Withheld], contract: Contract) -> Int {
-  vat_paid(vat) - vat_charged(vat) - shares_with(:vat, withheld, contract.withholdings)
+// The other is all the rest: the gross value, less the costs and the withholdings of gross.
+pub spec fn Valuation.rest_of_net(self, withheld: [Withheld], contract: Contract) -> Int {
+  @gross.units - @costs.total.units - sum_of_shares(:gross, withheld, contract.withholdings)
 }
 
 // This is no figure's rule, but a limit on harm. The breeder is never paid more than the lot's
