@@ -4,14 +4,12 @@ import random
 import ./contract_reader { read_contract }
 import ./costs { Levy }
 import ./payments { Parts, Terms }
-import ./samples { calf_ticket }
+import ./samples { calf_ticket, demo_contract, taxed_contract }
 import ./tickets { Ticket }
 import ./tickets_reader { read_tickets }
 import ./units { Class, Money, Percent, Price, Weight }
 
 const heading = "ticket,lot,class,weighing,head,kg,rejected_head,rejected_kg\n"
-const demo_contract: Str = embed "../demo/contract.json"
-const taxed_contract: Str = embed "../demo/taxed_contract.json"
 
 fn tickets_error(text: Str) -> Text {
   _ = read_tickets(text) catch e { return "{e}" }

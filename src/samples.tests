@@ -1,4 +1,4 @@
-// A small sale for the tests to vary.
+// Sales for the tests to vary: the demo's files, and a small one that's built in code.
 import time { Date }
 import ./contract { Contract, Lot }
 import ./costs { Levy }
@@ -7,6 +7,10 @@ import ./slide { Slide }
 import ./taxes { Vat }
 import ./tickets { ShrinkRule, Ticket }
 import ./units { Head, Kg }
+
+pub const demo_contract: Str = embed "../demo/contract.json"
+pub const demo_tickets: Str = embed "../demo/tickets.csv"
+pub const taxed_contract: Str = embed "../demo/taxed_contract.json"
 
 pub fn day(text: Str) -> Date { Date.read(text) else panic("that's a date") }
 
