@@ -4,25 +4,13 @@ import random
 import ./contract_reader { read_contract }
 import ./costs { Levy }
 import ./payments { Parts, Terms }
+import ./reading {
+  contract_error, error_after_adding, error_after_replacing, heading, tickets_error, weight_first,
+}
 import ./samples { calf_ticket, demo_contract, taxed_contract }
 import ./tickets { Ticket }
 import ./tickets_reader { read_tickets }
 import ./units { Class, Money, Percent, Price, Weight }
-
-const heading = "ticket,lot,class,weighing,head,kg,rejected_head,rejected_kg\n"
-
-fn tickets_error(text: Str) -> Text {
-  _ = read_tickets(text) catch e { return "{e}" }
-  "accepted"
-}
-
-fn error_of(contract: Str) -> Text {
-  _ = read_contract(contract) catch e { return "{e}" }
-  "accepted"
-}
-
-// The error for the demo's contract after one change.
-fn contract_error(from: Str, to: Str) -> Text { error_of(demo_contract.replace(from, to)) }
 
 test "tickets are read with commas, or with semicolons and a decimal comma" {
   expected = [calf_ticket("7", 10, 1900.5)]
@@ -56,20 +44,20 @@ test "a ticket that contradicts itself is refused" {
 
 test "a misspelled heading or field is refused" {
   expect tickets_error(heading.replace("rejected_head", "rejects")).contains("there's no column")
-  expect contract_error("freight", "frieght").contains("frieght isn't allowed here")
+  expect error_after_replacing("freight", "frieght").contains("frieght isn't allowed here")
   expect tickets_error("Scale 2\n{heading}").starts_with("ticket: there's no column")
 }
 
 test "a contract's figures are checked as they're read" {
-  expect contract_error("4200", "0") == `"lots[0].price_per_kg": must be more than 0`
-  expect contract_error("850000", "-1") == `"lots[0].freight": can't be negative`
-  expect contract_error(`"percent": 7`, `"percent": 100`)
+  expect error_after_replacing("4200", "0") == `"lots[0].price_per_kg": must be more than 0`
+  expect error_after_replacing("850000", "-1") == `"lots[0].freight": can't be negative`
+  expect error_after_replacing(`"percent": 7`, `"percent": 100`)
     == `"shrink[1].percent": must be at least 0 and less than 100`
-  expect contract_error(`"parts": 40`, `"parts": 0`)
+  expect error_after_replacing(`"parts": 40`, `"parts": 0`)
     == `"lots[1].payments[0].parts": must be at least 1`
-  expect contract_error(`[{ "days": 30 }, { "days": 60 }, { "days": 90 }]`, "[]")
+  expect error_after_replacing(`[{ "days": 30 }, { "days": 60 }, { "days": 90 }]`, "[]")
     == `"payments": needs at least one payment`
-  expect contract_error(`"rejected_unweighed": 1`, `"rejected_unweighed": 26`)
+  expect error_after_replacing(`"rejected_unweighed": 1`, `"rejected_unweighed": 26`)
     == `"lots[1]": rejected_unweighed is more than the lot's head`
 }
 
@@ -133,21 +121,21 @@ test "a contract is never rounded or guessed at" {
     (`_percent": 3`, `_percent": 100.01`, `"commission_percent": must be from 0 to 100`),
     (`"id": "A"`, `"id": " "`, `"lots[0].id": can't be blank`),
   )
-  expect contract_error(from, to) == message
+  expect error_after_replacing(from, to) == message
 }
 
 test "a thousands mark isn't taken for a decimal mark" {
   advice = "could have a thousands mark. Leave that out, or drop the last 0 of the decimals"
   kg = each("10.850", " 10.850\t")
   expect tickets_error("{heading}1,A,cow,penned,24,{kg},0,0\n") == "kg: {advice}, on line 2"
-  expect contract_error("850000", "850.000") == `"lots[0].freight": ` + advice
-  expect contract_error("2150.50", "2.150") == `"lots[1].price_per_kg": ` + advice
+  expect error_after_replacing("850000", "850.000") == `"lots[0].freight": ` + advice
+  expect error_after_replacing("2150.50", "2.150") == `"lots[1].price_per_kg": ` + advice
 }
 
 test "a weight that can't drop a last 0 is told to have two places" {
   advice = "could have a thousands mark. Leave that out, or give at most 2 decimal places"
   expect tickets_error("{heading}1,A,cow,penned,24,10.855,0,0\n") == "kg: {advice}, on line 2"
-  expect contract_error("180", "1.205") == `"lots[0].slide.target_kg": ` + advice
+  expect error_after_replacing("180", "1.205") == `"lots[0].slide.target_kg": ` + advice
 }
 
 test "a thousands mark is the reason even where it isn't the file's decimal mark" {
@@ -183,7 +171,7 @@ test "so is a weight in the contract" (drawn: Thousands) {
   kg = if each(true, false) { drawn } else { drawn - drawn % 10 }
   (name, usual) = each(("target_kg", 180), ("tolerance_kg", 10))
   figure = each(marked(kg, "."), "\"{marked(kg, ".")}\"", "\"{marked(kg, ",")}\"")
-  expect contract_error("{name}\": {usual}", "{name}\": {figure}")
+  expect error_after_replacing("{name}\": {usual}", "{name}\": {figure}")
     .starts_with("\"lots[0].slide.{name}\": could have a thousands mark. ")
 }
 
@@ -206,8 +194,9 @@ test "a figure with its thousands marked is refused anywhere in the contract" (d
   name = field.cut(' ').0
   quote = each("", "\"")
   unmarked = if name.contains("target_kg") { min(number, 1500) } else { number }
-  expect contract_error(field, "{name} {unmarked}") == "accepted"
-  expect contract_error(field, "{name} {quote}{marked(number, ".")}{quote}").contains(name[1..])
+  expect error_after_replacing(field, "{name} {unmarked}") == "accepted"
+  expect error_after_replacing(field, "{name} {quote}{marked(number, ".")}{quote}")
+    .contains(name[1..])
 }
 
 // Lot A's price and its slide's three, after a change to the demo's contract.
@@ -228,7 +217,8 @@ test "the advice on a price gives either meaning, when it's followed" (drawn: Th
   quote = each("", "\"")
   template = "{field.cut(' ').0} {quote}#{quote}"
   figure = marked(number, ".")
-  advice = contract_error(field, template.replace("#", figure)).cut_text("Leave that out, or ").1
+  advice =
+    error_after_replacing(field, template.replace("#", figure)).cut_text("Leave that out, or ").1
   expect advice is some("add a 0 after the decimals" | "drop the last 0 of the decimals")
 
   whole = figure.replace(".", "")
@@ -265,7 +255,7 @@ test "a figure or a name that has only one meaning is still read" {
     ("Stamp tax", "1.045"),
     ("penned_overnight", "1.045"),
   )
-  expect contract_error(from, to) == "accepted"
+  expect error_after_replacing(from, to) == "accepted"
 }
 
 test "a note of two lines doesn't hide the semicolons" {
@@ -319,7 +309,7 @@ test "a mixed list is refused even if no lot is paid by it, and each list is jud
     ..,
   }
 
-  expect contract_error(`"freight": 850000`, `"payments": null`) == "accepted"
+  expect error_after_replacing(`"freight": 850000`, `"payments": null`) == "accepted"
 }
 
 // The parts that a list of payments gives. Long lists would nearly all be mixed, so `gives` draws
@@ -383,9 +373,6 @@ test "no share is assumed beside a written one, in any list of payments" (
   }
 }
 
-// The error for the demo's contract with one more field.
-fn error_with(field: Str) -> Text { contract_error(`"levies"`, field + `, "levies"`) }
-
 const vat_field =
   `"vat": { "cattle_percent": 10.5, "commission_percent": 21, "freight_percent": 27 }`
 
@@ -398,7 +385,7 @@ test "VAT needs all three rates, each a percentage" {
     ("21", "-1", `"vat.commission_percent": must be from 0 to 100`),
     ("27", "27.005", `"vat.freight_percent": must have at most 2 digits after the point`),
   )
-  expect error_with(vat_field.replace(from, to)) == message
+  expect error_after_adding(vat_field.replace(from, to)) == message
 }
 
 test "the VAT's days follow the rules for days" {
@@ -407,11 +394,11 @@ test "the VAT's days follow the rules for days" {
     ("-1", `"vat.days": can't be negative`),
     ("1.000", `"vat.days": must be a whole number, without a point`),
   )
-  expect error_with(vat_field.replace("27", `27, "days": ` + days)) == message
+  expect error_after_adding(vat_field.replace("27", `27, "days": ` + days)) == message
 }
 
 test "a rate of VAT has no thousands to mark" {
-  expect error_with(vat_field.replace(each("10.5", "21", "27"), "10.500")) == "accepted"
+  expect error_after_adding(vat_field.replace(each("10.5", "21", "27"), "10.500")) == "accepted"
 }
 
 const withholdings_field =
@@ -430,7 +417,7 @@ test "a withholding's fields follow the rules for names, percentages and money" 
     ("2", "2.000", "accepted"),
     (`, "exempt": 500`, "", "accepted"),
   )
-  expect error_with(withholdings_field.replace(from, to)) == message
+  expect error_after_adding(withholdings_field.replace(from, to)) == message
 }
 
 test "a bonus per head follows the rules for money" {
@@ -440,7 +427,7 @@ test "a bonus per head follows the rules for money" {
     ("12.505", "could have a thousands mark. Leave that out, or give at most 2 decimal places"),
     ("12.500", "could have a thousands mark. Leave that out, or drop the last 0 of the decimals"),
   )
-  expect contract_error("850000", `850000, "bonus_per_head": ` + bonus)
+  expect error_after_replacing("850000", `850000, "bonus_per_head": ` + bonus)
     == `"lots[0].bonus_per_head": ` + message
 }
 
@@ -496,7 +483,7 @@ test "the largest head and the largest weight are out of the range, and don't ov
 
 test "a target is read just if it's from 20 to 1,500 kg" (build: Build, nudge: Nudge) {
   animal = Animals { head: 1, build, nudge }
-  expect contract_error(`"target_kg": 180`, "\"target_kg\": {animal.kg()}")
+  expect error_after_replacing(`"target_kg": 180`, "\"target_kg\": {animal.kg()}")
     == if animal.could_be_cattle() {
       "accepted"
     } else {
@@ -542,8 +529,6 @@ test "a weight whose comma splits it in two is never taken, whatever the columns
   tickets = read_tickets(text) catch _ { List<Ticket>() }
   expect tickets.all(ticket => ticket.head != head)
 }
-
-const weight_first = "ticket,lot,class,weighing,head,kg,rejected_kg,rejected_head,note\n"
 
 test "rejects of 21,001 kg aren't taken for one animal of 21 kg" {
   expect tickets_error("{weight_first}1,A,cow,penned,100,45000,21,001,50\n")
@@ -620,7 +605,7 @@ test "a contract's slips are reported in a fixed order" {
   first = each(0..slips.size)
   var text = Text(demo_contract)
   for (from, to, _) in slips[first..] { text = text.replace(from, to) }
-  expect error_of(text).contains(slips[first].2)
+  expect contract_error(text).contains(slips[first].2)
 }
 
 type AtLeastThousand = Int where it >= 1000
@@ -641,7 +626,7 @@ test "no amount of money is read with three places" (drawn: AtLeastThousand) {
 
     var slipped = copy lines
     slipped[at] = line.replace(figure, "{quote}{meant / 1000}.{(meant % 1000).zero_pad(3)}{quote}")
-    expect error_of(slipped.join("\n")).contains("{name[1..]}: could have a thousands mark. ")
+    expect contract_error(slipped.join("\n")).contains("{name[1..]}: could have a thousands mark. ")
   }
 
   expect fields.size == 5
@@ -681,7 +666,7 @@ test "each levy is read as written, and only if it gives something to charge" (
     + levies.join(", ")
     + "] }"
   if empty.first() is some(at) {
-    expect error_of(text) == "\"levies[{at}]\": give percent, per_head or per_lot"
+    expect contract_error(text) == "\"levies[{at}]\": give percent, per_head or per_lot"
   } else {
     expect read_contract(text).levies == expected
   }
