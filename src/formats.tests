@@ -1,16 +1,16 @@
 import csv
 import json
-import random
 import ./contract_reader { read_contract }
 import ./costs { Levy }
 import ./payments { Parts, Terms }
 import ./reading {
-  contract_error, error_after_adding, error_after_replacing, heading, tickets_error, weight_first,
+  contract_error, error_after_adding, error_after_replacing, heading, tickets_error, vat_field,
+  weight_first, withholdings_field,
 }
-import ./samples { calf_ticket, demo_contract, taxed_contract }
+import ./samples { calf_ticket, demo_contract }
 import ./tickets { Ticket }
 import ./tickets_reader { read_tickets }
-import ./units { Class, Money, Percent, Price, Weight }
+import ./units { Class, Money, Percent, Weight }
 
 test "tickets are read with commas, or with semicolons and a decimal comma" {
   expected = [calf_ticket("7", 10, 1900.5)]
@@ -122,140 +122,6 @@ test "a contract is never rounded or guessed at" {
     (`"id": "A"`, `"id": " "`, `"lots[0].id": can't be blank`),
   )
   expect error_after_replacing(from, to) == message
-}
-
-test "a thousands mark isn't taken for a decimal mark" {
-  advice = "could have a thousands mark. Leave that out, or drop the last 0 of the decimals"
-  kg = each("10.850", " 10.850\t")
-  expect tickets_error("{heading}1,A,cow,penned,24,{kg},0,0\n") == "kg: {advice}, on line 2"
-  expect error_after_replacing("850000", "850.000") == `"lots[0].freight": ` + advice
-  expect error_after_replacing("2150.50", "2.150") == `"lots[1].price_per_kg": ` + advice
-}
-
-test "a weight that can't drop a last 0 is told to have two places" {
-  advice = "could have a thousands mark. Leave that out, or give at most 2 decimal places"
-  expect tickets_error("{heading}1,A,cow,penned,24,10.855,0,0\n") == "kg: {advice}, on line 2"
-  expect error_after_replacing("180", "1.205") == `"lots[0].slide.target_kg": ` + advice
-}
-
-test "a thousands mark is the reason even where it isn't the file's decimal mark" {
-  text = each(
-    "{heading}1,A,cow,penned,5,\"1,900\",0,0\n",
-    heading.replace(",", ";") + "1;A;cow;penned;5;1.900;0;0\n",
-  )
-  expect tickets_error(text).starts_with("kg: could have a thousands mark. ")
-}
-
-type Thousands = Int where 1000 <= it <= 999_999
-
-fn marked(number: Int, mark: Str) -> Text { "{number}".with_commas().replace(",", mark) }
-
-// The other figures are drawn too, so that a thousandth of the weight breaks each of their rules.
-test "a weight with its thousands marked is refused for that, whatever else is on its ticket" (
-  drawn: Thousands,
-  ticket: Ticket,
-) {
-  kg = if each(true, false) { drawn } else { drawn - drawn % 10 }
-  separator = each(",", ";", "\t", "|")
-  cell = "\"{marked(kg, each(".", ","))}\""
-  (column, figures) = each(
-    ("kg", "KG,{ticket.rejected_head},{ticket.rejected_kg.units / 100}"),
-    ("rejected_kg", "{ticket.kg.units / 100},{ticket.rejected_head},KG"),
-  )
-  text = "{heading}1,A,cow,penned,{ticket.head},{figures}".replace(",", separator)
-  expect tickets_error(text.replace("KG", cell))
-    .starts_with("{column}: could have a thousands mark. ")
-}
-
-test "so is a weight in the contract" (drawn: Thousands) {
-  kg = if each(true, false) { drawn } else { drawn - drawn % 10 }
-  (name, usual) = each(("target_kg", 180), ("tolerance_kg", 10))
-  figure = each(marked(kg, "."), "\"{marked(kg, ".")}\"", "\"{marked(kg, ",")}\"")
-  expect error_after_replacing("{name}\": {usual}", "{name}\": {figure}")
-    .starts_with("\"lots[0].slide.{name}\": could have a thousands mark. ")
-}
-
-test "a figure with its thousands marked is refused anywhere in the contract" (drawn: Thousands) {
-  number = if each(true, false) { drawn } else { drawn - drawn % 10 }
-  field = each(
-    `"days": 7`,
-    `"parts": 40`,
-    `"head": 60`,
-    `"per_head": 900`,
-    `"per_lot": 5000`,
-    `"freight": 620000`,
-    `"price_per_kg": 4200`,
-    `"target_kg": 180`,
-    `"tolerance_kg": 10`,
-    `"discount_per_kg_over": 8`,
-    `"premium_per_kg_under": 5`,
-    `"max_change": 200`,
-  )
-  name = field.cut(' ').0
-  quote = each("", "\"")
-  unmarked = if name.contains("target_kg") { min(number, 1500) } else { number }
-  expect error_after_replacing(field, "{name} {unmarked}") == "accepted"
-  expect error_after_replacing(field, "{name} {quote}{marked(number, ".")}{quote}")
-    .contains(name[1..])
-}
-
-// Lot A's price and its slide's three, after a change to the demo's contract.
-fn prices_after(from: Str, to: Str) -> List<Price?> {
-  lot = read_contract(demo_contract.replace(from, to)).lots[0]
-  slide = lot.slide else panic("the demo's lot A has a slide")
-  [lot.price_per_kg, slide.discount_per_kg_over, slide.premium_per_kg_under, slide.max_change]
-}
-
-test "the advice on a price gives either meaning, when it's followed" (drawn: Thousands) {
-  number = if each(true, false) { drawn } else { drawn - drawn % 10 }
-  (at, field) = each(
-    (0, `"price_per_kg": 4200`),
-    (1, `"discount_per_kg_over": 8`),
-    (2, `"premium_per_kg_under": 5`),
-    (3, `"max_change": 200`),
-  )
-  quote = each("", "\"")
-  template = "{field.cut(' ').0} {quote}#{quote}"
-  figure = marked(number, ".")
-  advice =
-    error_after_replacing(field, template.replace("#", figure)).cut_text("Leave that out, or ").1
-  expect advice is some("add a 0 after the decimals" | "drop the last 0 of the decimals")
-
-  whole = figure.replace(".", "")
-  fraction = if advice == "add a 0 after the decimals" {
-    figure + "0"
-  } else {
-    Text(figure.trim_suffix("0"))
-  }
-
-  expect prices_after(field, template.replace("#", whole))[at] == Price.units(number * 10_000)
-  expect prices_after(field, template.replace("#", fraction))[at] == Price.units(number * 10)
-}
-
-test "a figure or a name that has only one meaning is still read" {
-  kg = each("1900.500", "9000.500", "450.50", "450.5000")
-  expect read_tickets("{heading}1.040,1.040,cow,1.040,10,{kg},0,0\n")[0].kg == Weight.read(kg)
-  expect tickets_error("{heading}1,A,cow,penned,1,0.500,0,0\n").contains("average")
-
-  (from, to) = each(
-    ("1.05", "1.050"),
-    (`_percent": 3`, `_percent": 3.500`),
-    ("2150.50", "2150.500"),
-    ("2150.50", "2.1550"),
-    ("2150.50", "2.1500"),
-    ("2150.50", "0.125"),
-    ("2150.50", "1000.125"),
-    ("2150.50", "1500.125"),
-    ("850000", "8.500e5"),
-    ("850000", "8.5e0"),
-    (`"A"`, `"1.040"`),
-    ("Stamp tax", "1.040"),
-    ("penned_overnight", "1.040"),
-    (`"A"`, `"1.045"`),
-    ("Stamp tax", "1.045"),
-    ("penned_overnight", "1.045"),
-  )
-  expect error_after_replacing(from, to) == "accepted"
 }
 
 test "a note of two lines doesn't hide the semicolons" {
@@ -373,9 +239,6 @@ test "no share is assumed beside a written one, in any list of payments" (
   }
 }
 
-const vat_field =
-  `"vat": { "cattle_percent": 10.5, "commission_percent": 21, "freight_percent": 27 }`
-
 test "VAT needs all three rates, each a percentage" {
   (from, to, message) = each(
     (`"cattle_percent": 10.5, `, "", `"vat.cattle_percent": is needed`),
@@ -397,13 +260,6 @@ test "the VAT's days follow the rules for days" {
   expect error_after_adding(vat_field.replace("27", `27, "days": ` + days)) == message
 }
 
-test "a rate of VAT has no thousands to mark" {
-  expect error_after_adding(vat_field.replace(each("10.5", "21", "27"), "10.500")) == "accepted"
-}
-
-const withholdings_field =
-  `"withholdings": [{ "name": "Tax", "percent": 2, "of": "gross", "exempt": 500 }]`
-
 test "a withholding's fields follow the rules for names, percentages and money" {
   (from, to, message) = each(
     ("Tax", " ", `"withholdings[0].name": can't be blank`),
@@ -413,20 +269,14 @@ test "a withholding's fields follow the rules for names, percentages and money" 
     ("gross", "net", `"withholdings[0].of": must be gross or vat`),
     ("500", "-1", `"withholdings[0].exempt": can't be negative`),
     ("500", "0.005", `"withholdings[0].exempt": must have at most 2 digits after the point`),
-    ("Tax", "1.040", "accepted"),
-    ("2", "2.000", "accepted"),
     (`, "exempt": 500`, "", "accepted"),
   )
   expect error_after_adding(withholdings_field.replace(from, to)) == message
 }
 
 test "a bonus per head follows the rules for money" {
-  (bonus, message) = each(
-    ("-1", "can't be negative"),
-    ("0.005", "must have at most 2 digits after the point"),
-    ("12.505", "could have a thousands mark. Leave that out, or give at most 2 decimal places"),
-    ("12.500", "could have a thousands mark. Leave that out, or drop the last 0 of the decimals"),
-  )
+  (bonus, message) =
+    each(("-1", "can't be negative"), ("0.005", "must have at most 2 digits after the point"))
   expect error_after_replacing("850000", `850000, "bonus_per_head": ` + bonus)
     == `"lots[0].bonus_per_head": ` + message
 }
@@ -491,64 +341,6 @@ test "a target is read just if it's from 20 to 1,500 kg" (build: Build, nudge: N
     }
 }
 
-// Animals that weigh a tonne or more together.
-type Tonnes = Int where 1 <= it <= 99
-type Cell = Int where 0 <= it <= 999
-type GrownKg = Int where 100 <= it <= 750
-data Load { tonnes: Tonnes, more_kg: Cell, about_each_kg: GrownKg }
-
-fn Load.kg(self) -> Int { 1000 * @tonnes + @more_kg }
-fn Load.head(self) -> Int { @kg() / @about_each_kg }
-
-test "a weight whose comma splits it in two is never taken, whatever the columns are" (
-  sold: Load,
-  rejected: Load,
-  extras: [Cell; 2],
-  seed: u64,
-) {
-  (kg_mark, rejected_mark) = each((",", ""), ("", ","), (",", ","))
-  head = sold.head() + rejected.head()
-  var columns: List<(Text, Text)> = [
-    ("head", "{head}"),
-    ("kg", marked(sold.kg() + rejected.kg(), kg_mark)),
-    ("rejected_head", "{rejected.head()}"),
-    ("rejected_kg", marked(rejected.kg(), rejected_mark)),
-  ]
-
-  // An extra column has a number that could pass for one of the ticket's.
-  for n, cell in extras[..each(0..=2)] { columns.push(("extra {n}", "{cell}")) }
-  var rng = random.new(seed)
-  rng.shuffle(edit columns)
-
-  // Each comma adds a cell, and there's a last column that the row leaves out for each.
-  notes = ",note".repeat(kg_mark.size) + ",remark".repeat(rejected_mark.size)
-  text = "ticket,lot,class,weighing,{columns.map(column => column.0).join(",")}{notes}\n"
-    + "1,A,cow,penned,{columns.map(column => column.1).join(",")}\n"
-
-  // If it's read at all, its head isn't the contract's, and that refuses the sale.
-  tickets = read_tickets(text) catch _ { List<Ticket>() }
-  expect tickets.all(ticket => ticket.head != head)
-}
-
-test "rejects of 21,001 kg aren't taken for one animal of 21 kg" {
-  expect tickets_error("{weight_first}1,A,cow,penned,100,45000,21,001,50\n")
-    == "rejected_kg: could have a thousands mark that splits it in two. "
-      + "Leave that out, or add .0 to the weight, on line 2"
-}
-
-test "that advice gives either meaning, and a row with only one is still read" {
-  (cells, head, kg) = each(
-    ("21001,50,", 50, Weight(21_001)),
-    ("21.0,001,50", 1, Weight(21)),
-    ("21,1,50", 1, Weight(21)),
-    ("21,001,lame", 1, Weight(21)),
-    ("21,001,14", 1, Weight(21)),
-    ("21,001,101", 1, Weight(21)),
-  )
-  ticket = read_tickets("{weight_first}1,A,cow,penned,100,45000,{cells}\n")[0]
-  expect ticket.rejected_head == head and ticket.rejected_kg == kg
-}
-
 test "a file's slips are reported by kind, and then by line" {
   slips = [
     ("6.620,0,0,", "kg: could have a thousands mark. "),
@@ -606,36 +398,6 @@ test "a contract's slips are reported in a fixed order" {
   var text = Text(demo_contract)
   for (from, to, _) in slips[first..] { text = text.replace(from, to) }
   expect contract_error(text).contains(slips[first].2)
-}
-
-type AtLeastThousand = Int where it >= 1000
-
-// A contract that's written as JSON has every field, so this covers any that's added later. Its
-// money is whatever has two places, and isn't a weight or a percentage.
-test "no amount of money is read with three places" (drawn: AtLeastThousand) {
-  lines = json.pretty(json.encode(read_contract(taxed_contract))).lines().map(line => Text(line))
-  meant = if each(true, false) { drawn } else { drawn - drawn % 1000 }
-  quote = each("", "\"")
-  var fields = Set<Text>()
-  for at, line in lines {
-    (name, rest) = line.trim().cut(':')
-    figure = (rest else "").trim().trim_suffix(",")
-    is_money =
-      figure.cut('.').1?.size == 2 and not name.contains("_kg") and not name.contains("percent")
-    if not is_money or not fields.add(name) { continue }
-
-    var slipped = copy lines
-    slipped[at] = line.replace(figure, "{quote}{meant / 1000}.{(meant % 1000).zero_pad(3)}{quote}")
-    expect contract_error(slipped.join("\n")).contains("{name[1..]}: could have a thousands mark. ")
-  }
-
-  expect fields.size == 5
-}
-
-test "but an amount under 1, or with two places or four, is read" {
-  (written, freight) =
-    each(("0.250", Money(0.25)), ("1250.25", Money(1250.25)), ("1250.2500", Money(1250.25)))
-  expect read_contract(demo_contract.replace("850000", written)).lots[0].freight == freight
 }
 
 // The parts that a levy gives, which are often 0.

@@ -1,4 +1,5 @@
-// These tests run the real main on a simulated machine.
+// These tests run the real main on a simulated machine. Those about thousands marks are in
+// src/thousands.tests.
 import server/scenarios { CommandResult, run_command, start_command }
 import ./samples { demo_contract, demo_tickets, taxed_contract }
 
@@ -271,12 +272,6 @@ test "a negative bonus is refused" with scenarios {
 
 const in_range = "must be from 20 to 1,500 kg"
 
-test "rejects whose weight runs into an extra column are refused" with scenarios {
-  noted = demo_tickets.replace("\n", ",\n").replace("rejected_kg,", "rejected_kg,note")
-  expect run_sale(tickets: noted.replace("10850,0,0,", "10850,3,1,240"))
-    == unreadable("tickets: the rejected animals' average weight {in_range}, on line 4")
-}
-
 test "sold animals that are a hundredth of a kilogram too heavy in all are refused" with scenarios {
   bulls = `"lots": [{ "id": "A", "class": "bull", "head": 4, "price_per_kg": 1900 }] }`
   contract = demo_contract.cut_text(`"lots"`).0 + bulls
@@ -289,60 +284,6 @@ test "a slide whose target is the whole lot's weight is refused" with scenarios 
   uncapped = demo_contract.replace(`"max_change": 200`, `"max_change": null`)
   expect run_sale(uncapped.replace(`"target_kg": 180`, `"target_kg": 10800`))
     == unreadable("contract: \"lots[0].slide.target_kg\": {in_range}, since it's for one animal")
-}
-
-const drop_a_zero =
-  "could have a thousands mark. Leave that out, or drop the last 0 of the decimals"
-
-const add_a_zero = "could have a thousands mark. Leave that out, or add a 0 after the decimals"
-
-test "a price that could have a thousands mark is refused, whatever it ends in" with scenarios {
-  (from, to, field) = each(
-    ("2150.50", "2.155", "lots[1].price_per_kg"),
-    (`"max_change": 200`, `"max_change": "1.205"`, "lots[0].slide.max_change"),
-  )
-  expect run_sale(demo_contract.replace(from, to))
-    == unreadable("contract: \"{field}\": {add_a_zero}")
-}
-
-test "an exempt amount that could have a thousands mark is refused" with scenarios {
-  expect run_sale(taxed_contract.replace("224000", "224.000"))
-    == unreadable(`contract: "withholdings[0].exempt": ` + drop_a_zero)
-}
-
-test "a bonus that could have a thousands mark is refused" with scenarios {
-  expect run_with_bonus("12.500")
-    == unreadable(`contract: "lots[0].bonus_per_head": ` + drop_a_zero)
-}
-
-test "a freight with only its last thousands mark is refused" with scenarios {
-  expect run_sale(demo_contract.replace("850000", "1250.000"))
-    == unreadable(`contract: "lots[0].freight": ` + drop_a_zero)
-}
-
-test "a weight's thousands mark isn't blamed on the rejects" with scenarios {
-  expect run_sale(tickets: demo_tickets.replace("6620", "6.620"))
-    == unreadable("tickets: kg: {drop_a_zero}, on line 2")
-}
-
-test "prices of three places are settled when they have only one meaning" with scenarios {
-  contract = [
-    `{"sale_date": "2027-01-07", "shrink": [{"weighing": "off_pasture", "percent": 5}],`,
-    `"commission_percent": 3, "payments": [{"days": 30}, {"days": 60}], "lots": [`,
-    `{"id": "A", "class": "steer", "head": 20, "price_per_kg": 2.1550,`,
-    `"slide": {"target_kg": 400, "tolerance_kg": 10,`,
-    `"discount_per_kg_over": 0.002, "premium_per_kg_under": 0.001}},`,
-    `{"id": "B", "class": "cow", "head": 10, "price_per_kg": 1500.125,`,
-    `"payments": [{"days": 7, "parts": 2}, {"days": 30, "parts": 1}]}]}`,
-  ].join("\n")
-  rows = "1,A,steer,off_pasture,20,9000,0,0\n2,B,cow,off_pasture,10,4000,0,0\n"
-  result = run_sale(contract, demo_tickets.cut_text("1041").0 + rows)
-  expect result.exit_code == 0 and result.stderr == ""
-  expect result.stdout.contains("Agreed price per kg     2.1550\nSlide                  -0.0350\n")
-  expect result.stdout.contains("Price per kg        1,500.1250\n")
-  expect result.stdout.ends_with(
-    "2027-01-14  3,686,307.17\n2027-02-06  1,851,944.69\n2027-03-08      8,791.11\n"
-  )
 }
 
 // Output that's lost, with exit code 3

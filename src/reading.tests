@@ -8,6 +8,12 @@ pub const heading = "ticket,lot,class,weighing,head,kg,rejected_head,rejected_kg
 // Under this heading, a comma in the rejects' weight can push a number into their head.
 pub const weight_first = "ticket,lot,class,weighing,head,kg,rejected_kg,rejected_head,note\n"
 
+pub const vat_field =
+  `"vat": { "cattle_percent": 10.5, "commission_percent": 21, "freight_percent": 27 }`
+
+pub const withholdings_field =
+  `"withholdings": [{ "name": "Tax", "percent": 2, "of": "gross", "exempt": 500 }]`
+
 pub fn tickets_error(text: Str) -> Text {
   _ = read_tickets(text) catch e { return "{e}" }
   "accepted"
