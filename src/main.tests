@@ -1,6 +1,7 @@
 // These tests run the real main on a simulated machine. Those about thousands marks are in
 // src/thousands.tests.
 import server/scenarios { CommandResult, run_command, start_command }
+import ./reading { heading }
 import ./samples { demo_contract, demo_tickets, taxed_contract }
 
 const demo_statement: Str = embed "../demo/statement.txt"
@@ -184,6 +185,20 @@ test "a refusal says what's wrong with the tickets" with scenarios {
   expect run_sale(tickets: demo_tickets.replace(from, to)) == refused(message)
 }
 
+test "a lot of calves is refused for a missing animal, a repeated ticket or no price"
+    with scenarios {
+  (price, rows, message) = each(
+    (4000, ["9,1710"], "lot A has 10 head in the contract, but 9 sold or rejected"),
+    (4000, ["5,950", "5,950"], "ticket 1 is given twice"),
+    (76, ["10,2100"], "lot A: the slide takes the price to 0.0000 per kg"),
+  )
+
+  // This keeps only the first lot of the owner's sale.
+  lot_a = golden_file("tolerance_edges.contract").cut_text(",\n    \{ \"id\": \"B\"").0 + "] }"
+  tickets = heading + rows.map(row => "1,A,steer_calf,off_pasture,{row},0,0\n").join("")
+  expect run_sale(lot_a.replace("4000", "{price}"), tickets) == refused(message)
+}
+
 test "a contract with no lots is refused" with scenarios {
   expect run_sale(demo_contract.cut_text(`"lots"`).0 + `"lots": [] }`, arguments: for_json)
     == refused("the contract has no lots")
@@ -275,7 +290,7 @@ const in_range = "must be from 20 to 1,500 kg"
 test "sold animals that are a hundredth of a kilogram too heavy in all are refused" with scenarios {
   bulls = `"lots": [{ "id": "A", "class": "bull", "head": 4, "price_per_kg": 1900 }] }`
   contract = demo_contract.cut_text(`"lots"`).0 + bulls
-  tickets = demo_tickets.cut_text("1041").0 + "1,A,bull,off_pasture,4,5100.01,1,600\n"
+  tickets = heading + "1,A,bull,off_pasture,4,5100.01,1,600\n"
   expect run_sale(contract, tickets)
     == unreadable("tickets: the sold animals' average weight {in_range}, on line 2")
 }

@@ -1,7 +1,9 @@
 import ./contract { Lot }
 import ./costs { Levy }
 import ./payments { Installment }
-import ./samples { calf_ticket, calves, contract_for, cow_ticket, cows, day, shown, usual_vat }
+import ./samples {
+  calf_slide, calf_ticket, calves, contract_for, cow_ticket, cows, day, shown, usual_vat,
+}
 import ./slide { Slide }
 import ./taxes { Vat, Withholding }
 import ./tickets { ShrinkRule }
@@ -30,12 +32,25 @@ test "a contract that's built in code may give the parts of only some payments" 
     == ["2027-01-14 1424400.00", "2027-02-06 474800.00"]
 }
 
+test "a sale that's built in code is settled without the readers' checks" {
+  slide = Slide { ..calf_slide(), target_kg: 10 }
+  contract = Contract {
+    ..contract_for([Lot { ..calves(), slide }]),
+    levies: [Levy { name: "Fee" }],
+  }
+
+  lot = settle(contract, [calf_ticket("1", 10, 100)]).lots[0]
+  expect lot.gross == 380_000 and lot.costs.levies[0].amount == 0
+}
+
 test "one lot's loss is set against another's proceeds" {
   turned_away = Lot { ..calves(), rejected_unweighed: 10 }
   settlement = settle(contract_for([turned_away, cows()]), [cow_ticket()])
   expect shown(settlement.payments)
     == ["2027-01-14 949600.00", "2027-02-06 899600.00", "2027-03-08 -50000.00"]
 }
+
+// Figures and dates that don't fit
 
 test "a sale that's too large to add up is refused" {
   dear = Lot { ..cows(), price_per_kg: 900_000_000_000_000 }
@@ -119,7 +134,7 @@ test "VAT that takes the net proceeds past the largest amount is refused, in eit
   expect settle_dear([each(dear_cow("A"), hauled)], vat) fails Problem.too_large
 }
 
-test "but not if it's only a sum on the way that doesn't fit" {
+test "a sale isn't refused if it's only a sum on the way to its net proceeds that doesn't fit" {
   vat = Vat { ..usual_vat(), cattle_percent: 100, freight_percent: 0 }
   freight: Money = 10_000_000_000_000_000
   half = Lot { ..dear_cow("A"), price_per_kg: 25_000_000_000_000 }
@@ -160,15 +175,4 @@ test "a day's payment that doesn't fit is refused, though the sale's net proceed
   }
 
   expect settle_dear([half, Lot { ..half, id: "B" }, hauled], vat) fails Problem.too_large
-}
-
-test "a sale that's built in code is settled without the readers' checks" {
-  slide = Slide { ..calves().slide else panic("the calves have one"), target_kg: 10 }
-  contract = Contract {
-    ..contract_for([Lot { ..calves(), slide }]),
-    levies: [Levy { name: "Fee" }],
-  }
-
-  lot = settle(contract, [calf_ticket("1", 10, 100)]).lots[0]
-  expect lot.gross == 380_000 and lot.costs.levies[0].amount == 0
 }

@@ -18,18 +18,17 @@ pub fn shown(payments: [Payment]) -> List<Text> {
   payments.map(payment => "{payment.date} {payment.amount}")
 }
 
+pub fn calf_slide() -> Slide {
+  Slide { target_kg: 180, tolerance_kg: 10, discount_per_kg_over: 8, premium_per_kg_under: 5 }
+}
+
 pub fn calves() -> Lot {
   Lot {
     id: "A",
     class: :steer_calf,
     head: 10,
     price_per_kg: 4000,
-    slide: Slide {
-      target_kg: 180,
-      tolerance_kg: 10,
-      discount_per_kg_over: 8,
-      premium_per_kg_under: 5,
-    },
+    slide: calf_slide(),
     freight: 100_000,
   }
 }

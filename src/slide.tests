@@ -1,6 +1,4 @@
-fn calf_slide() -> Slide {
-  Slide { target_kg: 180, tolerance_kg: 10, discount_per_kg_over: 8, premium_per_kg_under: 5 }
-}
+import ./samples { calf_slide }
 
 test "the price holds within the tolerance, and on its edges" {
   expect calf_slide().price_change(10, each(1700, 1800, 1899.99, 1900)) == 0

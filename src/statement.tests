@@ -20,7 +20,7 @@ test "a lot's name can't add a line to the statement" {
   expect turned_away("A\nNet proceeds 1").lines().size == turned_away("A").lines().size
 }
 
-test "nor can a ticket's or a levy's" {
+test "a ticket's or a levy's name can't add a line to the statement" {
   lines = ["1", "1\nNet proceeds 1"].map(name => {
     contract = Contract { ..contract_for([calves()]), levies: [Levy { name }] }
     statement(settle(contract, [calf_ticket(name, 10, 1900)])).lines().size
@@ -29,7 +29,7 @@ test "nor can a ticket's or a levy's" {
   expect lines[0] == lines[1]
 }
 
-test "nor can a withholding's" {
+test "a withholding's name can't add a line to the statement" {
   lines = ["1", "1\nNet proceeds 1"].map(name => {
     withholding = Withholding { name, percent: 2, of: :gross }
     contract = Contract { ..contract_for([calves()]), withholdings: [withholding] }

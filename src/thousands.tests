@@ -315,7 +315,7 @@ test "prices of three places are settled when they have only one meaning" with s
     `"payments": [{"days": 7, "parts": 2}, {"days": 30, "parts": 1}]}]}`,
   ].join("\n")
   rows = "1,A,steer,off_pasture,20,9000,0,0\n2,B,cow,off_pasture,10,4000,0,0\n"
-  result = run_sale(contract, demo_tickets.cut_text("1041").0 + rows)
+  result = run_sale(contract, heading + rows)
   expect result.exit_code == 0 and result.stderr == ""
   expect result.stdout.contains("Agreed price per kg     2.1550\nSlide                  -0.0350\n")
   expect result.stdout.contains("Price per kg        1,500.1250\n")
