@@ -170,7 +170,7 @@ problem that it finds.
 - **A levy has nothing to charge,** because it gives none of `percent`, `per_head` and `per_lot`.
 - **A list of payments gives `parts` for only some of them,** even if no lot is paid by that list.
 - **A ticket contradicts itself,** as by rejecting more than it weighed, or by giving animals no
-  weight.
+  weight. It has to say what its rejects weighed, since they're seldom of the group's average.
 - **An animal is outside 20 to 1,500 kg.** Both ends are allowed, whatever its class. A ticket is
   refused, with its line, if the exact average before shrink of its sold animals, or of its rejected
   ones, is outside that range. A part with no animals is skipped. A slide's `target_kg` has to be in
