@@ -151,6 +151,8 @@ pub fn settle_lot(
 
   withholdings = contract.withholdings
   proof shares_add_up(withheld, withholdings)
+
+  // This is for `is_bounded`.
   prove every lot_tickets: [Ticket] {
     if value.is_agreed(lot, lot_tickets, contract) {
       0 <= vat_charged(value.vat) <= value.costs.total.units

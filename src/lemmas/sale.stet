@@ -1,6 +1,7 @@
 // The lemmas that carry the lots' figures over to the whole sale's.
 part of sale
 
+// Each settled lot has the gross value and the costs that src/soundness.stet works out.
 proof fn lots_are_agreed(lots: [SettledLot], contract: Contract, tickets: [Ticket]) {
   require are_settled(lots, contract, tickets)
 
@@ -141,6 +142,8 @@ proof fn untaxed_proceeds_fit(lots: [SettledLot], contract: Contract, tickets: [
   }
 
   if not is_untaxed(contract) { return }
+
+  // Without taxes, the bounds on a lot's payments are just its costs and its gross value.
   prove every lot in lots {
     lot.is_bounded()
       and lot.earnings() == lot.gross.units
